@@ -1,0 +1,20 @@
+# Notes
+
+## Open questions
+- SPEC.md doesn't say which plan is best when many meet both limits. Here it's the one with the
+  least average workload, taking a good lot and a bad lot as equally likely. A buyer whose lots are
+  nearly always good might prefer to weigh the good lot more.
+- May a first sample be unable to accept (or to reject) the lot? Here it may, since such a plan is
+  sometimes the cheapest, or the only one within the sample limit.
+- A risk limit of 100% is refused. It limits nothing, and `1` is more likely a slip for `1%`.
+
+## Rules that must always hold
+1. A recommended plan never rejects a good lot, or accepts a bad one, more often than I allowed, not
+   even by a rounding error. A risk that's exactly at its limit is allowed.
+2. I'm told that there's no plan only when no one-stage or two-stage plan within my sample limit
+   meets both risk limits.
+3. A plan never asks for more parts than my sample limit, or than the lot has.
+4. The chances and workloads are those of sampling without putting parts back, in both stages.
+5. Whatever I find, I get exactly one of accept, reject or sample again, and never a third sample.
+6. Finding more defective parts never gets a lot a better verdict.
+7. No plan that meets my limits needs less work than the recommended one.
