@@ -1,0 +1,101 @@
+part of draws
+
+// The binomial coefficient, by Pascal's triangle.
+spec fn choose(n: Int, k: Int) -> Int {
+  decreases n
+  claim if k < 0 or k > max(n, 0) { result == 0 }
+  claim if k == 0 { result == 1 }
+
+  if n <= 0 {
+    return if k == 0 { 1 } else { 0 }
+  }
+
+  choose(n - 1, k - 1) + choose(n - 1, k)
+}
+
+proof fn choose_step(n: Int, k: Int) {
+  require n >= 0
+  decreases n
+  claim choose(n, k + 1) * (k + 1) == choose(n, k) * (n - k)
+
+  if n > 0 {
+    choose_step(n - 1, k)
+    choose_step(n - 1, k - 1)
+  }
+}
+
+pub proof fn orders_split(parts: Int, first: Int, second: Int) {
+  require first >= 0, second >= 0
+  decreases first
+  claim orders(parts, first + second) == orders(parts, first) * orders(parts - first, second)
+
+  if first > 0 { orders_split(parts - 1, first - 1, second) }
+}
+
+proof fn last_draw(parts: Int, draws: Int) {
+  require draws >= 0
+  claim orders(parts, draws + 1) == orders(parts, draws) * (parts - draws)
+
+  orders_split(parts, draws, 1)
+}
+
+proof fn finding_by_formula(defective: Int, sound: Int, draws: Int, found: Int) {
+  require draws >= 0
+  decreases draws
+  claim orders_finding(defective, sound, draws, found)
+    == choose(draws, found) * orders(defective, found) * orders(sound, draws - found)
+
+  if draws > 0 and 0 <= found <= draws {
+    finding_by_formula(defective - 1, sound, draws - 1, found - 1)
+    finding_by_formula(defective, sound - 1, draws - 1, found)
+    prove defective * orders_finding(defective - 1, sound, draws - 1, found - 1)
+        == choose(draws - 1, found - 1) * orders(defective, found)
+          * orders(sound, draws - found) by {
+      cases found == 0
+    }
+
+    prove sound * orders_finding(defective, sound - 1, draws - 1, found)
+        == choose(draws - 1, found) * orders(defective, found) * orders(sound, draws - found) by {
+      cases found == draws
+    }
+  }
+}
+
+proof fn term_step(defective: Int, draws: Int, found: Int) {
+  require draws >= 0, found >= 0
+  claim choose(draws, found) * orders(defective, found) * (draws - found) * (defective - found)
+    == choose(draws, found + 1) * orders(defective, found + 1) * (found + 1)
+
+  choose_step(draws, found)
+  last_draw(defective, found)
+  big.multiply_both_sides(
+    orders(defective, found + 1),
+    choose(draws, found + 1) * (found + 1),
+    choose(draws, found) * (draws - found),
+  )
+}
+
+proof fn exact_quotient(factor: Int, divisor: Int, quotient: Int, remainder: Int) {
+  require -divisor < remainder < divisor, quotient * divisor + remainder == factor * divisor
+  claim quotient == factor
+}
+
+proof fn below_step(defective: Int, sound: Int, draws: Int, found: Int, sum: Int, term: Int) {
+  require 0 <= found < draws
+  require sum * orders(sound, draws - found) == orders_below(defective, sound, draws, found + 1)
+  require term == choose(draws, found + 1) * orders(defective, found + 1)
+  claim (sum * (sound - (draws - found - 1)) + term) * orders(sound, draws - found - 1)
+    == orders_below(defective, sound, draws, found + 2)
+
+  finding_by_formula(defective, sound, draws, found + 1)
+  last_draw(sound, draws - found - 1)
+}
+
+pub proof fn below_levels_off(defective: Int, sound: Int, draws: Int, limit: Int) {
+  require draws >= 0
+  decreases limit
+  claim orders_below(defective, sound, draws, limit)
+    == orders_below(defective, sound, draws, min(limit, draws + 1))
+
+  if limit > draws + 1 { below_levels_off(defective, sound, draws, limit - 1) }
+}
