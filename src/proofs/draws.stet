@@ -99,3 +99,49 @@ pub proof fn below_levels_off(defective: Int, sound: Int, draws: Int, limit: Int
 
   if limit > draws + 1 { below_levels_off(defective, sound, draws, limit - 1) }
 }
+
+proof fn below_by_first_draw(defective: Int, sound: Int, draws: Int, limit: Int) {
+  require draws > 0
+  decreases limit
+  claim orders_below(defective, sound, draws, limit)
+    == defective * orders_below(defective - 1, sound, draws - 1, limit - 1)
+      + sound * orders_below(defective, sound - 1, draws - 1, limit)
+
+  if limit > 0 { below_by_first_draw(defective, sound, draws, limit - 1) }
+}
+
+// Every order has some number of defective parts, so the chances of those numbers add up to 1.
+pub proof fn every_order_counts(defective: Int, sound: Int, draws: Int) {
+  require draws >= 0
+  decreases draws
+  claim orders_below(defective, sound, draws, draws + 1) == orders(defective + sound, draws)
+
+  if draws > 0 {
+    below_by_first_draw(defective, sound, draws, draws + 1)
+    every_order_counts(defective - 1, sound, draws - 1)
+    every_order_counts(defective, sound - 1, draws - 1)
+  }
+}
+
+// No order has more defective or more sound parts than the lot does.
+pub proof fn no_part_is_drawn_twice(defective: Int, sound: Int, draws: Int, found: Int) {
+  require defective >= 0, sound >= 0, draws >= 0, found > defective or draws - found > sound
+  decreases draws
+  claim orders_finding(defective, sound, draws, found) == 0
+
+  if draws > 0 and defective > 0 {
+    no_part_is_drawn_twice(defective - 1, sound, draws - 1, found - 1)
+  }
+
+  if draws > 0 and sound > 0 {
+    no_part_is_drawn_twice(defective, sound - 1, draws - 1, found)
+  }
+}
+
+pub proof fn below_grows(defective: Int, sound: Int, draws: Int, low: Int, high: Int) {
+  require defective >= 0, sound >= 0, low <= high
+  decreases high - low
+  claim orders_below(defective, sound, draws, low) <= orders_below(defective, sound, draws, high)
+
+  if low < high { below_grows(defective, sound, draws, low, high - 1) }
+}

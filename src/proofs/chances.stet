@@ -1,0 +1,120 @@
+part of chances
+
+// The accepting orders whose first sample has fewer than `limit` defective parts.
+spec fn accepting_below(plan: Plan, lot: Lot, limit: Int) -> Int {
+  range_list(0, limit).sum(in_first => accepting_with(plan, lot, in_first))
+}
+
+// A second sample leads to acceptance if it has fewer defective parts than this.
+spec fn second_limit(plan: Plan, in_first: Int) -> Int {
+  if in_first <= plan.first.accept { return plan.second_size() + 1 }
+  if in_first < plan.first.reject and plan.second is some(last) {
+    last.reject - in_first
+  } else {
+    0
+  }
+}
+
+proof fn sum_of_endings(plan: Plan, defective: Int, sound: Int, in_first: Int, end: Int) {
+  require 0 <= end <= plan.second_size() + 1
+  decreases end
+  claim range_list(0, end).sum(in_second => {
+    if plan.accepts(in_first, in_second) {
+      orders_finding(defective, sound, plan.second_size(), in_second)
+    } else {
+      0
+    }
+  }) == orders_below(defective, sound, plan.second_size(), min(end, second_limit(plan, in_first)))
+
+  if end > 0 { sum_of_endings(plan, defective, sound, in_first, end - 1) }
+}
+
+proof fn accepted_later(plan: Plan, lot: Lot, in_first: Int) {
+  require in_first >= 0
+
+  spec defective_left = lot.defective - in_first
+  spec sound_left = lot.sound() - (plan.first.size - in_first)
+  claim accepting_below(plan, lot, in_first + 1)
+    == accepting_below(plan, lot, in_first)
+      + orders_finding(lot.defective, lot.sound(), plan.first.size, in_first) * orders_below(
+        defective_left,
+        sound_left,
+        plan.second_size(),
+        second_limit(plan, in_first),
+      )
+
+  sum_of_endings(plan, defective_left, sound_left, in_first, plan.second_size() + 1)
+  draws.below_levels_off(
+    defective_left,
+    sound_left,
+    plan.second_size(),
+    second_limit(plan, in_first),
+  )
+}
+
+proof fn accepted_at_once(plan: Plan, lot: Lot, limit: Int) {
+  require 0 <= limit <= plan.first.accept + 1
+  decreases limit
+  claim accepting_below(plan, lot, limit)
+    == orders_below(lot.defective, lot.sound(), plan.first.size, limit)
+      * orders(lot.size - plan.first.size, plan.second_size())
+
+  if limit > 0 {
+    found = limit - 1
+    accepted_at_once(plan, lot, found)
+    accepted_later(plan, lot, found)
+    draws.every_order_counts(
+      lot.defective - found,
+      lot.sound() - (plan.first.size - found),
+      plan.second_size(),
+    )
+  }
+}
+
+proof fn rejected_at_once(plan: Plan, lot: Lot, limit: Int) {
+  require limit >= plan.first.reject
+  decreases limit
+  claim accepting_below(plan, lot, limit) == accepting_below(plan, lot, plan.first.reject)
+
+  if limit > plan.first.reject {
+    rejected_at_once(plan, lot, limit - 1)
+    accepted_later(plan, lot, limit - 1)
+  }
+}
+
+proof fn accepting_is_a_share(plan: Plan, lot: Lot, limit: Int) {
+  require limit >= 0, plan.total_size() <= lot.size
+  decreases limit
+  claim 0
+    <= accepting_below(plan, lot, limit)
+    <= orders_below(lot.defective, lot.sound(), plan.first.size, limit)
+      * orders(lot.size - plan.first.size, plan.second_size())
+
+  if limit > 0 {
+    found = limit - 1
+    accepting_is_a_share(plan, lot, found)
+    accepted_later(plan, lot, found)
+    defective_left = lot.defective - found
+    sound_left = lot.sound() - (plan.first.size - found)
+    size = plan.second_size()
+    if defective_left < 0 or sound_left < 0 {
+      draws.no_part_is_drawn_twice(lot.defective, lot.sound(), plan.first.size, found)
+    } else {
+      end = min(second_limit(plan, found), size + 1)
+      draws.below_levels_off(defective_left, sound_left, size, second_limit(plan, found))
+      draws.below_grows(defective_left, sound_left, size, 0, end)
+      draws.below_grows(defective_left, sound_left, size, end, size + 1)
+      draws.every_order_counts(defective_left, sound_left, size)
+    }
+  }
+}
+
+proof fn sum_between(lot: Lot, size: Int, low: Int, high: Int) {
+  require 0 <= low <= high
+  decreases high - low
+  claim range_list(low, high).sum(found => orders_finding(lot.defective, lot.sound(), size, found))
+    == orders_below(lot.defective, lot.sound(), size, high)
+      - orders_below(lot.defective, lot.sound(), size, low)
+
+  if low < high { sum_between(lot, size, low, high - 1) }
+}
