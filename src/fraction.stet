@@ -31,3 +31,21 @@ pub fn Fraction.complement(self) -> Fraction {
 
   Fraction(@bottom.sub(@top), @bottom)
 }
+
+pub fn Fraction.times(self, factor: Int) -> Fraction { Fraction(@top.mul_int(factor), @bottom) }
+
+// Rounds to the nearest number with this many decimals. A tie goes up.
+pub fn Fraction.to_fixed(self, places: Size) -> Text {
+  require @top.sign() >= 0
+
+  scaled = @top.mul(Integer.from_int(10).pow(places))
+  rounded = scaled.div_rounded(@bottom, :half_up) else panic("divided by zero")
+  digits = rounded.decimal().pad_start(places + 1, '0')
+  point = digits.size - places
+  if places == 0 { digits } else { "{digits[..point]}.{digits[point..]}" }
+}
+
+expect Fraction.of(2, 3).to_fixed(2) == "0.67"
+expect Fraction.of(1, 800).to_fixed(4) == "0.0013"
+expect Fraction.of(1999, 20).to_fixed(1) == "100.0"
+expect Fraction.of(7, 1).to_fixed(0) == "7"

@@ -1,0 +1,56 @@
+// What the buyer and the supplier ask of a plan, and the exact test of whether they get it.
+import ./chances { Lot, accepting_orders }
+import ./draws { orders }
+import ./fraction { Fraction }
+import ./plan { Plan }
+import ./risk { RiskLimit }
+
+pub data Terms {
+  lot_size: Size,
+  good: Size,                 // A lot with this many defective parts should be accepted.
+  bad: Size,                  // A lot with this many should be rejected.
+  supplier_limit: RiskLimit,  // for the chance of rejecting a good lot
+  buyer_limit: RiskLimit,     // for the chance of accepting a bad lot
+  max_sample: Size,           // for both samples together
+} where good < bad <= lot_size
+
+pub fn Terms.good_lot(self) -> Lot { Lot { size: @lot_size, defective: @good } }
+
+pub fn Terms.bad_lot(self) -> Lot { Lot { size: @lot_size, defective: @bad } }
+
+pub fn Terms.sample_limit(self) -> Size { min(@max_sample, @lot_size) }
+
+// All that a recommended plan has to do. It names the terms' own fields, and not the helpers above,
+// so that a slip in one of those can't change it too.
+pub spec fn Terms.allow(self, plan: Plan) -> Bool {
+  sampled = plan.first.size + (plan.second?.size else 0)
+  all = orders(@lot_size, sampled)
+  good_rejected = all - accepting_orders(plan, Lot { size: @lot_size, defective: @good })
+  bad_accepted = accepting_orders(plan, Lot { size: @lot_size, defective: @bad })
+  sampled <= @max_sample
+    and sampled <= @lot_size
+    and is_within(good_rejected, all, @supplier_limit)
+    and is_within(bad_accepted, all, @buyer_limit)
+}
+
+pub spec fn is_within(misjudged: Int, all: Int, limit: RiskLimit) -> Bool {
+  misjudged * limit.chance.bottom.value() <= limit.chance.top.value() * all
+}
+
+pub fn Terms.supplier_risk(self, plan: Plan) -> Fraction {
+  chances.acceptance(plan, @good_lot()).complement()
+}
+
+pub fn Terms.buyer_risk(self, plan: Plan) -> Fraction { chances.acceptance(plan, @bad_lot()) }
+
+pub type Objection = too_large | too_lenient | too_strict
+
+// Why the plan can't be recommended, or none if it can.
+pub fn Terms.objection(self, plan: Plan) -> Objection? {
+  claim (result is none) == @allow(plan)
+
+  if plan.total_size() > @sample_limit() { return :too_large }
+  if @buyer_risk(plan).compare(@buyer_limit.chance) > 0 { return :too_lenient }
+  if @supplier_risk(plan).compare(@supplier_limit.chance) > 0 { return :too_strict }
+  none
+}
