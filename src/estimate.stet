@@ -1,0 +1,87 @@
+// Quick estimates of a plan's risks, which let the search rule plans out. They never rule one in,
+// and where a float is too close to call, they leave the plan for exact arithmetic to decide.
+import ./chances { Lot }
+import ./distribution { Distribution }
+import ./risk { RiskLimit }
+
+// A first stage. Unlike a Stage, it may have no parts, which stands for a one-stage plan.
+pub data Opening { size: Size, accept: Int, reject: Int } where accept < reject
+
+// The last stage, counting the parts and the defects of both samples.
+pub data Ending { total: Size, accept: Size }
+
+// An estimate's relative error is at most about 1e-15 for each term of its sums. This covers a
+// hundred million terms, and so any sample that's small enough to check exactly.
+pub const margin = 1e-7
+
+// Not far below this, floats start to lose digits.
+const tiny = 1e-280
+
+// How one lot fares after a given first stage, and how often it may be misjudged.
+pub type Outlook {
+  lot: Lot,
+  opening: Opening,
+  found: Distribution,  // in the first sample
+  limit: F64?,          // none if the lot must never be misjudged
+  negligible: F64,
+}
+
+data Split { accepted: F64, rejected: F64 }
+
+pub fn Outlook.new(lot: Lot, opening: Opening, limit: RiskLimit) -> Outlook {
+  chance = limit.chance.top.divide_to_float(limit.chance.bottom) else panic("a limit is below 1")
+  is_zero = limit.chance.top.is_zero()
+
+  // Dropping a tail is safe. It can lower an estimate, but only raises one by a negligible share.
+  negligible = if is_zero { 1e-12 } else { max(chance * 1e-12, tiny) }
+  found = distribution.of_sample(lot, opening.size, negligible)
+  Outlook { lot, opening, found, limit: if is_zero { none } else { chance }, negligible }
+}
+
+pub fn Outlook.surely_too_lenient(self, ending: Ending) -> Bool {
+  if @limit is some(limit) { return is_surely_over(@split(ending).accepted, limit) }
+
+  // A float can't tell a tiny chance from none, so try drawing all of the sound parts first.
+  @accepts(max(@opening.size - @lot.sound(), 0), max(ending.total - @lot.sound(), 0), ending)
+}
+
+pub fn Outlook.surely_too_strict(self, ending: Ending) -> Bool {
+  if @limit is some(limit) { return is_surely_over(@split(ending).rejected, limit) }
+
+  // Here the worst order has all of the defective parts first.
+  not @accepts(min(@opening.size, @lot.defective), min(ending.total, @lot.defective), ending)
+}
+
+fn is_surely_over(estimate: F64, limit: F64) -> Bool { estimate > limit * (1.0 + margin) + tiny }
+
+fn Outlook.accepts(self, in_first: Int, in_all: Int, ending: Ending) -> Bool {
+  in_first <= @opening.accept or (in_first < @opening.reject and in_all <= ending.accept)
+}
+
+fn Outlook.split(self, ending: Ending) -> Split {
+  require @opening.size <= ending.total <= @lot.size
+
+  Opening { size, accept, reject } = @opening
+
+  // The second stage accepts if at least `misses` defective parts stay out of both samples.
+  misses = @lot.defective - ending.accept
+  unsampled = @lot.size - ending.total
+  if misses <= 0 { return @cut_at(reject) }
+  if misses > unsampled { return @cut_at(accept + 1) }
+
+  // Think of the defects that the first sample left as striking the other parts one at a time. The
+  // lot is accepted if they get that many misses before too many hits. Put that way, one
+  // distribution serves for every count in the first sample.
+  hits = distribution.of_hits_before(misses, ending.total - size, unsampled, @negligible)
+  Split {
+    accepted: @found.at_most(accept)
+      + @found.sum_between(accept, reject, first => hits.at_most(ending.accept - first)),
+    rejected: @found.at_least(reject)
+      + @found.sum_between(accept, reject, first => hits.at_least(ending.accept - first + 1)),
+  }
+}
+
+// The chances if the lot is rejected just when the first sample has `count` defective or more.
+fn Outlook.cut_at(self, count: Int) -> Split {
+  Split { accepted: @found.at_most(count - 1), rejected: @found.at_least(count) }
+}
