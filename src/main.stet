@@ -4,14 +4,33 @@ import io
 import ./notation
 import ./plan { Verdict }
 import ./report
+import ./risk { RiskLimit }
+import ./search
+import ./terms { Terms }
 
 // Designs sampling plans for an incoming lot, and gives the verdict for what you find.
 type Command =
+  // find the plans that meet both risk limits with the least work
+  | design(Design)
   // accept, reject or sample again, given the defective parts in each sample tested so far
   | verdict(plan: Text, found: Size, found_in_second: Size?)
 
+data Design {
+  lot: Size,                 // how many parts the lot has
+  good: Size,                // a lot with this many defective parts or fewer is good
+  bad: Size,                 // a lot with this many or more is bad
+  supplier_risk: RiskLimit,  // the tolerable chance of rejecting a good lot, such as 5% or 0.05
+  buyer_risk: RiskLimit,     // the tolerable chance of accepting a bad lot
+  max_sample: Size?,         // the most parts to test, in both samples together (default: the lot)
+} where good < bad, "--good has to be below --bad", bad <= lot, "--bad can't be above --lot"
+
 Command is cli.Cli
 
+Design is cli.Cli {
+  supplier_risk as "--supplier-risk CHANCE", buyer_risk as "--buyer-risk CHANCE"
+}
+
+const no_plan: u8 = 1
 const bad_input: u8 = 2
 
 // Only an accepted lot gives 0, so a script can't release a lot by overlooking a case.
@@ -19,6 +38,21 @@ table exit_code(verdict: Verdict) -> u8 {
   :accept       => 0
   :reject       => 1
   :sample_again => 3
+}
+
+fn design(options: Design) -> u8 {
+  asked = Terms {
+    lot_size: options.lot,
+    good: options.good,
+    bad: options.bad,
+    supplier_limit: options.supplier_risk,
+    buyer_limit: options.buyer_risk,
+    max_sample: options.max_sample else options.lot,
+  }
+
+  found = search.one_stage(asked)
+  Console.print(report.design(asked, found))
+  if found is none { no_plan } else { 0 }
 }
 
 fn give_verdict(written_plan: Str, in_first: Size, in_second: Size?) -> u8 {
@@ -39,6 +73,7 @@ fn refuse(message: LogLine) -> u8 { io.report(bad_input, "lotplan: {message}") }
 fn main() -> u8 {
   command = cli.read<Command>("lotplan", reject_repeats: true) catch e { return cli.report(e) }
   match command {
+    :design(options) => design(options)
     :verdict(written_plan, in_first, in_second) => give_verdict(written_plan, in_first, in_second)
   }
 }

@@ -40,3 +40,48 @@ test "impossible findings and plans get no verdict" with scenarios {
     expect run_command("verdict 5:1").exit_code == 2
   })
 }
+
+const usual = "design --lot 1000 --good 10 --bad 50 --supplier-risk 5% --buyer-risk 0.1"
+
+test "design prints the plan and its risks" with scenarios {
+  with_tool(() => {
+    expect run_command(usual) == printed(0, """
+      A lot of 1,000 parts is good with 10 or fewer defective, and bad with 50 or more.
+
+      One-stage plan 128:3
+        Test 128 parts. Accept with 3 or fewer defective. Reject with 4 or more.
+        Supplier's risk of a good lot being rejected: 2.90% (limit 5%)
+        Buyer's risk of a bad lot being accepted: 9.68% (limit 10%)
+      """)
+  })
+}
+
+test "design says so when no plan is within the sample limit" with scenarios {
+  with_tool(() => {
+    expect run_command("{usual} --max-sample 80") == printed(1, """
+      A lot of 1,000 parts is good with 10 or fewer defective, and bad with 50 or more.
+
+      No plan meets both risk limits within 80 parts.
+      """)
+  })
+}
+
+test "a risk is shown with more decimals than its limit" with scenarios {
+  with_tool(() => {
+    output = run_command("design --lot 3 --good 0 --bad 1 --supplier-risk 0 --buyer-risk 66.667%")
+    expect output.stdout.contains("accepted: 66.6667% (limit 66.667%)")
+  })
+}
+
+test "design refuses terms that make no sense" with scenarios {
+  with_tool(() => {
+    risks = "--supplier-risk 5% --buyer-risk 10%"
+    expect run_command("design --lot 100 --good 5 --bad 5 {risks}")
+      == refused("--good has to be below --bad (see --help)")
+    expect run_command("design --lot 100 --good 5 --bad 101 {risks}")
+      == refused("--bad can't be above --lot (see --help)")
+    expect run_command("design --lot 100 --good 1 --bad 5 --supplier-risk 5 --buyer-risk 10%")
+      == refused("--supplier-risk must be a chance below 100%, such as 5% or 0.05 (see --help)")
+    expect run_command("{usual} --lot 5") == refused("--lot was given twice (see --help)")
+  })
+}
