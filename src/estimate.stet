@@ -38,7 +38,9 @@ pub fn Outlook.new(lot: Lot, opening: Opening, limit: RiskLimit) -> Outlook {
   Outlook { lot, opening, found, limit: if is_zero { none } else { chance }, negligible }
 }
 
-pub fn Outlook.surely_too_lenient(self, ending: Ending) -> Bool {
+pub fn Outlook.surely_too_lenient(self, asked: Ending) -> Bool {
+  // A family's strictest opening may be larger than the total. Raising that is stricter still.
+  ending = Ending { ..asked, total: max(asked.total, @opening.size) }
   if @limit is some(limit) { return is_surely_over(@split(ending).accepted, limit) }
 
   // A float can't tell a tiny chance from none, so try drawing all of the sound parts first.

@@ -32,6 +32,10 @@ pub fn Fraction.complement(self) -> Fraction {
   Fraction(@bottom.sub(@top), @bottom)
 }
 
+pub fn Fraction.add(self, other: Fraction) -> Fraction {
+  Fraction(@top.mul(other.bottom).add(other.top.mul(@bottom)), @bottom.mul(other.bottom))
+}
+
 pub fn Fraction.times(self, factor: Int) -> Fraction { Fraction(@top.mul_int(factor), @bottom) }
 
 // Rounds to the nearest number with this many decimals. A tie goes up.

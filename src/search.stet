@@ -3,7 +3,10 @@
 // All of it rests on one fact: a plan accepts more often if any of its accept or reject numbers
 // rises, and less often if it samples more parts. So ruling out one plan rules out many.
 import ./bisect { first_where }
-import ./estimate { Ending, Opening, Outlook }
+import ./chances
+import ./estimate { Ending, Opening, Outlook, margin }
+import ./family { Family }
+import ./fraction { Fraction }
 import ./plan { Plan, Stage }
 import ./terms { Terms }
 
@@ -13,6 +16,98 @@ pub fn one_stage(terms: Terms) -> Plan? {
 
   nothing = Opening { size: 0, accept: -1, reject: 1 }
   complete(terms, nothing, Ending { total: 1, accept: 0 })
+}
+
+// A family that hasn't been ruled out, and what its plans need at the least to meet the terms.
+data Lead { family: Family, ending: Ending, work: F64 }
+
+fn is_more_promising(a: Lead, b: Lead) -> Bool { a.work < b.work }
+
+// A plan's `work` is its average workload for a good lot plus that for a bad one.
+data Best { plan: Plan, work: Fraction, rough_work: F64 }
+
+fn Best.new(terms: Terms, take plan: Plan) -> Best {
+  work = chances.workload(plan, terms.good_lot()).add(chances.workload(plan, terms.bad_lot()))
+  rough_work = work.top.divide_to_float(work.bottom) else panic("a workload fits in a float")
+  Best { plan, work, rough_work }
+}
+
+fn Best.beats(self, other: Best) -> Bool {
+  order = @work.compare(other.work)
+  order < 0 or (order == 0 and tie_break(@plan) < tie_break(other.plan))
+}
+
+fn tie_break(plan: Plan) -> (Bool, Int, Int, Int, Int) {
+  (
+    plan.second is not none,
+    plan.total_size(),
+    plan.first.size,
+    plan.first.accept,
+    plan.first.reject,
+  )
+}
+
+// The two-stage plan with the least work. Returns none if no such plan meets the terms with less
+// work than `single`, which has to be the result of `one_stage`.
+pub fn two_stage(terms: Terms, single: Plan?) -> Plan? {
+  claim if result is some(plan) { terms.allow(plan) and plan.second is not none }
+
+  // A first sample as large as the one-stage plan's can't save work. Nor is there any point in
+  // sampling again after finding a bad lot's whole count of defects.
+  max_first = (single?.first.size else terms.sample_limit()) - 1
+  everything = try Family.all(max_first, terms.bad)
+  var best = single.map(plan => Best(terms, plan)), found: Plan? = none
+  var leads = Heap<Lead>()
+  leads.push(
+    Lead { family: everything, ending: Ending { total: 1, accept: 0 }, work: 0.0 },
+    is_more_promising,
+  )
+
+  while leads.pop(is_more_promising) is some(lead) {
+    invariant if found is some(plan) { terms.allow(plan) and plan.second is not none }
+
+    max_work = (best?.rough_work else F64.infinity()) * (1.0 + margin)
+    if lead.work > max_work { break }
+    if lead.family.only_member() is some(opening) {
+      plan = complete(terms, opening, lead.ending) else continue
+      rival = Best(terms, plan)
+      if best is some(holder) and not rival.beats(holder) { continue }
+      (best, found) = (rival, plan)
+    } else {
+      for half in lead.family.split(terms.bad_lot()) {
+        some(family) = half else continue
+        leads.push(assess(terms, family, lead.ending, max_work) else continue, is_more_promising)
+      }
+    }
+  }
+
+  found
+}
+
+// Returns none if no plan in the family can meet the terms with `max_work` or less.
+fn assess(terms: Terms, family: Family, from: Ending, max_work: F64) -> Lead? {
+  first = family.size.low
+  unsure = family.least_unsure(terms.good_lot()) + family.least_unsure(terms.bad_lot())
+  too_much =
+    first_where(first, terms.sample_limit(), total => least_work(first, unsure, total) > max_work)
+  max_total = (too_much else terms.sample_limit() + 1) - 1
+
+  // A first stage that goes on with more defects than the last one accepts only wastes work.
+  start = Ending {
+    total: max(from.total, first + 1),
+    accept: max(from.accept, family.reject.low - 1),
+  }
+
+  // Each side gets the extreme that suits it, so what fails here fails for every member.
+  good = Outlook(terms.good_lot(), family.most_lenient(), terms.supplier_limit)
+  bad = Outlook(terms.bad_lot(), family.strictest(), terms.buyer_limit)
+  ending = try least_ending(good, bad, start, max_total)
+  Lead { family, ending, work: least_work(first, unsure, ending.total) }
+}
+
+// `unsure` is the chance of a second sample for a good lot plus that for a bad one.
+fn least_work(first: Int, unsure: F64, total: Int) -> F64 {
+  2.0 * F64(first) + unsure * F64(total - first)
 }
 
 // The smallest plan that begins with `opening` and meets the terms. No ending with a lower total or

@@ -26,6 +26,13 @@ fn Trial.meets(self, supplier_percent: Int, buyer_percent: Int, max_sample: Int)
     and @bad.accepted * 100 <= buyer_percent * @bad.rows
 }
 
+// The least work comes first, and then the simplest and smallest plan.
+fn Trial.rank(self) -> (Int, Bool, Int, Int, Int, Int) {
+  work = @good.tested * @bad.rows + @bad.tested * @good.rows
+  first = @plan.first
+  (work, @plan.second is not none, @plan.total_size(), first.size, first.accept, first.reject)
+}
+
 // Several of these are exactly the risk of some plan on a small lot.
 const percents = [0, 5, 10, 25, 50, 90]
 
@@ -46,6 +53,9 @@ test "on small lots, the search agrees with trying every plan on every arrangeme
         allowed = trials.filter(trial => trial.meets(supplier, buyer, max_sample))
         single = allowed.first_where(trial => trial.plan.second is none)
         expect written(one_stage(terms)) == written(single?.plan)
+        best = allowed.min_by(trial => trial.rank())
+        double = if best?.plan.second is none { none } else { best?.plan }
+        expect written(two_stage(terms, single?.plan)) == written(double)
       }
     }
   }
@@ -61,4 +71,47 @@ test "a huge lot gets the textbook's binomial plan" {
   million = 1_000_000
   terms = terms_of(100 * million, million, 5 * million, "5%", "10%", 1000)
   expect written(one_stage(terms)) == "132:3"
+}
+
+// These plans came from a separate brute-force search.
+test "two stages can meet the terms where one stage can't" {
+  expect one_stage(terms_of(1000, 10, 50, "5%", "10%", 127)) is none
+  found = [121, 122, 123, 127].map(max_sample => {
+    written(two_stage(terms_of(1000, 10, 50, "5%", "10%", max_sample), none))
+  })
+
+  expect found == ["none", "81:0/3+41:3", "79:0/3+44:3", "69:0/3+58:3"]
+}
+
+type Percent = Int where 0 <= it <= 45
+
+// These lots are too large to arrange in every way, so the exact chances stand in for the model.
+test "on larger lots, the search agrees with trying every plan" (
+  extra: u8,
+  good_share: Percent,
+  gap: Percent,
+  supplier: Percent,
+  buyer: Percent,
+) {
+  size = 12 + Int(extra)
+  good = size * good_share / 100
+  bad = good + 1 + size * (gap + 8) / 100
+  terms = terms_of(size, good, bad, "{supplier + 3}%", "{buyer + 3}%", 10)
+  var least: Fraction? = none
+  for plan in plans_of_ten {
+    if terms.objection(plan) is not none { continue }
+    work = work_of(terms, plan)
+    if least is none or (least is some(other) and work.compare(other) < 0) { least = work }
+  }
+
+  single = one_stage(terms)
+  found = two_stage(terms, single) else single
+  expect (found is none) == (least is none)
+  if (found, least) is (some(plan), some(work)) { expect work_of(terms, plan).compare(work) == 0 }
+}
+
+const plans_of_ten = model.all_plans(10)
+
+fn work_of(terms: Terms, plan: Plan) -> Fraction {
+  chances.workload(plan, terms.good_lot()).add(chances.workload(plan, terms.bad_lot()))
 }

@@ -1,0 +1,100 @@
+// A set of first stages, given by a range for each of their three numbers. The search rules out a
+// whole family at once by trying its two extremes.
+import ./chances { Lot }
+import ./distribution
+import ./estimate { Opening, margin }
+
+pub data Span { low: Int, high: Int } where low <= high
+
+fn Span.of(low: Int, high: Int) -> Span? {
+  if low <= high { Span { low, high } } else { none }
+}
+
+fn Span.width(self) -> Int { @high - @low }
+
+fn Span.halves(self) -> [Span; 2] {
+  require @low < @high
+
+  middle = @low + @width() / 2
+  [Span { low: @low, high: middle }, Span { low: middle + 1, high: @high }]
+}
+
+pub type Family { pub readonly size: Span, pub readonly accept: Span, pub readonly reject: Span }
+  claim @size.low >= 1
+
+// Whether this is one of the family's first stages. Each can leave a count undecided.
+pub spec fn Family.has(self, size: Int, accept: Int, reject: Int) -> Bool {
+  @size.low <= size <= @size.high
+    and @accept.low <= accept <= @accept.high
+    and @reject.low <= reject <= @reject.high
+    and accept + 2 <= reject <= size + 1
+}
+
+// Every first stage of up to `max_size` parts, whose reject number is at most `max_reject`.
+pub fn Family.all(max_size: Int, max_reject: Size) -> Family? {
+  whole = Family {
+    size: try Span.of(1, max_size),
+    accept: Span { low: -1, high: max_size },
+    reject: try Span.of(1, max_reject),
+  }
+
+  whole.trimmed()
+}
+
+// Narrows each range to the values that some member has. Returns none if there are no members.
+fn Family.trimmed(self) -> Family? {
+  claim every size: Int, accept: Int, reject: Int {
+    @has(size, accept, reject) == (result is some(family) and family.has(size, accept, reject))
+  }
+
+  reject = try Span.of(max(@reject.low, @accept.low + 2), min(@reject.high, @size.high + 1))
+  Family {
+    size: Span { low: max(@size.low, reject.low - 1), high: @size.high },
+    accept: Span { low: @accept.low, high: min(@accept.high, reject.high - 2) },
+    reject,
+  }
+}
+
+// With the same ending, no member accepts a lot more often than this, or less often than the next.
+pub fn Family.most_lenient(self) -> Opening {
+  Opening { size: @size.low, accept: @accept.high, reject: @reject.high }
+}
+
+pub fn Family.strictest(self) -> Opening {
+  Opening { size: @size.high, accept: @accept.low, reject: @reject.low }
+}
+
+pub fn Family.only_member(self) -> Opening? {
+  if @most_lenient() == @strictest() { @strictest() } else { none }
+}
+
+// Halves the range that most affects the verdict for `lot`.
+pub fn Family.split(self, lot: Lot) -> [Family?; 2] {
+  // No member is lost.
+  claim every size: Int, accept: Int, reject: Int {
+    @has(size, accept, reject)
+      == any half in result { half is some(family) and family.has(size, accept, reject) }
+  }
+
+  // A range of sizes counts for the defects that so many parts would hold.
+  widest = max(@accept.width(), @reject.width())
+  if i128(@size.width()) * lot.defective >= i128(widest) * lot.size {
+    [low, high] = @size.halves()
+    [Family { ..self, size: low }.trimmed(), Family { ..self, size: high }.trimmed()]
+  } else if @accept.width() == widest {
+    [low, high] = @accept.halves()
+    [Family { ..self, accept: low }.trimmed(), Family { ..self, accept: high }.trimmed()]
+  } else {
+    [low, high] = @reject.halves()
+    [Family { ..self, reject: low }.trimmed(), Family { ..self, reject: high }.trimmed()]
+  }
+}
+
+// Every member takes a second sample from `lot` at least this often.
+pub fn Family.least_unsure(self, lot: Lot) -> F64 {
+  if @reject.low <= @accept.high + 1 { return 0.0 }
+  negligible = margin / 1000.0
+  accepted = distribution.of_sample(lot, @size.low, negligible).at_most(@accept.high)
+  rejected = distribution.of_sample(lot, @size.high, negligible).at_least(@reject.low)
+  max(1.0 - accepted - rejected - margin, 0.0)
+}
