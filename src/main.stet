@@ -50,9 +50,9 @@ fn design(options: Design) -> u8 {
     max_sample: options.max_sample else options.lot,
   }
 
-  found = search.one_stage(asked)
-  Console.print(report.design(asked, found))
-  if found is none { no_plan } else { 0 }
+  plans = search.best_plans(asked)
+  Console.print(report.design(asked, plans))
+  if plans.recommended() is none { no_plan } else { 0 }
 }
 
 fn give_verdict(written_plan: Str, in_first: Size, in_second: Size?) -> u8 {

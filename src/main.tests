@@ -43,7 +43,7 @@ test "impossible findings and plans get no verdict" with scenarios {
 
 const usual = "design --lot 1000 --good 10 --bad 50 --supplier-risk 5% --buyer-risk 0.1"
 
-test "design prints the plan and its risks" with scenarios {
+test "design prints both plans and their risks" with scenarios {
   with_tool(() => {
     expect run_command(usual) == printed(0, """
       A lot of 1,000 parts is good with 10 or fewer defective, and bad with 50 or more.
@@ -52,17 +52,43 @@ test "design prints the plan and its risks" with scenarios {
         Test 128 parts. Accept with 3 or fewer defective. Reject with 4 or more.
         Supplier's risk of a good lot being rejected: 2.90% (limit 5%)
         Buyer's risk of a bad lot being accepted: 9.68% (limit 10%)
+
+      Two-stage plan 58:0/3+77:3
+        Test 58 parts. Accept with 0 defective. Reject with 3 or more.
+        Otherwise test 77 more. Accept with 3 or fewer defective in all. Reject with 4 or more.
+        Average workload: 91.5 parts for a good lot, 87.9 for a bad one
+        Supplier's risk of a good lot being rejected: 3.97% (limit 5%)
+        Buyer's risk of a bad lot being accepted: 9.90% (limit 10%)
+
+      Recommended: 58:0/3+77:3
+      After testing, run: lotplan verdict 58:0/3+77:3 FOUND [FOUND-IN-SECOND]
       """)
   })
 }
 
 test "design says so when no plan is within the sample limit" with scenarios {
   with_tool(() => {
-    expect run_command("{usual} --max-sample 80") == printed(1, """
+    expect run_command("{usual} --max-sample 121") == printed(1, """
       A lot of 1,000 parts is good with 10 or fewer defective, and bad with 50 or more.
 
-      No plan meets both risk limits within 80 parts.
+      No one-stage or two-stage plan meets both risk limits within 121 parts.
       """)
+  })
+}
+
+test "design says which kind of plan it couldn't find" with scenarios {
+  with_tool(() => {
+    tight = run_command("{usual} --max-sample 122")
+    expect tight.exit_code == 0
+    expect tight.stdout.contains("No one-stage plan meets both risk limits within 122 parts.")
+    expect tight.stdout.contains("Recommended: 81:0/3+41:3\n")
+
+    easy = run_command("design --lot 9 --good 0 --bad 9 --supplier-risk 0 --buyer-risk 0")
+    expect easy.exit_code == 0
+    expect easy.stdout.contains("No two-stage plan meets both risk limits within 9 parts with less")
+    expect easy.stdout.ends_with(
+      "Recommended: 1:0\nAfter testing, run: lotplan verdict 1:0 FOUND\n"
+    )
   })
 }
 

@@ -1,33 +1,61 @@
 // The words and tables that the commands print.
+import ./chances { Lot }
 import ./fraction { Fraction }
 import ./notation
 import ./plan { Plan, Stage, Verdict }
+import ./search { Plans }
 import ./terms { Terms }
 
-// What `design` prints for the plan that it found, if any.
-pub fn design(terms: Terms, one_stage: Plan?) -> Text {
-  limit = parts(terms.sample_limit())
+// What `design` prints for the plans that it found.
+pub fn design(terms: Terms, plans: Plans) -> Text {
   heading = "A lot of {parts(terms.lot_size)} is good with {at_most(terms.good)} defective, "
     + "and bad with {at_least(terms.bad)}."
-  plan = one_stage else return "{heading}\n\nNo plan meets both risk limits within {limit}."
-  [heading, describe(terms, plan)].join("\n\n")
+  within = "meets both risk limits within {parts(terms.sample_limit())}"
+  best = plans.recommended() else return "{heading}\n\nNo one-stage or two-stage plan {within}."
+  single = plans.one_stage.map(plan => describe(terms, plan)) else "No one-stage plan {within}."
+  double = plans.two_stage.map(plan => describe(terms, plan))
+    else "No two-stage plan {within} with less work."
+  code = notation.write(best)
+  advice = "Recommended: {code}\nAfter testing, run: lotplan verdict {code} FOUND"
+    + if best.second is none { "" } else { " [FOUND-IN-SECOND]" }
+  [heading, single, double, advice].join("\n\n")
 }
 
 fn describe(terms: Terms, plan: Plan) -> Text {
-  places = chance_places(terms)
-  supplier_risk = percent(terms.supplier_risk(plan), places)
-  buyer_risk = percent(terms.buyer_risk(plan), places)
-  [
-    "One-stage plan {notation.write(plan)}",
-    "Test {parts(plan.first.size)}. {rule(plan.first)}",
-    "Supplier's risk of a good lot being rejected: {supplier_risk} (limit {terms.supplier_limit})",
-    "Buyer's risk of a bad lot being accepted: {buyer_risk} (limit {terms.buyer_limit})",
-  ].join("\n  ")
+  kind = if plan.second is none { "One-stage" } else { "Two-stage" }
+  var lines: List<Text> = [
+    "{kind} plan {notation.write(plan)}",
+    "Test {parts(plan.first.size)}. {rule(plan.first, plan.first.size, "defective")}",
+  ]
+
+  if plan.second is some(last) {
+    in_all = rule(last, plan.total_size(), "defective in all")
+    lines.push("Otherwise test {last.size.with_commas()} more. {in_all}")
+    good = workload(plan, terms.good_lot())
+    bad = workload(plan, terms.bad_lot())
+    lines.push("Average workload: {good} parts for a good lot, {bad} for a bad one")
+  }
+
+  supplier = percent(terms.supplier_risk(plan), chance_places(terms))
+  buyer = percent(terms.buyer_risk(plan), chance_places(terms))
+  lines.push(
+    "Supplier's risk of a good lot being rejected: {supplier} (limit {terms.supplier_limit})"
+  )
+  lines.push("Buyer's risk of a bad lot being accepted: {buyer} (limit {terms.buyer_limit})")
+  lines.join("\n  ")
 }
 
-fn rule(stage: Stage) -> Text {
-  "Accept with {at_most(stage.accept)} defective. Reject with {at_least(stage.reject)}."
+fn rule(stage: Stage, tested: Int, defective: Str) -> Text {
+  if stage.accept < 0 {
+    return "Don't accept yet. Reject with {at_least(stage.reject)} {defective}."
+  }
+
+  accept = "Accept with {at_most(stage.accept)} {defective}."
+  if stage.reject > tested { return "{accept} Don't reject yet." }
+  "{accept} Reject with {at_least(stage.reject)}."
 }
+
+fn workload(plan: Plan, lot: Lot) -> Text { chances.workload(plan, lot).to_fixed(1).with_commas() }
 
 // With more decimals than either limit has, rounding can't make a risk look over its limit.
 fn chance_places(terms: Terms) -> Size {

@@ -10,8 +10,21 @@ import ./fraction { Fraction }
 import ./plan { Plan, Stage }
 import ./terms { Terms }
 
+// The best plan of each kind. There's a two-stage one only if it needs less work than any other.
+pub data Plans { one_stage: Plan?, two_stage: Plan? }
+
+pub fn Plans.recommended(self) -> Plan? { @two_stage else @one_stage }
+
+pub fn best_plans(terms: Terms) -> Plans {
+  claim if result.one_stage is some(plan) { terms.allow(plan) and plan.second is none }
+  claim if result.two_stage is some(plan) { terms.allow(plan) and plan.second is not none }
+
+  single = one_stage(terms)
+  Plans { one_stage: single, two_stage: two_stage(terms, single) }
+}
+
 // The one-stage plan with the smallest sample, or none if no such plan meets the terms.
-pub fn one_stage(terms: Terms) -> Plan? {
+fn one_stage(terms: Terms) -> Plan? {
   claim if result is some(plan) { terms.allow(plan) and plan.second is none }
 
   nothing = Opening { size: 0, accept: -1, reject: 1 }
@@ -49,7 +62,7 @@ fn tie_break(plan: Plan) -> (Bool, Int, Int, Int, Int) {
 
 // The two-stage plan with the least work. Returns none if no such plan meets the terms with less
 // work than `single`, which has to be the result of `one_stage`.
-pub fn two_stage(terms: Terms, single: Plan?) -> Plan? {
+fn two_stage(terms: Terms, single: Plan?) -> Plan? {
   claim if result is some(plan) { terms.allow(plan) and plan.second is not none }
 
   // A first sample as large as the one-stage plan's can't save work. Nor is there any point in
