@@ -22,7 +22,11 @@ data Design {
   supplier_risk: RiskLimit,  // the tolerable chance of rejecting a good lot, such as 5% or 0.05
   buyer_risk: RiskLimit,     // the tolerable chance of accepting a bad lot
   max_sample: Size?,         // the most parts to test, in both samples together (default: the lot)
-} where good < bad, "--good has to be below --bad", bad <= lot, "--bad can't be above --lot"
+  at: List<Size>,            // also show the chances for a lot with this many defective parts
+}
+  where good < bad, "--good has to be below --bad",
+    bad <= lot, "--bad can't be above --lot",
+    at.all(count => count <= lot), "--at can't be above --lot"
 
 Command is cli.Cli
 
@@ -51,7 +55,7 @@ fn design(options: Design) -> u8 {
   }
 
   plans = search.best_plans(asked)
-  Console.print(report.design(asked, plans))
+  Console.print(report.design(asked, plans, options.at))
   if plans.recommended() is none { no_plan } else { 0 }
 }
 

@@ -43,9 +43,9 @@ test "impossible findings and plans get no verdict" with scenarios {
 
 const usual = "design --lot 1000 --good 10 --bad 50 --supplier-risk 5% --buyer-risk 0.1"
 
-test "design prints both plans and their risks" with scenarios {
+test "design prints both plans, their risks and their chances" with scenarios {
   with_tool(() => {
-    expect run_command(usual) == printed(0, """
+    expect run_command("{usual} --at 200 --at 5 --at 10") == printed(0, """
       A lot of 1,000 parts is good with 10 or fewer defective, and bad with 50 or more.
 
       One-stage plan 128:3
@@ -59,6 +59,19 @@ test "design prints both plans and their risks" with scenarios {
         Average workload: 91.5 parts for a good lot, 87.9 for a bad one
         Supplier's risk of a good lot being rejected: 3.97% (limit 5%)
         Buyer's risk of a bad lot being accepted: 9.90% (limit 10%)
+
+       Defective        One-stage   Average  Two-stage   Average
+      in the lot          accepts  workload    accepts  workload
+               0             100%     128.0       100%      58.0
+               5           99.88%     128.0     99.73%      77.8
+              10  good     97.10%     128.0     96.03%      91.5
+              20           75.31%     128.0     72.39%     103.9
+              30           45.12%     128.0     42.71%     103.3
+              40           22.37%     128.0     21.50%      96.5
+              50  bad       9.68%     128.0      9.90%      87.9
+              60            3.78%     128.0      4.39%      79.8
+              70            1.36%     128.0      1.95%      73.2
+             200           <0.01%     128.0     <0.01%      58.0
 
       Recommended: 58:0/3+77:3
       After testing, run: lotplan verdict 58:0/3+77:3 FOUND [FOUND-IN-SECOND]
@@ -108,6 +121,7 @@ test "design refuses terms that make no sense" with scenarios {
       == refused("--bad can't be above --lot (see --help)")
     expect run_command("design --lot 100 --good 1 --bad 5 --supplier-risk 5 --buyer-risk 10%")
       == refused("--supplier-risk must be a chance below 100%, such as 5% or 0.05 (see --help)")
+    expect run_command("{usual} --at 1001") == refused("--at can't be above --lot (see --help)")
     expect run_command("{usual} --lot 5") == refused("--lot was given twice (see --help)")
   })
 }

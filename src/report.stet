@@ -1,4 +1,5 @@
 // The words and tables that the commands print.
+import unicode
 import ./chances { Lot }
 import ./fraction { Fraction }
 import ./notation
@@ -6,8 +7,8 @@ import ./plan { Plan, Stage, Verdict }
 import ./search { Plans }
 import ./terms { Terms }
 
-// What `design` prints for the plans that it found.
-pub fn design(terms: Terms, plans: Plans) -> Text {
+// What `design` prints for the plans that it found. `extra_rows` are defect counts for its table.
+pub fn design(terms: Terms, plans: Plans, extra_rows: [Size]) -> Text {
   heading = "A lot of {parts(terms.lot_size)} is good with {at_most(terms.good)} defective, "
     + "and bad with {at_least(terms.bad)}."
   within = "meets both risk limits within {parts(terms.sample_limit())}"
@@ -18,13 +19,12 @@ pub fn design(terms: Terms, plans: Plans) -> Text {
   code = notation.write(best)
   advice = "Recommended: {code}\nAfter testing, run: lotplan verdict {code} FOUND"
     + if best.second is none { "" } else { " [FOUND-IN-SECOND]" }
-  [heading, single, double, advice].join("\n\n")
+  [heading, single, double, curve(terms, plans, extra_rows), advice].join("\n\n")
 }
 
 fn describe(terms: Terms, plan: Plan) -> Text {
-  kind = if plan.second is none { "One-stage" } else { "Two-stage" }
   var lines: List<Text> = [
-    "{kind} plan {notation.write(plan)}",
+    "{kind(plan)} plan {notation.write(plan)}",
     "Test {parts(plan.first.size)}. {rule(plan.first, plan.first.size, "defective")}",
   ]
 
@@ -45,6 +45,10 @@ fn describe(terms: Terms, plan: Plan) -> Text {
   lines.join("\n  ")
 }
 
+fn kind(plan: Plan) -> Text {
+  if plan.second is none { "One-stage" } else { "Two-stage" }
+}
+
 fn rule(stage: Stage, tested: Int, defective: Str) -> Text {
   if stage.accept < 0 {
     return "Don't accept yet. Reject with {at_least(stage.reject)} {defective}."
@@ -53,6 +57,56 @@ fn rule(stage: Stage, tested: Int, defective: Str) -> Text {
   accept = "Accept with {at_most(stage.accept)} {defective}."
   if stage.reject > tested { return "{accept} Don't reject yet." }
   "{accept} Reject with {at_least(stage.reject)}."
+}
+
+// A table of how each plan treats lots from flawless to worse than bad.
+fn curve(terms: Terms, plans: Plans, extra_rows: [Size]) -> Text {
+  offered = [plans.one_stage, plans.two_stage].filter_map(plan => plan)
+  var titles: List<Text> = ["Defective", ""], subtitles: List<Text> = ["in the lot", ""]
+  for plan in offered {
+    titles.extend([kind(plan), "Average"])
+    subtitles.extend(["accepts", "workload"])
+  }
+
+  var rows: List<List<Text>> = [titles, subtitles]
+  for defective in defect_counts(terms, extra_rows) {
+    lot = Lot { size: terms.lot_size, defective }
+    label = if defective == terms.good {
+      "good"
+    } else if defective == terms.bad {
+      "bad"
+    } else {
+      ""
+    }
+
+    var row: List<Text> = [defective.with_commas(), label]
+    for plan in offered {
+      row.extend([
+        percent(chances.acceptance(plan, lot), chance_places(terms)),
+        workload(plan, lot),
+      ])
+    }
+
+    rows.push(row)
+  }
+
+  unicode.format_table(rows, [:right, :left, :right, :right, :right, :right]).trim_end()
+}
+
+// Zero, and steps of a quarter of the gap between good and bad (or of one part, if that's more),
+// with two beyond each end.
+fn defect_counts(terms: Terms, extra_rows: [Size]) -> List<Size> {
+  gap = max(terms.bad - terms.good, 4)
+  var counts: List<Size> = [0, terms.bad]
+  for quarters in -2..=6 {
+    count = terms.good + gap * quarters / 4
+    if 0 <= count <= terms.lot_size { counts.push(count) }
+  }
+
+  counts.extend(extra_rows)
+  counts.sort()
+  counts.dedup()
+  counts
 }
 
 fn workload(plan: Plan, lot: Lot) -> Text { chances.workload(plan, lot).to_fixed(1).with_commas() }

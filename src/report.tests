@@ -1,3 +1,5 @@
+import ./risk { RiskLimit }
+
 test "a chance never rounds to impossible or to certain" {
   shown = [0, 1, 5, 12_345, 99_994, 99_995, 100_000].map(n => percent(Fraction.of(n, 100_000), 2))
   expect shown == ["0%", "<0.01%", "0.01%", "12.35%", "99.99%", ">99.99%", "100%"]
@@ -8,4 +10,14 @@ test "a first stage says so if it can't accept, or can't reject" {
     == "Don't accept yet. Reject with 1 or more defective."
   expect rule(Stage { size: 2, accept: 0, reject: 3 }, 2, "defective")
     == "Accept with 0 defective. Don't reject yet."
+}
+
+test "the table always has the good and the bad lot, and stays within the lot" {
+  lot_size = each(1..=12)
+  bad = each(1..=lot_size)
+  good = each(0..bad)
+  limit = RiskLimit.parse("5%") else panic("not a limit")
+  terms = Terms { lot_size, good, bad, supplier_limit: limit, buyer_limit: limit, max_sample: 1 }
+  counts = defect_counts(terms, [])
+  expect counts.has(good) and counts.has(bad) and counts.all(count => count <= lot_size)
 }
