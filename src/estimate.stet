@@ -47,6 +47,11 @@ pub fn Outlook.surely_too_lenient(self, asked: Ending) -> Bool {
   @accepts(max(@opening.size - @lot.sound(), 0), max(ending.total - @lot.sound(), 0), ending)
 }
 
+// Whether the first stage alone accepts too often. It doesn't judge a limit of zero.
+pub fn Outlook.surely_too_lenient_at_once(self) -> Bool {
+  @limit is some(limit) and is_surely_over(@found.at_most(@opening.accept), limit)
+}
+
 pub fn Outlook.surely_too_strict(self, ending: Ending) -> Bool {
   if @limit is some(limit) { return is_surely_over(@split(ending).rejected, limit) }
 

@@ -2,6 +2,8 @@
 //
 // All of it rests on one fact: a plan accepts more often if any of its accept or reject numbers
 // rises, and less often if it samples more parts. So ruling out one plan rules out many.
+//
+// A plan's *work* is its average workload for a good lot plus that for a bad one.
 import ./bisect { first_where }
 import ./chances
 import ./estimate { Ending, Opening, Outlook, margin }
@@ -28,15 +30,32 @@ fn one_stage(terms: Terms) -> Plan? {
   claim if result is some(plan) { terms.allow(plan) and plan.second is none }
 
   nothing = Opening { size: 0, accept: -1, reject: 1 }
-  complete(terms, nothing, Ending { total: 1, accept: 0 })
+  complete(terms, nothing, Ending { total: 1, accept: 0 }, terms.sample_limit())
 }
 
 // A family that hasn't been ruled out, and what its plans need at the least to meet the terms.
-data Lead { family: Family, ending: Ending, work: F64 }
+data Lead {
+  family: Family,
+  ending: Ending,
+  unsure: F64,  // the chance of a second sample for a good lot, plus that for a bad one
+}
 
-fn is_more_promising(a: Lead, b: Lead) -> Bool { a.work < b.work }
+fn Lead.work_with(self, total: Int) -> F64 {
+  first = @family.size.low
+  2.0 * F64(first) + @unsure * F64(total - first)
+}
 
-// A plan's `work` is its average workload for a good lot plus that for a bad one.
+fn Lead.least_work(self) -> F64 { @work_with(@ending.total) }
+
+// The most parts that its plans may test in all, if they aren't to need more than `max_work`.
+fn Lead.max_total(self, terms: Terms, max_work: F64) -> Size {
+  limit = terms.sample_limit()
+  too_many = first_where(@ending.total, limit, total => @work_with(total) > max_work)
+  (too_many else return limit) - 1
+}
+
+fn is_more_promising(a: Lead, b: Lead) -> Bool { a.least_work() < b.least_work() }
+
 data Best { plan: Plan, work: Fraction, rough_work: F64 }
 
 fn Best.new(terms: Terms, take plan: Plan) -> Best {
@@ -70,19 +89,17 @@ fn two_stage(terms: Terms, single: Plan?) -> Plan? {
   max_first = (single?.first.size else terms.sample_limit()) - 1
   everything = try Family.all(max_first, terms.bad)
   var best = single.map(plan => Best(terms, plan)), found: Plan? = none
-  var leads = Heap<Lead>()
-  leads.push(
-    Lead { family: everything, ending: Ending { total: 1, accept: 0 }, work: 0.0 },
-    is_more_promising,
-  )
+  start = Lead { family: everything, ending: Ending { total: 1, accept: 0 }, unsure: 0.0 }
+  var leads = Heap.of([start], is_more_promising)
 
+  // Branch and bound: keep splitting the most promising family, until none could match the best.
   while leads.pop(is_more_promising) is some(lead) {
     invariant if found is some(plan) { terms.allow(plan) and plan.second is not none }
 
     max_work = (best?.rough_work else F64.infinity()) * (1.0 + margin)
-    if lead.work > max_work { break }
+    if lead.least_work() > max_work { break }
     if lead.family.only_member() is some(opening) {
-      plan = complete(terms, opening, lead.ending) else continue
+      plan = complete(terms, opening, lead.ending, lead.max_total(terms, max_work)) else continue
       rival = Best(terms, plan)
       if best is some(holder) and not rival.beats(holder) { continue }
       (best, found) = (rival, plan)
@@ -99,33 +116,24 @@ fn two_stage(terms: Terms, single: Plan?) -> Plan? {
 
 // Returns none if no plan in the family can meet the terms with `max_work` or less.
 fn assess(terms: Terms, family: Family, from: Ending, max_work: F64) -> Lead? {
-  first = family.size.low
-  unsure = family.least_unsure(terms.good_lot()) + family.least_unsure(terms.bad_lot())
-  too_much =
-    first_where(first, terms.sample_limit(), total => least_work(first, unsure, total) > max_work)
-  max_total = (too_much else terms.sample_limit() + 1) - 1
-
   // A first stage that goes on with more defects than the last one accepts only wastes work.
   start = Ending {
-    total: max(from.total, first + 1),
+    total: max(from.total, family.size.low + 1),
     accept: max(from.accept, family.reject.low - 1),
   }
+
+  unsure = family.least_unsure(terms.good_lot()) + family.least_unsure(terms.bad_lot())
+  lead = Lead { family, ending: start, unsure }
 
   // Each side gets the extreme that suits it, so what fails here fails for every member.
   good = Outlook(terms.good_lot(), family.most_lenient(), terms.supplier_limit)
   bad = Outlook(terms.bad_lot(), family.strictest(), terms.buyer_limit)
-  ending = try least_ending(good, bad, start, max_total)
-  Lead { family, ending, work: least_work(first, unsure, ending.total) }
+  Lead { ..lead, ending: try least_ending(good, bad, start, lead.max_total(terms, max_work)) }
 }
 
-// `unsure` is the chance of a second sample for a good lot plus that for a bad one.
-fn least_work(first: Int, unsure: F64, total: Int) -> F64 {
-  2.0 * F64(first) + unsure * F64(total - first)
-}
-
-// The smallest plan that begins with `opening` and meets the terms. No ending with a lower total or
-// accept number than `from` may meet them.
-fn complete(terms: Terms, opening: Opening, from: Ending) -> Plan? {
+// The smallest plan that begins with `opening` and meets the terms with at most `max_total` parts.
+// No ending with a lower total or accept number than `from` may meet them.
+fn complete(terms: Terms, opening: Opening, from: Ending, max_total: Size) -> Plan? {
   claim if result is some(plan) {
     terms.allow(plan) and (plan.second is none) == (opening.size == 0)
   }
@@ -134,7 +142,7 @@ fn complete(terms: Terms, opening: Opening, from: Ending) -> Plan? {
   bad = Outlook(terms.bad_lot(), opening, terms.buyer_limit)
   var ending = from
   loop {
-    ending = try least_ending(good, bad, ending, terms.sample_limit())
+    ending = try least_ending(good, bad, ending, max_total)
     plan = assemble(opening, ending)
     match terms.objection(plan) else return plan {
       :too_lenient => ending.total += 1
@@ -147,6 +155,9 @@ fn complete(terms: Terms, opening: Opening, from: Ending) -> Plan? {
 // Raises an ending until the estimates no longer rule it out. Only a larger sample can help the
 // buyer, and only a higher accept number can help the supplier, so each step is forced.
 fn least_ending(good: Outlook, bad: Outlook, from: Ending, max_total: Size) -> Ending? {
+  // No second sample can make up for this, and in a huge lot it would take long to try them all.
+  if bad.surely_too_lenient_at_once() { return none }
+
   var ending = from
   loop {
     total = try first_where(max(ending.total, ending.accept + 1), max_total, total => {

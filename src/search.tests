@@ -73,6 +73,21 @@ test "a huge lot gets the textbook's binomial plan" {
   expect written(one_stage(terms)) == "132:3"
 }
 
+test "the largest lot needs no sample limit" {
+  lot = 1 << 56
+  plans = best_plans(terms_of(lot, lot / 100, lot / 20, "5%", "10%", lot))
+  expect written(plans.one_stage) == "132:3" and plans.two_stage is not none
+}
+
+// Here a first sample of one part accepts the bad lot exactly as often as allowed, so any second
+// sample is over the limit, though soon by less than a float can show.
+test "a first stage that uses up a whole limit leads to no plan, and the search gives up in time" {
+  million = 1_000_000
+  terms = terms_of(million, 500_000, 900_000, "10%", "10%", million)
+  opening = Opening { size: 1, accept: 0, reject: 2 }
+  expect complete(terms, opening, Ending { total: 2, accept: 1 }, 200) is none
+}
+
 // These plans came from a separate brute-force search.
 test "two stages can meet the terms where one stage can't" {
   expect one_stage(terms_of(1000, 10, 50, "5%", "10%", 127)) is none
