@@ -40,9 +40,31 @@ pub spec fn unsure_orders(plan: Plan, lot: Lot) -> Int {
 // The chance that the plan accepts the lot.
 pub fn acceptance(plan: Plan, lot: Lot) -> Fraction {
   require plan.total_size() <= lot.size
-  claim result.top.value() == accepting_orders(plan, lot)
-  claim result.bottom.value() == orders(lot.size, plan.total_size())
+  claim result.equals(accepting_orders(plan, lot), orders(lot.size, plan.total_size()))
   claim 0 <= result.top.value() <= result.bottom.value()
+
+  proof accepting_is_a_share(plan, lot, plan.first.size + 1)
+  proof draws.every_order_counts(lot.defective, lot.sound(), plan.first.size)
+  proof draws.orders_split(lot.size, plan.first.size, plan.second_size())
+
+  // The counts have a factor for each sampled part, or for each defect, so take the shorter way.
+  if plan.total_size() <= lot.defective {
+    Fraction(count_accepting_orders(plan, lot), draws.count(lot.size, plan.total_size()))
+  } else {
+    placements = count_accepting_placements(plan, lot)
+    proof same_share(
+      placements.value(),
+      orders(lot.size, lot.defective),
+      accepting_orders(plan, lot),
+      orders(lot.size, plan.total_size()),
+    )
+    Fraction(placements, draws.count(lot.size, lot.defective))
+  }
+}
+
+fn count_accepting_orders(plan: Plan, lot: Lot) -> Integer {
+  require plan.total_size() <= lot.size
+  claim result.value() == accepting_orders(plan, lot)
 
   first = plan.first
   var accepting = first_below(plan, lot, first.accept + 1)
@@ -62,24 +84,64 @@ pub fn acceptance(plan: Plan, lot: Lot) -> Fraction {
   }
 
   proof rejected_at_once(plan, lot, first.size + 1)
-  proof accepting_is_a_share(plan, lot, first.size + 1)
-  proof draws.every_order_counts(lot.defective, lot.sound(), first.size)
-  proof draws.orders_split(lot.size, first.size, plan.second_size())
-  Fraction(accepting, draws.count(lot.size, plan.total_size()))
+  accepting
+}
+
+// Fixes which parts are sampled, and has the defects "draw" the parts that they fall on.
+fn count_accepting_placements(plan: Plan, lot: Lot) -> Integer {
+  require plan.total_size() <= lot.size
+  spec all_orders = orders(lot.size, plan.total_size())
+  spec all_placements = orders(lot.size, lot.defective)
+  claim result.value() * all_orders == accepting_orders(plan, lot) * all_placements
+
+  first = plan.first
+  unsampled = lot.size - plan.total_size()
+  var accepting =
+    draws.count_below(first.size, lot.size - first.size, lot.defective, first.accept + 1)
+  proof placed_at_once(plan, lot)
+
+  if plan.second is some(last) {
+    for found in first.accept + 1..first.reject {
+      invariant accepting.value() * all_orders == accepting_below(plan, lot, found) * all_placements
+
+      if found > lot.defective {
+        proof accepted_later(plan, lot, found)
+        proof draws.no_part_is_drawn_twice(lot.defective, lot.sound(), first.size, found)
+        continue
+      }
+
+      openings = draws.count_fillings(first.size, lot.defective, found)
+      endings = draws.count_below(last.size, unsampled, lot.defective - found, last.reject - found)
+      accepting = accepting.add(openings.mul(endings))
+      proof placed_later(plan, lot, found, openings.value(), endings.value())
+    }
+  }
+
+  proof rejected_at_once(plan, lot, first.size + 1)
+  accepting
 }
 
 // The average number of parts tested. A sample that's begun is always finished.
 pub fn workload(plan: Plan, lot: Lot) -> Fraction {
   require plan.total_size() <= lot.size
-  claim result.bottom.value() == orders(lot.size, plan.first.size)
-  claim result.top.value()
-    == plan.first.size * result.bottom.value() + plan.second_size() * unsure_orders(plan, lot)
+  spec openings = orders(lot.size, plan.first.size)
+  claim result.equals(
+    plan.first.size * openings + plan.second_size() * unsure_orders(plan, lot),
+    openings,
+  )
 
+  // The sample's size and the number of defects can trade places, so draw the smaller.
   first = plan.first
-  openings = draws.count(lot.size, first.size)
-  unsure = first_below(plan, lot, first.reject).sub(first_below(plan, lot, first.accept + 1))
+  drawn = min(first.size, lot.defective)
+  marked = max(first.size, lot.defective)
+  all = draws.count(lot.size, drawn)
+  unsure = draws.count_below(marked, lot.size - marked, drawn, first.reject)
+    .sub(draws.count_below(marked, lot.size - marked, drawn, first.accept + 1))
   proof sum_between(lot, first.size, first.accept + 1, first.reject)
-  Fraction(openings.mul_int(first.size).add(unsure.mul_int(plan.second_size())), openings)
+  proof draws.below_swaps(lot.size, lot.defective, first.size, first.reject)
+  proof draws.below_swaps(lot.size, lot.defective, first.size, first.accept + 1)
+  prove unsure.value() * openings == unsure_orders(plan, lot) * all.value()
+  Fraction(all.mul_int(first.size).add(unsure.mul_int(plan.second_size())), all)
 }
 
 // Counts the first samples that have fewer than `limit` defective parts.

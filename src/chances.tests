@@ -30,3 +30,16 @@ test "testing the whole lot leaves nothing to chance" {
   expect acceptance(plan, Lot { size: 1000, defective: 7 }).complement().top.is_zero()
   expect acceptance(plan, Lot { size: 1000, defective: 8 }).top.is_zero()
 }
+
+test "a huge sample is quick to judge if the lot has few defects" {
+  plan = Plan {
+    first: Stage { size: 100_000_000, accept: 0, reject: 2 },
+    second: Stage.final(800_000_000, 1),
+  }
+
+  // Two defects are accepted if both miss the first sample, or one hits it and one stays unsampled.
+  accepted = 900_000_000 * 899_999_999 + 2 * 100_000_000 * 100_000_000
+  lot = Lot { size: 1_000_000_000, defective: 2 }
+  expect acceptance(plan, lot).compare(Fraction.of(accepted, 1_000_000_000 * 999_999_999)) == 0
+  expect workload(plan, Lot { ..lot, defective: 1 }).compare(Fraction.of(180_000_000, 1)) == 0
+}

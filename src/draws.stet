@@ -75,7 +75,21 @@ pub fn count_below(defective: Int, sound: Int, draws: Size, limit: Int) -> Integ
   sum.mul(count(sound, draws - most))
 }
 
-// A term counts the ways to fill `found` of the draws with defective parts.
+// Counts the ways to fill `found` of the draws with defective parts, leaving the others open.
+pub fn count_fillings(defective: Int, draws: Size, found: Size) -> Integer {
+  claim result.value() == choose(draws, found) * orders(defective, found)
+
+  var term = Integer.from_int(1)
+  for filled in 0..found {
+    invariant term.value() == choose(draws, filled) * orders(defective, filled)
+
+    term = next_term(term, defective, draws, filled)
+  }
+
+  term
+}
+
+// From the fillings of `found` draws, works out those of one more.
 fn next_term(term: Integer, defective: Int, draws: Size, found: Size) -> Integer {
   proved require term.value() == choose(draws, found) * orders(defective, found)
   claim result.value() == choose(draws, found + 1) * orders(defective, found + 1)

@@ -10,8 +10,8 @@ pub data Opening { size: Size, accept: Int, reject: Int } where accept < reject
 // The last stage, counting the parts and the defects of both samples.
 pub data Ending { total: Size, accept: Size }
 
-// An estimate's relative error is at most about 1e-15 for each term of its sums. This covers a
-// hundred million terms, and so any sample that's small enough to check exactly.
+// An estimate's relative error is at most about 1e-15 for each term of its sums, and those have
+// no more terms than the sample has parts. So this covers a hundred million parts at the least.
 pub const margin = 1e-7
 
 // Not far below this, floats start to lose digits.

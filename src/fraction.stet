@@ -15,6 +15,11 @@ pub fn Fraction.of(top: Int, bottom: Int) -> Fraction {
   Fraction(Integer.from_int(top), Integer.from_int(bottom))
 }
 
+// Whether this fraction has the value `top / bottom`.
+pub spec fn Fraction.equals(self, top: Int, bottom: Int) -> Bool {
+  bottom > 0 and @top.value() * bottom == top * @bottom.value()
+}
+
 // Returns -1, 0 or 1, as this fraction is less than, equal to or greater than the other.
 pub fn Fraction.compare(self, other: Fraction) -> Int {
   spec left = @top.value() * other.bottom.value()

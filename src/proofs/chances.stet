@@ -118,3 +118,59 @@ proof fn sum_between(lot: Lot, size: Int, low: Int, high: Int) {
 
   if low < high { sum_between(lot, size, low, high - 1) }
 }
+
+proof fn placed_at_once(plan: Plan, lot: Lot) {
+  spec size = plan.first.size
+  spec limit = plan.first.accept + 1
+  claim orders_below(size, lot.size - size, lot.defective, limit)
+      * orders(lot.size, plan.total_size())
+    == accepting_below(plan, lot, limit) * orders(lot.size, lot.defective)
+
+  accepted_at_once(plan, lot, limit)
+  draws.below_swaps(lot.size, lot.defective, size, limit)
+  draws.orders_split(lot.size, size, plan.second_size())
+  big.multiply_both_sides(
+    orders(lot.size - size, plan.second_size()),
+    orders_below(lot.defective, lot.sound(), size, limit) * orders(lot.size, lot.defective),
+    orders_below(size, lot.size - size, lot.defective, limit) * orders(lot.size, size),
+  )
+}
+
+proof fn placed_later(plan: Plan, lot: Lot, found: Int, openings: Int, endings: Int) {
+  spec size = plan.first.size
+  spec more = plan.second_size()
+  spec left = lot.defective - found
+  spec limit = second_limit(plan, found)
+
+  require 0 <= found <= lot.defective
+  require openings == draws.choose(lot.defective, found) * orders(size, found)
+  require endings == orders_below(more, lot.size - size - more, left, limit)
+
+  claim openings * endings * orders(lot.size, plan.total_size())
+    == (accepting_below(plan, lot, found + 1) - accepting_below(plan, lot, found))
+      * orders(lot.size, lot.defective)
+
+  rest = lot.size - size
+  later = orders_below(left, rest - left, more, limit)
+  accepted_later(plan, lot, found)
+  draws.finding_swaps(lot.size, lot.defective, size, found)
+  draws.finding_by_formula(size, rest, lot.defective, found)
+  draws.below_swaps(rest, left, more, limit)
+  draws.orders_split(lot.size, size, more)
+  big.multiply_both_sides(
+    later,
+    orders_finding(lot.defective, lot.sound(), size, found) * orders(lot.size, lot.defective),
+    openings * orders(rest, left) * orders(lot.size, size),
+  )
+  big.multiply_both_sides(
+    openings * orders(lot.size, size),
+    later * orders(rest, left),
+    endings * orders(rest, more),
+  )
+}
+
+// A fraction that equals one between 0 and 1 is between them too.
+proof fn same_share(top: Int, bottom: Int, part: Int, whole: Int) {
+  require bottom > 0, whole > 0, 0 <= part <= whole, top * whole == part * bottom
+  claim 0 <= top <= bottom
+}

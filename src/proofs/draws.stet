@@ -1,7 +1,7 @@
 part of draws
 
 // The binomial coefficient, by Pascal's triangle.
-spec fn choose(n: Int, k: Int) -> Int {
+pub spec fn choose(n: Int, k: Int) -> Int {
   decreases n
   claim if k < 0 or k > max(n, 0) { result == 0 }
   claim if k == 0 { result == 1 }
@@ -39,7 +39,7 @@ proof fn last_draw(parts: Int, draws: Int) {
   orders_split(parts, draws, 1)
 }
 
-proof fn finding_by_formula(defective: Int, sound: Int, draws: Int, found: Int) {
+pub proof fn finding_by_formula(defective: Int, sound: Int, draws: Int, found: Int) {
   require draws >= 0
   decreases draws
   claim orders_finding(defective, sound, draws, found)
@@ -144,4 +144,64 @@ pub proof fn below_grows(defective: Int, sound: Int, draws: Int, low: Int, high:
   claim orders_below(defective, sound, draws, low) <= orders_below(defective, sound, draws, high)
 
   if low < high { below_grows(defective, sound, draws, low, high - 1) }
+}
+
+pub proof fn cancel(factor: Int, a: Int, b: Int) {
+  require factor > 0, factor * a == factor * b
+  claim a == b
+}
+
+proof fn fillings_swap(defective: Int, draws: Int, found: Int) {
+  require defective >= 0, draws >= 0, found >= 0
+  decreases found
+  claim choose(draws, found) * orders(defective, found)
+    == choose(defective, found) * orders(draws, found)
+
+  if found > 0 {
+    fillings_swap(defective, draws, found - 1)
+    term_step(defective, draws, found - 1)
+    term_step(draws, defective, found - 1)
+    big.multiply_both_sides(
+      (draws - found + 1) * (defective - found + 1),
+      choose(draws, found - 1) * orders(defective, found - 1),
+      choose(defective, found - 1) * orders(draws, found - 1),
+    )
+    cancel(
+      found,
+      choose(draws, found) * orders(defective, found),
+      choose(defective, found) * orders(draws, found),
+    )
+  }
+}
+
+// The chance of a count stays the same if the sample's size and the number of defects trade places.
+pub proof fn finding_swaps(parts: Int, defective: Int, draws: Int, found: Int) {
+  require defective >= 0, draws >= 0, found >= 0
+  claim orders_finding(defective, parts - defective, draws, found) * orders(parts, defective)
+    == orders_finding(draws, parts - draws, defective, found) * orders(parts, draws)
+
+  finding_by_formula(defective, parts - defective, draws, found)
+  finding_by_formula(draws, parts - draws, defective, found)
+  fillings_swap(defective, draws, found)
+  if found <= defective and found <= draws {
+    orders_split(parts, defective, draws - found)
+    orders_split(parts, draws, defective - found)
+    big.multiply_both_sides(
+      choose(draws, found) * orders(defective, found),
+      orders(parts, defective) * orders(parts - defective, draws - found),
+      orders(parts, draws) * orders(parts - draws, defective - found),
+    )
+  }
+}
+
+pub proof fn below_swaps(parts: Int, defective: Int, draws: Int, limit: Int) {
+  require defective >= 0, draws >= 0
+  decreases limit
+  claim orders_below(defective, parts - defective, draws, limit) * orders(parts, defective)
+    == orders_below(draws, parts - draws, defective, limit) * orders(parts, draws)
+
+  if limit > 0 {
+    below_swaps(parts, defective, draws, limit - 1)
+    finding_swaps(parts, defective, draws, limit - 1)
+  }
 }
