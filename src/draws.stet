@@ -61,7 +61,10 @@ pub fn count_below(defective: Int, sound: Int, draws: Size, limit: Int) -> Integ
   var sum = Integer.from_int(1), term = Integer.from_int(1)
   proof finding_by_formula(defective, sound, draws, 0)
   for found in 0..most {
+    // `term` counts the fillings of `found` draws.
     invariant term.value() == choose(draws, found) * orders(defective, found)
+
+    // `sum` is the answer so far, without the factors that are left until the end.
     invariant sum.value() * orders(sound, draws - found)
       == orders_below(defective, sound, draws, found + 1)
 
@@ -80,11 +83,7 @@ pub fn count_fillings(defective: Int, draws: Size, found: Size) -> Integer {
   claim result.value() == choose(draws, found) * orders(defective, found)
 
   var term = Integer.from_int(1)
-  for filled in 0..found {
-    invariant term.value() == choose(draws, filled) * orders(defective, filled)
-
-    term = next_term(term, defective, draws, filled)
-  }
+  for filled in 0..found { term = next_term(term, defective, draws, filled) }
 
   term
 }

@@ -129,11 +129,6 @@ proof fn placed_at_once(plan: Plan, lot: Lot) {
   accepted_at_once(plan, lot, limit)
   draws.below_swaps(lot.size, lot.defective, size, limit)
   draws.orders_split(lot.size, size, plan.second_size())
-  big.multiply_both_sides(
-    orders(lot.size - size, plan.second_size()),
-    orders_below(lot.defective, lot.sound(), size, limit) * orders(lot.size, lot.defective),
-    orders_below(size, lot.size - size, lot.defective, limit) * orders(lot.size, size),
-  )
 }
 
 proof fn placed_later(plan: Plan, lot: Lot, found: Int, openings: Int, endings: Int) {
@@ -151,22 +146,11 @@ proof fn placed_later(plan: Plan, lot: Lot, found: Int, openings: Int, endings: 
       * orders(lot.size, lot.defective)
 
   rest = lot.size - size
-  later = orders_below(left, rest - left, more, limit)
   accepted_later(plan, lot, found)
   draws.finding_swaps(lot.size, lot.defective, size, found)
   draws.finding_by_formula(size, rest, lot.defective, found)
   draws.below_swaps(rest, left, more, limit)
   draws.orders_split(lot.size, size, more)
-  big.multiply_both_sides(
-    later,
-    orders_finding(lot.defective, lot.sound(), size, found) * orders(lot.size, lot.defective),
-    openings * orders(rest, left) * orders(lot.size, size),
-  )
-  big.multiply_both_sides(
-    openings * orders(lot.size, size),
-    later * orders(rest, left),
-    endings * orders(rest, more),
-  )
 }
 
 // A fraction that equals one between 0 and 1 is between them too.

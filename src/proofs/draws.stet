@@ -35,8 +35,6 @@ pub proof fn orders_split(parts: Int, first: Int, second: Int) {
 proof fn last_draw(parts: Int, draws: Int) {
   require draws >= 0
   claim orders(parts, draws + 1) == orders(parts, draws) * (parts - draws)
-
-  orders_split(parts, draws, 1)
 }
 
 pub proof fn finding_by_formula(defective: Int, sound: Int, draws: Int, found: Int) {
@@ -48,16 +46,6 @@ pub proof fn finding_by_formula(defective: Int, sound: Int, draws: Int, found: I
   if draws > 0 and 0 <= found <= draws {
     finding_by_formula(defective - 1, sound, draws - 1, found - 1)
     finding_by_formula(defective, sound - 1, draws - 1, found)
-    prove defective * orders_finding(defective - 1, sound, draws - 1, found - 1)
-        == choose(draws - 1, found - 1) * orders(defective, found)
-          * orders(sound, draws - found) by {
-      cases found == 0
-    }
-
-    prove sound * orders_finding(defective, sound - 1, draws - 1, found)
-        == choose(draws - 1, found) * orders(defective, found) * orders(sound, draws - found) by {
-      cases found == draws
-    }
   }
 }
 
@@ -67,12 +55,6 @@ proof fn term_step(defective: Int, draws: Int, found: Int) {
     == choose(draws, found + 1) * orders(defective, found + 1) * (found + 1)
 
   choose_step(draws, found)
-  last_draw(defective, found)
-  big.multiply_both_sides(
-    orders(defective, found + 1),
-    choose(draws, found + 1) * (found + 1),
-    choose(draws, found) * (draws - found),
-  )
 }
 
 proof fn exact_quotient(factor: Int, divisor: Int, quotient: Int, remainder: Int) {
@@ -146,11 +128,6 @@ pub proof fn below_grows(defective: Int, sound: Int, draws: Int, low: Int, high:
   if low < high { below_grows(defective, sound, draws, low, high - 1) }
 }
 
-pub proof fn cancel(factor: Int, a: Int, b: Int) {
-  require factor > 0, factor * a == factor * b
-  claim a == b
-}
-
 proof fn fillings_swap(defective: Int, draws: Int, found: Int) {
   require defective >= 0, draws >= 0, found >= 0
   decreases found
@@ -161,16 +138,6 @@ proof fn fillings_swap(defective: Int, draws: Int, found: Int) {
     fillings_swap(defective, draws, found - 1)
     term_step(defective, draws, found - 1)
     term_step(draws, defective, found - 1)
-    big.multiply_both_sides(
-      (draws - found + 1) * (defective - found + 1),
-      choose(draws, found - 1) * orders(defective, found - 1),
-      choose(defective, found - 1) * orders(draws, found - 1),
-    )
-    cancel(
-      found,
-      choose(draws, found) * orders(defective, found),
-      choose(defective, found) * orders(draws, found),
-    )
   }
 }
 
@@ -181,16 +148,10 @@ pub proof fn finding_swaps(parts: Int, defective: Int, draws: Int, found: Int) {
     == orders_finding(draws, parts - draws, defective, found) * orders(parts, draws)
 
   finding_by_formula(defective, parts - defective, draws, found)
-  finding_by_formula(draws, parts - draws, defective, found)
   fillings_swap(defective, draws, found)
   if found <= defective and found <= draws {
     orders_split(parts, defective, draws - found)
     orders_split(parts, draws, defective - found)
-    big.multiply_both_sides(
-      choose(draws, found) * orders(defective, found),
-      orders(parts, defective) * orders(parts - defective, draws - found),
-      orders(parts, draws) * orders(parts - draws, defective - found),
-    )
   }
 }
 
