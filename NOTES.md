@@ -18,3 +18,19 @@
 5. Whatever I find, I get exactly one of accept, reject or sample again, and never a third sample.
 6. Finding more defective parts never gets a lot a better verdict.
 7. No plan that meets my limits needs less work than the recommended one.
+
+## Other rules
+- A sample that's begun is finished, so the workload counts whole samples.
+- A two-stage plan is shown only if it needs strictly less work than every one-stage plan.
+- Between plans with equal work, the smaller total wins, then the smaller first sample, and then the
+  lower accept and reject numbers.
+- A sample limit above the lot's size means the whole lot. With a limit of 0 there's no plan.
+- A count may be at most 2^56, and a risk may have at most 5,000 digits.
+- Chances are rounded to the nearest, with two decimals, or one more than the longer limit has. Only
+  the impossible shows as 0%, and only the certain as 100%.
+- The table has a flawless lot, and steps of a quarter of the gap between good and bad (at least one
+  part), from two steps below good to six above it.
+- `verdict` refuses a second count if the first sample has already settled the lot.
+- `verdict` refuses a plan that could never reject, or whose first stage decides everything, or
+  goes on with more defects than its second stage accepts.
+- An option other than `--at` can't be given twice.
