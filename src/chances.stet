@@ -8,7 +8,11 @@ import ./plan { Plan }
 
 pub data Lot { size: Size, defective: Size } where defective <= size
 
-pub fn Lot.sound(self) -> Size { @size - @defective }
+pub fn Lot.sound(self) -> Size {
+  claim result + @defective == @size
+
+  @size - @defective
+}
 
 // The orders of both samples that end in acceptance. A second sample is counted even where it
 // wouldn't be drawn, so that all of the orders are equally likely.

@@ -39,10 +39,18 @@ pub fn is_plan(first: Stage, second: Stage?) -> Bool {
     and last.accept < first.size + last.size
 }
 
-pub fn Plan.second_size(self) -> Size { @second?.size else 0 }
+pub fn Plan.second_size(self) -> Size {
+  claim if @second is some(last) { result == last.size } else { result == 0 }
+
+  @second?.size else 0
+}
 
 // The most parts that the plan can ask for.
-pub fn Plan.total_size(self) -> Int { @first.size + @second_size() }
+pub fn Plan.total_size(self) -> Int {
+  claim result - @first.size == if @second is some(last) { last.size } else { 0 }
+
+  @first.size + @second_size()
+}
 
 // Whether the lot is accepted in the end, if the samples hold these numbers of defective parts.
 pub spec fn Plan.accepts(self, in_first: Int, in_second: Int) -> Bool {
