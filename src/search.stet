@@ -89,7 +89,9 @@ fn two_stage(terms: Terms, single: Plan?) -> Plan? {
   max_first = (single?.first.size else terms.sample_limit()) - 1
   everything = try Family.all(max_first, terms.bad)
   var best = single.map(plan => Best(terms, plan)), found: Plan? = none
-  start = Lead { family: everything, ending: Ending { total: 1, accept: 0 }, unsure: 0.0 }
+
+  // Each of the two samples has at least one part.
+  start = Lead { family: everything, ending: Ending { total: 2, accept: 0 }, unsure: 0.0 }
   var leads = Heap.of([start], is_more_promising)
 
   // Branch and bound: keep splitting the most promising family, until none could match the best.

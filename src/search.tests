@@ -67,6 +67,12 @@ test "a difference that no float can show changes the plan" {
   expect written(one_stage(terms_of(20, 1, 18, "5%", "9.99999999999999999999%", 20))) == "3:1"
 }
 
+// The only first stage has one part, and no float shows that it accepts too often by itself.
+test "a second sample is never empty" {
+  plans = best_plans(terms_of(2, 0, 1, "5%", "49.999999%", 2))
+  expect written(plans.one_stage) == "2:0" and written(plans.two_stage) == "1:-/1+1:0"
+}
+
 test "a huge lot gets the textbook's binomial plan" {
   million = 1_000_000
   terms = terms_of(100 * million, million, 5 * million, "5%", "10%", 1000)
