@@ -67,6 +67,8 @@ can't accept.
   without putting any back, with the second sample coming from what the first one left.
 - The test of a plan against your limits is exact. It passes just those plans that fit the sample
   limit and the lot, and whose risks at the good and bad counts are at most their limits.
+- No plan accepts a worse lot more often than a better one. So the limits hold for every lot with
+  the good count or fewer, and for every lot with the bad count or more.
 - The search returns no plan that hasn't passed that test, which is run on every call. Floats only
   ever rule plans out.
 - Every possible finding gets exactly one of accept, reject or sample again, by the same rule that
@@ -78,6 +80,4 @@ can't accept.
   needs less work than the recommended one. It's compared with trying every plan, on every
   arrangement of lots of up to 8 parts, and on larger lots with samples of up to 10.
 - That the floats which rule plans out are well inside their safety margin.
-- That a worse lot is never accepted more often, so the limits also cover lots that are better than
-  good or worse than bad.
 - Reading the command line, risks and plans, and all that's printed, including its rounding.

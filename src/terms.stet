@@ -4,11 +4,12 @@ import ./draws { orders }
 import ./fraction { Fraction }
 import ./plan { Plan }
 import ./risk { RiskLimit }
+import ./rule
 
 pub data Terms {
   lot_size: Size,
-  good: Size,                 // A lot with this many defective parts should be accepted.
-  bad: Size,                  // A lot with this many should be rejected.
+  good: Size,                 // A lot with this many defective parts or fewer is good.
+  bad: Size,                  // A lot with this many or more is bad.
   supplier_limit: RiskLimit,  // for the chance of rejecting a good lot
   buyer_limit: RiskLimit,     // for the chance of accepting a bad lot
   max_sample: Size,           // for both samples together
@@ -35,6 +36,19 @@ pub spec fn Terms.allow(self, plan: Plan) -> Bool {
 
 pub spec fn is_within(misjudged: Int, all: Int, limit: RiskLimit) -> Bool {
   misjudged * limit.chance.bottom.value() <= limit.chance.top.value() * all
+}
+
+// The limits hold for every good lot and every bad one, and not just at the two counts.
+pub proof fn limits_cover_every_lot(terms: Terms, plan: Plan, lot: Lot) {
+  require terms.allow(plan), lot.size == terms.lot_size
+
+  spec all = orders(lot.size, plan.total_size())
+  spec accepted = accepting_orders(plan, lot)
+  claim if lot.defective <= terms.good { is_within(all - accepted, all, terms.supplier_limit) }
+  claim if lot.defective >= terms.bad { is_within(accepted, all, terms.buyer_limit) }
+
+  if lot.defective <= terms.good { rule.worse_lot_is_accepted_less(plan, lot, terms.good_lot()) }
+  if lot.defective >= terms.bad { rule.worse_lot_is_accepted_less(plan, terms.bad_lot(), lot) }
 }
 
 pub fn Terms.supplier_risk(self, plan: Plan) -> Fraction {

@@ -1,12 +1,12 @@
 part of chances
 
 // The accepting orders whose first sample has fewer than `limit` defective parts.
-spec fn accepting_below(plan: Plan, lot: Lot, limit: Int) -> Int {
+pub spec fn accepting_below(plan: Plan, lot: Lot, limit: Int) -> Int {
   range_list(0, limit).sum(in_first => accepting_with(plan, lot, in_first))
 }
 
 // A second sample leads to acceptance if it has fewer defective parts than this.
-spec fn second_limit(plan: Plan, in_first: Int) -> Int {
+pub spec fn second_limit(plan: Plan, in_first: Int) -> Int {
   if in_first <= plan.first.accept { return plan.second_size() + 1 }
   if in_first < plan.first.reject and plan.second is some(last) {
     last.reject - in_first
@@ -29,7 +29,7 @@ proof fn sum_of_endings(plan: Plan, defective: Int, sound: Int, in_first: Int, e
   if end > 0 { sum_of_endings(plan, defective, sound, in_first, end - 1) }
 }
 
-proof fn accepted_later(plan: Plan, lot: Lot, in_first: Int) {
+pub proof fn accepted_later(plan: Plan, lot: Lot, in_first: Int) {
   require in_first >= 0
 
   spec defective_left = lot.defective - in_first
@@ -52,7 +52,7 @@ proof fn accepted_later(plan: Plan, lot: Lot, in_first: Int) {
   )
 }
 
-proof fn accepted_at_once(plan: Plan, lot: Lot, limit: Int) {
+pub proof fn accepted_at_once(plan: Plan, lot: Lot, limit: Int) {
   require 0 <= limit <= plan.first.accept + 1
   decreases limit
   claim accepting_below(plan, lot, limit)
@@ -71,7 +71,7 @@ proof fn accepted_at_once(plan: Plan, lot: Lot, limit: Int) {
   }
 }
 
-proof fn rejected_at_once(plan: Plan, lot: Lot, limit: Int) {
+pub proof fn rejected_at_once(plan: Plan, lot: Lot, limit: Int) {
   require limit >= plan.first.reject
   decreases limit
   claim accepting_below(plan, lot, limit) == accepting_below(plan, lot, plan.first.reject)

@@ -82,7 +82,7 @@ pub proof fn below_levels_off(defective: Int, sound: Int, draws: Int, limit: Int
   if limit > draws + 1 { below_levels_off(defective, sound, draws, limit - 1) }
 }
 
-proof fn below_by_first_draw(defective: Int, sound: Int, draws: Int, limit: Int) {
+pub proof fn below_by_first_draw(defective: Int, sound: Int, draws: Int, limit: Int) {
   require draws > 0
   decreases limit
   claim orders_below(defective, sound, draws, limit)

@@ -1,0 +1,139 @@
+part of rule
+
+proof fn one_more_defect(rule: Rule, defective: Int, sound: Int) {
+  require defective >= 0, sound >= 0
+  decreases defective + sound
+  claim rule.accepted(defective + 1, sound) <= rule.accepted(defective, sound + 1)
+
+  // The two lots differ in one part. If that comes first, it leaves a stricter rule for the rest.
+  stricter_accepts_less(rule.after_defective(), rule.after_sound(), defective, sound)
+  if defective > 0 {
+    one_more_defect(rule.after_defective(), defective - 1, sound)
+  }
+
+  if sound > 0 { one_more_defect(rule.after_sound(), defective, sound - 1) }
+}
+
+proof fn more_defects(rule: Rule, size: Int, few: Int, many: Int) {
+  require 0 <= few <= many <= size
+  decreases many - few
+  claim rule.accepted(many, size - many) <= rule.accepted(few, size - few)
+
+  if few < many {
+    more_defects(rule, size, few, many - 1)
+    one_more_defect(rule, many - 1, size - many)
+  }
+}
+
+// The rule for the rest of the lot, if the first sample has `found` defective parts.
+spec fn Rule.after_first(self, found: Int) -> Rule {
+  Rule {
+    first: 0,
+    accept: @accept - found,
+    reject: @reject - found,
+    total: @total - @first,
+    last_accept: @last_accept - found,
+  }
+}
+
+// The accepted orders whose first sample has fewer than `limit` defective parts.
+spec fn Rule.accepted_below(self, defective: Int, sound: Int, limit: Int) -> Int {
+  decreases limit
+
+  if limit <= 0 { return 0 }
+  found = limit - 1
+  @accepted_below(defective, sound, found)
+    + orders_finding(defective, sound, @first, found) * @after_first(found)
+      .accepted(defective - found, sound - (@first - found))
+}
+
+proof fn below_by_first_part(rule: Rule, defective: Int, sound: Int, limit: Int) {
+  require 0 < rule.first <= rule.total
+  decreases limit
+  claim rule.accepted_below(defective, sound, limit)
+    == defective * rule.after_defective().accepted_below(defective - 1, sound, limit - 1)
+      + sound * rule.after_sound().accepted_below(defective, sound - 1, limit)
+
+  if limit > 0 {
+    below_by_first_part(rule, defective, sound, limit - 1)
+    prove rule.after_defective().after_first(limit - 2) == rule.after_first(limit - 1)
+    prove rule.after_sound().after_first(limit - 1) == rule.after_first(limit - 1)
+  }
+}
+
+proof fn first_stage(rule: Rule, defective: Int, sound: Int) {
+  require 0 <= rule.first <= rule.total <= defective + sound
+  decreases rule.first
+  claim rule.accepted(defective, sound) == rule.accepted_below(defective, sound, rule.first + 1)
+
+  if rule.first > 0 {
+    below_by_first_part(rule, defective, sound, rule.first + 1)
+    first_stage(rule.after_defective(), defective - 1, sound)
+    first_stage(rule.after_sound(), defective, sound - 1)
+    prove rule.after_sound().accepted_below(defective, sound - 1, rule.first + 1)
+      == rule.after_sound().accepted_below(defective, sound - 1, rule.first)
+  } else {
+    prove rule.after_first(0) == rule
+  }
+}
+
+// Once the first stage is over, the lot is accepted if the second sample has fewer defects than
+// this.
+spec fn Rule.last_limit(self) -> Int {
+  if @accept >= 0 { @total + 1 } else if @reject > 0 { @last_accept + 1 } else { 0 }
+}
+
+proof fn last_stage(rule: Rule, defective: Int, sound: Int) {
+  spec unsampled = defective + sound - rule.total
+
+  require rule.first == 0, rule.total >= 0, unsampled >= 0
+  decreases defective + sound
+
+  claim rule.accepted(defective, sound)
+    == orders_below(defective, sound, rule.total, rule.last_limit()) * orders(unsampled, unsampled)
+
+  if rule.total == 0 {
+    settled(rule, defective, sound)
+    draws.below_levels_off(defective, sound, 0, rule.last_limit())
+  } else {
+    last_stage(rule.after_defective(), defective - 1, sound)
+    last_stage(rule.after_sound(), defective, sound - 1)
+    draws.below_by_first_draw(defective, sound, rule.total, rule.last_limit())
+    draws.below_levels_off(defective, sound - 1, rule.total - 1, rule.last_limit())
+  }
+}
+
+proof fn settled(rule: Rule, defective: Int, sound: Int) {
+  spec size = defective + sound
+
+  require rule.first == 0, rule.total == 0, size >= 0
+  decreases size
+
+  claim rule.accepted(defective, sound)
+    == if rule.last_limit() > 0 { orders(size, size) } else { 0 }
+
+  if size > 0 {
+    prove rule.after_defective() == rule and rule.after_sound() == rule
+    settled(rule, defective - 1, sound)
+    settled(rule, defective, sound - 1)
+  }
+}
+
+proof fn both_stages(plan: Plan, lot: Lot, limit: Int) {
+  spec unsampled = lot.size - plan.total_size()
+
+  require plan.second is not none, unsampled >= 0, limit >= 0
+  decreases limit
+
+  claim rule_of(plan).accepted_below(lot.defective, lot.sound(), limit)
+    == chances.accepting_below(plan, lot, limit) * orders(unsampled, unsampled)
+
+  if limit > 0 {
+    found = limit - 1
+    rest = rule_of(plan).after_first(found)
+    both_stages(plan, lot, found)
+    chances.accepted_later(plan, lot, found)
+    last_stage(rest, lot.defective - found, lot.sound() - (plan.first.size - found))
+    prove rest.last_limit() == chances.second_limit(plan, found)
+  }
+}
