@@ -78,6 +78,8 @@ can't accept.
 **Only tested**
 - That the search misses nothing: it says that there's no plan only if there's none, and no plan
   needs less work than the recommended one. It's compared with trying every plan, on every
-  arrangement of lots of up to 8 parts, and on larger lots with samples of up to 10.
+  arrangement of lots of up to 8 parts, and on larger lots with samples of up to 10. At ordinary
+  sizes, with samples of about 50 to 600, it's compared with a second search that tries each plan
+  in turn.
 - That the floats which rule plans out are well inside their safety margin.
 - Reading the command line, risks and plans, and all that's printed, including its rounding.

@@ -1,6 +1,8 @@
+import random
 import ./model
 import ./notation
 import ./risk { RiskLimit }
+import ./sweep
 
 fn terms_of(
   lot_size: Size,
@@ -135,4 +137,86 @@ const plans_of_ten = model.all_plans(10)
 
 fn work_of(terms: Terms, plan: Plan) -> Fraction {
   chances.workload(plan, terms.good_lot()).add(chances.workload(plan, terms.bad_lot()))
+}
+
+fn float_of(fraction: Fraction) -> F64 {
+  fraction.top.divide_to_float(fraction.bottom) else panic("too large for a float")
+}
+
+// The sweep lists the plans that might do, and the proved arithmetic picks among them.
+fn expect_sweep_agrees(terms: Terms) {
+  plans = best_plans(terms)
+  goal = sweep.Goal {
+    lot_size: terms.lot_size,
+    good: terms.good,
+    bad: terms.bad,
+    supplier_limit: float_of(terms.supplier_limit.chance),
+    buyer_limit: float_of(terms.buyer_limit.chance),
+    max_sample: min(terms.max_sample, terms.lot_size),
+  }
+
+  var best: Plan? = sweep.one_stage_plans(goal).first_where(plan => terms.objection(plan) is none)
+  expect written(plans.one_stage) == written(best)
+
+  // A plan with more work than the recommended one can't show that to be wrong.
+  max_work = plans.recommended().map(plan => float_of(work_of(terms, plan))) else F64.infinity()
+  for plan in sweep.two_stage_plans(goal, max_work) {
+    if terms.objection(plan) is not none { continue }
+    if best is none or (best is some(holder) and is_better(terms, plan, holder)) { best = plan }
+  }
+
+  expect written(plans.recommended()) == written(best)
+}
+
+fn is_better(terms: Terms, plan: Plan, other: Plan) -> Bool {
+  order = work_of(terms, plan).compare(work_of(terms, other))
+  if order != 0 or other.second is none { return order < 0 }
+  (plan.total_size(), plan.first.size, plan.first.accept, plan.first.reject)
+    < (other.total_size(), other.first.size, other.first.accept, other.first.reject)
+}
+
+// A lot, its good and bad counts, both risk limits, and the lowest sample limit that has a plan.
+const ordinary: List<(Size, Size, Size, Text, Text, Size)> = [
+  (1000, 10, 50, "5%", "10%", 122),
+  (5000, 50, 130, "5%", "10%", 496),
+  (10_000, 10, 100, "5%", "10%", 433),
+  (20_000, 100, 600, "0.5%", "20%", 236),
+  (1_000_000_000_000, 10_000_000_000, 40_000_000_000, "10%", "5%", 219),
+  (3000, 30, 60, "40%", "25%", 128),
+  (400, 20, 60, "1%", "1%", 126),
+  // Most of the lot is sampled, or much of it is defective.
+  (100, 5, 12, "5%", "5%", 65),
+  (300, 100, 150, "10%", "10%", 49),
+  // A limit is zero, or far out in a tail.
+  (500, 0, 5, "0", "5%", 225),
+  (200, 3, 10, "0", "10%", 110),
+  (200, 4, 60, "5%", "0", 145),
+  (2000, 20, 300, "0.0001%", "0.0001%", 209),
+  (600, 2, 150, "0.00000000000000000001", "0.00000000000000000001", 158),
+]
+
+test "at ordinary sizes, the search agrees with sweeping every plan" {
+  set_time_limit(120s)
+  (lot_size, good, bad, supplier, buyer, lowest) = ordinary[each(0..ordinary.size)]
+  max_sample = each(lowest - 1, lowest, lowest + lowest / 10, 3 * lowest)
+  terms = terms_of(lot_size, good, bad, supplier, buyer, max_sample)
+  expect (best_plans(terms).recommended() is none) == (max_sample < lowest)
+  expect_sweep_agrees(terms)
+}
+
+// Generated numbers lean toward the small and the extreme, so these terms are drawn from a seed.
+test "on random terms, the search agrees with sweeping every plan" (seed: u64) {
+  set_time_limit(120s)
+  var rng = random.new(seed)
+  lot_size = 100 + rng.below(rng.choice([200, 2000, 100_000]) else panic("no choices"))
+  good = rng.below(lot_size / 25)
+  bad = 2 * good + lot_size / 50 + rng.below(lot_size / 10)
+  supplier = "{1 + rng.below(20)}%"
+  buyer = "{1 + rng.below(20)}%"
+  terms = terms_of(lot_size, good, bad, supplier, buyer, 500)
+  expect_sweep_agrees(terms)
+
+  // Just under the one-stage plan's size, there may or may not be a two-stage one.
+  single = one_stage(terms) else return
+  expect_sweep_agrees(Terms { ..terms, max_sample: single.first.size * (90 + rng.below(10)) / 100 })
 }
