@@ -43,11 +43,20 @@ pub fn Fraction.add(self, other: Fraction) -> Fraction {
 
 pub fn Fraction.times(self, factor: Int) -> Fraction { Fraction(@top.mul_int(factor), @bottom) }
 
+pub fn power_of_ten(exponent: Size) -> Integer {
+  claim result.value() == Int(10).power(exponent)
+
+  proof powers_agree(exponent)
+  Integer.from_int(10).pow(exponent)
+}
+
+proof fn powers_agree(exponent: Int) { claim big.power(10, exponent) == Int(10).power(exponent) }
+
 // Rounds to the nearest number with this many decimals. A tie goes up.
 pub fn Fraction.to_fixed(self, places: Size) -> Text {
   require @top.sign() >= 0
 
-  scaled = @top.mul(Integer.from_int(10).pow(places))
+  scaled = @top.mul(power_of_ten(places))
   rounded = scaled.div_rounded(@bottom, :half_up) else panic("divided by zero")
   digits = rounded.decimal().pad_start(places + 1, '0')
   point = digits.size - places

@@ -1,9 +1,11 @@
 // The tolerable chance of misjudging a lot, kept exactly as it was typed.
-import big { Integer }
+import big
 import ./fraction { Fraction }
+import ./numeral { chance_in }
 
 // `places` is the number of decimals that it takes to write `chance` as a percentage.
 pub type RiskLimit { pub readonly chance: Fraction, pub readonly places: Size }
+  claim 0 <= @chance.top.value() < @chance.bottom.value()
 
 pub RiskLimit is Shown {
   fn text(self) -> Text { "{@chance.times(100).to_fixed(@places)}%" }
@@ -12,16 +14,34 @@ pub RiskLimit is Shown {
 pub RiskLimit is FromText {
   misfit = "must be a chance below 100%, such as 5% or 0.05"
 
-  fn read(text: Str) -> RiskLimit? { RiskLimit.parse(text) }
+  fn read(text: Str) -> RiskLimit? {
+    claim if result is some(limit) { limit.is_written_as(text) }
+
+    RiskLimit.parse(text)
+  }
+}
+
+pub spec fn RiskLimit.is_written_as(self, text: [u8]) -> Bool {
+  chance_in(text) is some(typed) and @chance.equals(typed.units, typed.scale())
 }
 
 // Reads a percentage such as 2.5%, or a decimal such as 0.025.
 pub fn RiskLimit.parse(text: Str) -> RiskLimit? {
+  // The limit is exactly the number that was typed.
+  claim if result is some(limit) { limit.is_written_as(text) }
+
+  // Every chance below 100% is taken, unless it's very long.
+  claim if chance_in(text) is some(typed) and typed.units < typed.scale() and text.size <= 5000 {
+    result is not none
+  }
+
   (whole, after_point) = text.trim_suffix("%").cut('.')
   decimals = after_point else ""
+  proof numeral.digits_join(whole, decimals)
   digits = try big.Nat.parse_decimal("{whole}{decimals}")
   scale = decimals.size + if text.ends_with("%") { 2 } else { 0 }
-  chance = Fraction(digits.to_integer(), Integer.from_int(10).pow(scale))
+  prove chance_in(text) is some(typed) and typed.units == digits.value() and typed.places == scale
+  chance = Fraction(digits.to_integer(), fraction.power_of_ten(scale))
   if chance.compare(Fraction.of(1, 1)) >= 0 { return none }
   RiskLimit { chance, places: max(scale - 2, 0) }
 }
