@@ -1,5 +1,6 @@
 // Exact fractions. They aren't reduced, so compare them with `compare` and not with `==`.
 import big { Integer }
+import ./numeral { Numeral, number_in }
 
 pub type Fraction { pub readonly top: Integer, pub readonly bottom: Integer }
   claim @bottom.value() > 0
@@ -41,8 +42,6 @@ pub fn Fraction.add(self, other: Fraction) -> Fraction {
   Fraction(@top.mul(other.bottom).add(other.top.mul(@bottom)), @bottom.mul(other.bottom))
 }
 
-pub fn Fraction.times(self, factor: Int) -> Fraction { Fraction(@top.mul_int(factor), @bottom) }
-
 pub fn power_of_ten(exponent: Size) -> Integer {
   claim result.value() == Int(10).power(exponent)
 
@@ -52,15 +51,21 @@ pub fn power_of_ten(exponent: Size) -> Integer {
 
 proof fn powers_agree(exponent: Int) { claim big.power(10, exponent) == Int(10).power(exponent) }
 
-// Rounds to the nearest number with this many decimals. A tie goes up.
-pub fn Fraction.to_fixed(self, places: Size) -> Text {
+// The nearest number with this many decimals, without its point.
+pub fn Fraction.rounded(self, places: Size) -> Integer {
   require @top.sign() >= 0
+  claim Numeral { units: result.value(), places }.is_nearest_to(@top.value(), @bottom.value())
+  claim result.value() >= 0
 
-  scaled = @top.mul(power_of_ten(places))
-  rounded = scaled.div_rounded(@bottom, :half_up) else panic("divided by zero")
-  digits = rounded.decimal().pad_start(places + 1, '0')
-  point = digits.size - places
-  if places == 0 { digits } else { "{digits[..point]}.{digits[point..]}" }
+  @top.mul(power_of_ten(places)).div_rounded(@bottom, :half_up) else panic("divided by zero")
+}
+
+pub fn Fraction.to_fixed(self, places: Size) -> Text {
+  claim number_in(result) is some(shown)
+    and shown.places == places
+    and shown.is_nearest_to(@top.value(), @bottom.value())
+
+  numeral.write(@rounded(places), places)
 }
 
 expect Fraction.of(2, 3).to_fixed(2) == "0.67"

@@ -1,8 +1,8 @@
 // The words and tables that the commands print.
 import unicode
 import ./chances { Lot }
-import ./fraction { Fraction }
 import ./notation
+import ./percent
 import ./plan { Plan, Stage, Verdict }
 import ./search { Plans }
 import ./terms { Terms }
@@ -36,8 +36,8 @@ fn describe(terms: Terms, plan: Plan) -> Text {
     lines.push("Average workload: {good} parts for a good lot, {bad} for a bad one")
   }
 
-  supplier = percent(terms.supplier_risk(plan), chance_places(terms))
-  buyer = percent(terms.buyer_risk(plan), chance_places(terms))
+  supplier = percent.write(terms.supplier_risk(plan), chance_places(terms))
+  buyer = percent.write(terms.buyer_risk(plan), chance_places(terms))
   lines.push(
     "Supplier's risk of a good lot being rejected: {supplier} (limit {terms.supplier_limit})"
   )
@@ -82,7 +82,7 @@ fn curve(terms: Terms, plans: Plans, extra_rows: [Size]) -> Text {
     var row: List<Text> = [defective.with_commas(), label]
     for plan in offered {
       row.extend([
-        percent(chances.acceptance(plan, lot), chance_places(terms)),
+        percent.write(chances.acceptance(plan, lot), chance_places(terms)),
         workload(plan, lot),
       ])
     }
@@ -114,16 +114,6 @@ fn workload(plan: Plan, lot: Lot) -> Text { chances.workload(plan, lot).to_fixed
 // With more decimals than either limit has, rounding can't make a risk look over its limit.
 fn chance_places(terms: Terms) -> Size {
   max(max(terms.supplier_limit.places, terms.buyer_limit.places) + 1, 2)
-}
-
-// Only what's impossible shows as 0%, and only what's certain as 100%.
-fn percent(chance: Fraction, places: Size) -> Text {
-  if chance.top.is_zero() { return "0%" }
-  if chance.complement().top.is_zero() { return "100%" }
-  digits = chance.times(100).to_fixed(places)
-  if digits == "0.{"0".repeat(places)}" { return "<0.{"0".repeat(places - 1)}1%" }
-  if digits.starts_with("100") { return ">99.{"9".repeat(places)}%" }
-  "{digits}%"
 }
 
 // Explains a verdict that `plan` gave for these findings.

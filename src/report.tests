@@ -1,10 +1,5 @@
 import ./risk { RiskLimit }
 
-test "a chance never rounds to impossible or to certain" {
-  shown = [0, 1, 5, 12_345, 99_994, 99_995, 100_000].map(n => percent(Fraction.of(n, 100_000), 2))
-  expect shown == ["0%", "<0.01%", "0.01%", "12.35%", "99.99%", ">99.99%", "100%"]
-}
-
 test "a first stage says so if it can't accept, or can't reject" {
   expect rule(Stage { size: 9, accept: -1, reject: 1 }, 9, "defective")
     == "Don't accept yet. Reject with 1 or more defective."

@@ -1,14 +1,26 @@
 // The tolerable chance of misjudging a lot, kept exactly as it was typed.
 import big
 import ./fraction { Fraction }
-import ./numeral { chance_in }
+import ./numeral { Numeral, chance_in }
 
 // `places` is the number of decimals that it takes to write `chance` as a percentage.
 pub type RiskLimit { pub readonly chance: Fraction, pub readonly places: Size }
   claim 0 <= @chance.top.value() < @chance.bottom.value()
+  claim Int(10).power(@places + 2) % @chance.bottom.value() == 0
 
 pub RiskLimit is Shown {
-  fn text(self) -> Text { "{@chance.times(100).to_fixed(@places)}%" }
+  fn text(self) -> Text {
+    // No digit is lost.
+    claim @is_written_as(result)
+
+    units = @chance.rounded(@places + 2)
+    proof nearest_is_exact(
+      Numeral { units: units.value(), places: @places + 2 },
+      @chance.top.value(),
+      @chance.bottom.value(),
+    )
+    numeral.write_percent(units, @places)
+  }
 }
 
 pub RiskLimit is FromText {
@@ -44,4 +56,13 @@ pub fn RiskLimit.parse(text: Str) -> RiskLimit? {
   chance = Fraction(digits.to_integer(), fraction.power_of_ten(scale))
   if chance.compare(Fraction.of(1, 1)) >= 0 { return none }
   RiskLimit { chance, places: max(scale - 2, 0) }
+}
+
+proof fn nearest_is_exact(shown: Numeral, top: Int, bottom: Int) {
+  require bottom > 0, shown.scale() % bottom == 0, shown.is_nearest_to(top, bottom)
+  claim shown.units * bottom == top * shown.scale()
+
+  factor = shown.scale() / bottom
+  prove shown.scale() == factor * bottom
+  prove shown.units == top * factor
 }

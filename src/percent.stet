@@ -1,0 +1,57 @@
+// How a chance is printed.
+import big { Integer }
+import ./fraction { Fraction }
+import ./numeral { Numeral, chance_in }
+
+// Whether `text` truly shows the chance `top / bottom`, as a percentage with `places` decimals.
+// Only what's impossible shows as 0%, and only what's certain as 100%.
+pub spec fn shows(text: [u8], top: Int, bottom: Int, places: Int) -> Bool {
+  if top == 0 { return text == "0%" }
+  if top == bottom { return text == "100%" }
+  nothing = Numeral { units: 0, places: places + 2 }
+  all = Numeral { ..nothing, units: nothing.scale() }
+  if nothing.is_nearest_to(top, bottom) {
+    text.starts_with("<") and chance_in(text[1..]) == some(Numeral { ..nothing, units: 1 })
+  } else if all.is_nearest_to(top, bottom) {
+    text.starts_with(">") and chance_in(text[1..]) == some(Numeral { ..all, units: all.units - 1 })
+  } else {
+    chance_in(text) is some(shown)
+      and shown.places == places + 2
+      and shown.is_nearest_to(top, bottom)
+  }
+}
+
+pub fn write(chance: Fraction, places: Size) -> Text {
+  claim shows(result, chance.top.value(), chance.bottom.value(), places)
+
+  if chance.top.is_zero() { return "0%" }
+  if chance.complement().top.is_zero() { return "100%" }
+  units = chance.rounded(places + 2)
+  all = fraction.power_of_ten(places + 2)
+  spec nearest = Numeral { units: units.value(), places: places + 2 }
+  proof numeral.one_is_nearest(nearest, 0, chance.top.value(), chance.bottom.value())
+  proof numeral.one_is_nearest(nearest, all.value(), chance.top.value(), chance.bottom.value())
+  if units.is_zero() {
+    return "<{numeral.write_percent(Integer.from_int(1), places)}"
+  }
+
+  if units.compare(all) == 0 { return ">{numeral.write_percent(all.sub_int(1), places)}" }
+  numeral.write_percent(units, places)
+}
+
+// It doesn't matter how the chance is put as a fraction.
+pub proof fn shows_equal(text: [u8], chance: Fraction, top: Int, bottom: Int, places: Int) {
+  require chance.equals(top, bottom), shows(text, chance.top.value(), chance.bottom.value(), places)
+  claim shows(text, top, bottom, places)
+
+  nothing = Numeral { units: 0, places: places + 2 }
+  same_nearest(nothing, chance, top, bottom)
+  same_nearest(Numeral { ..nothing, units: nothing.scale() }, chance, top, bottom)
+  if chance_in(text) is some(shown) { same_nearest(shown, chance, top, bottom) }
+}
+
+proof fn same_nearest(shown: Numeral, chance: Fraction, top: Int, bottom: Int) {
+  require chance.equals(top, bottom)
+  claim shown.is_nearest_to(top, bottom)
+    == shown.is_nearest_to(chance.top.value(), chance.bottom.value())
+}
