@@ -14,7 +14,29 @@ pub table Mistake | message: LogLine {
   out_of_reach    | "the first stage's second number is too high for its sample, or for the second stage"
 }
 
+pub spec fn written(plan: Plan) -> [u8] {
+  if plan.second is some(last) {
+    written_opening(plan.first) + "+" + written_final(last)
+  } else {
+    written_final(plan.first)
+  }
+}
+
+spec fn written_opening(stage: Stage) -> [u8] {
+  accept = if stage.accept < 0 { "-" } else { signed_decimal(stage.accept) }
+  decimal(stage.size) + ":" + (accept + "/" + decimal(stage.reject))
+}
+
+spec fn written_final(stage: Stage) -> [u8] {
+  decimal(stage.size) + ":" + signed_decimal(stage.accept)
+}
+
+// `verdict` takes every plan that `design` can write, and reads it as the same plan.
+pub proof fn reads_back(plan: Plan) { claim read(write(plan)) == plan }
+
 pub fn write(plan: Plan) -> Text {
+  claim result == written(plan)
+
   first = plan.first
   last = plan.second else return "{first.size}:{first.accept}"
   accept = if first.accept < 0 { "-" } else { "{first.accept}" }
@@ -22,6 +44,10 @@ pub fn write(plan: Plan) -> Text {
 }
 
 pub fn read(text: Str) -> Plan {
+  claim every plan: Plan {
+    if text == written(plan) { succeeds and result == plan }
+  }
+
   (before, after) = text.cut('+')
   rest = after else return Plan { first: read_final(before, 0) }
   first = read_opening(before)
@@ -31,6 +57,10 @@ pub fn read(text: Str) -> Plan {
 }
 
 fn read_opening(text: Str) -> Stage {
+  claim every stage: Stage {
+    if text == written_opening(stage) and not stage.is_final() { succeeds and result == stage }
+  }
+
   (size, numbers) = read_size(text)
   (low, some(high)) = numbers.cut('/') else fail Mistake.unreadable
   accept = if low == "-" { -1 } else { read_count(low) }
@@ -40,6 +70,14 @@ fn read_opening(text: Str) -> Stage {
 }
 
 fn read_final(text: Str, already_sampled: Size) -> Stage {
+  claim every stage: Stage {
+    if text == written_final(stage)
+        and stage.is_final()
+        and 0 <= stage.accept < already_sampled + stage.size {
+      succeeds and result == stage
+    }
+  }
+
   (size, number) = read_size(text)
   accept = read_count(number)
   if accept >= already_sampled + size { fail Mistake.never_rejects }
@@ -55,6 +93,10 @@ fn read_size(text: Str) -> (Size, Str) {
 }
 
 fn read_count(text: Str) -> Size {
+  claim every count: Size {
+    if text == decimal(count) { succeeds and result == count }
+  }
+
   number = text.parse_digits(10) else fail Mistake.unreadable
   Size.of(number) else fail Mistake.unreadable
 }
