@@ -1,14 +1,74 @@
 // The words and tables that the commands print.
+part proofs/report
+
 import unicode
-import ./chances { Lot }
-import ./notation
+import ./chances { Lot, accepting_orders }
+import ./draws { orders }
+import ./fraction { Fraction }
+import ./notation { written }
 import ./percent
 import ./plan { Plan, Stage, Verdict }
+import ./risk { RiskLimit }
 import ./search { Plans }
 import ./terms { Terms }
 
+// The report has a paragraph that describes the plan.
+pub spec fn offers(text: [u8], terms: Terms, plan: Plan) -> Bool {
+  any paragraph: Text {
+    text.contains(paragraph) and describes(paragraph, terms, plan)
+  }
+}
+
+// It's headed by the plan's written form, and ends with the plan's two risks and their limits.
+spec fn describes(text: [u8], terms: Terms, plan: Plan) -> Bool {
+  all = orders(terms.lot_size, plan.total_size())
+  good_rejected = all - accepting_orders(plan, Lot { size: terms.lot_size, defective: terms.good })
+  bad_accepted = accepting_orders(plan, Lot { size: terms.lot_size, defective: terms.bad })
+  stages = if plan.second is none { "One" } else { "Two" }
+  text.starts_with(stages + "-stage plan " + written(plan) + "\n")
+    and any supplier: Text, buyer: Text {
+      text.ends_with(
+        "\n  Supplier's risk of a good lot being rejected: "
+          + supplier
+          + "\n  Buyer's risk of a bad lot being accepted: "
+          + buyer
+      )
+        and states_risk(supplier, good_rejected, all, terms.supplier_limit, chance_places(terms))
+        and states_risk(buyer, bad_accepted, all, terms.buyer_limit, chance_places(terms))
+    }
+}
+
+spec fn states_risk(text: [u8], misjudged: Int, all: Int, limit: RiskLimit, places: Int) -> Bool {
+  any risk: Text, allowed: Text {
+    text == risk + " (limit " + allowed + ")"
+      and percent.shows(risk, misjudged, all, places)
+      and limit.is_written_as(allowed)
+  }
+}
+
+pub spec fn recommends(text: [u8], plan: Plan) -> Bool {
+  counts = if plan.second is none { " FOUND" } else { " FOUND [FOUND-IN-SECOND]" }
+  text.ends_with(
+    "\n\nRecommended: "
+      + written(plan)
+      + "\nAfter testing, run: lotplan verdict "
+      + written(plan)
+      + counts
+  )
+}
+
 // What `design` prints for the plans that it found. `extra_rows` are defect counts for its table.
 pub fn design(terms: Terms, plans: Plans, extra_rows: [Size]) -> Text {
+  claim if plans.one_stage is some(plan) { offers(result, terms, plan) }
+  claim if plans.two_stage is some(plan) { offers(result, terms, plan) }
+  claim if plans.recommended() is some(plan) {
+    recommends(result, plan)
+  } else {
+    result.ends_with(
+      "\n\nNo one-stage or two-stage plan meets both risk limits within {parts(terms.sample_limit())}."
+    )
+  }
+
   heading = "A lot of {parts(terms.lot_size)} is good with {at_most(terms.good)} defective, "
     + "and bad with {at_least(terms.bad)}."
   within = "meets both risk limits within {parts(terms.sample_limit())}"
@@ -16,33 +76,56 @@ pub fn design(terms: Terms, plans: Plans, extra_rows: [Size]) -> Text {
   single = plans.one_stage.map(plan => describe(terms, plan)) else "No one-stage plan {within}."
   double = plans.two_stage.map(plan => describe(terms, plan))
     else "No two-stage plan {within} with less work."
+  offered = "{heading}\n\n{single}\n\n{double}\n\n{curve(terms, plans, extra_rows)}"
+  recommend(offered, best)
+}
+
+fn recommend(offered: Str, best: Plan) -> Text {
+  claim result.starts_with(offered) and recommends(result, best)
+
   code = notation.write(best)
-  advice = "Recommended: {code}\nAfter testing, run: lotplan verdict {code} FOUND"
-    + if best.second is none { "" } else { " [FOUND-IN-SECOND]" }
-  [heading, single, double, curve(terms, plans, extra_rows), advice].join("\n\n")
+  counts = if best.second is none { "FOUND" } else { "FOUND [FOUND-IN-SECOND]" }
+  "{offered}\n\nRecommended: {code}\nAfter testing, run: lotplan verdict {code} {counts}"
 }
 
 fn describe(terms: Terms, plan: Plan) -> Text {
-  var lines: List<Text> = [
-    "{kind(plan)} plan {notation.write(plan)}",
-    "Test {parts(plan.first.size)}. {rule(plan.first, plan.first.size, "defective")}",
-  ]
+  claim describes(result, terms, plan)
 
-  if plan.second is some(last) {
-    in_all = rule(last, plan.total_size(), "defective in all")
-    lines.push("Otherwise test {last.size.with_commas()} more. {in_all}")
-    good = workload(plan, terms.good_lot())
-    bad = workload(plan, terms.bad_lot())
-    lines.push("Average workload: {good} parts for a good lot, {bad} for a bad one")
-  }
-
-  supplier = percent.write(terms.supplier_risk(plan), chance_places(terms))
-  buyer = percent.write(terms.buyer_risk(plan), chance_places(terms))
-  lines.push(
-    "Supplier's risk of a good lot being rejected: {supplier} (limit {terms.supplier_limit})"
+  places = chance_places(terms)
+  supplier = state_risk(terms.supplier_risk(plan), terms.supplier_limit, places)
+  buyer = state_risk(terms.buyer_risk(plan), terms.buyer_limit, places)
+  spec all = orders(terms.lot_size, plan.total_size())
+  spec good_rejected = all - accepting_orders(plan, terms.good_lot())
+  spec bad_accepted = accepting_orders(plan, terms.bad_lot())
+  proof states_equal(
+    supplier,
+    terms.supplier_risk(plan),
+    good_rejected,
+    all,
+    terms.supplier_limit,
+    places,
   )
-  lines.push("Buyer's risk of a bad lot being accepted: {buyer} (limit {terms.buyer_limit})")
-  lines.join("\n  ")
+  proof states_equal(buyer, terms.buyer_risk(plan), bad_accepted, all, terms.buyer_limit, places)
+  title = "{kind(plan)} plan {notation.write(plan)}\n"
+  risks = "\n  Supplier's risk of a good lot being rejected: {supplier}"
+    + "\n  Buyer's risk of a bad lot being accepted: {buyer}"
+  "{title}  {instructions(terms, plan)}{risks}"
+}
+
+fn instructions(terms: Terms, plan: Plan) -> Text {
+  first = "Test {parts(plan.first.size)}. {rule(plan.first, plan.first.size, "defective")}"
+  last = plan.second else return first
+  in_all = rule(last, plan.total_size(), "defective in all")
+  good = workload(plan, terms.good_lot())
+  bad = workload(plan, terms.bad_lot())
+  "{first}\n  Otherwise test {last.size.with_commas()} more. {in_all}"
+    + "\n  Average workload: {good} parts for a good lot, {bad} for a bad one"
+}
+
+fn state_risk(risk: Fraction, limit: RiskLimit, places: Size) -> Text {
+  claim states_risk(result, risk.top.value(), risk.bottom.value(), limit, places)
+
+  "{percent.write(risk, places)} (limit {limit})"
 }
 
 fn kind(plan: Plan) -> Text {
@@ -113,6 +196,8 @@ fn workload(plan: Plan, lot: Lot) -> Text { chances.workload(plan, lot).to_fixed
 
 // With more decimals than either limit has, rounding can't make a risk look over its limit.
 fn chance_places(terms: Terms) -> Size {
+  claim result >= 2 and result > terms.supplier_limit.places and result > terms.buyer_limit.places
+
   max(max(terms.supplier_limit.places, terms.buyer_limit.places) + 1, 2)
 }
 

@@ -52,10 +52,18 @@ pub proof fn limits_cover_every_lot(terms: Terms, plan: Plan, lot: Lot) {
 }
 
 pub fn Terms.supplier_risk(self, plan: Plan) -> Fraction {
+  spec all = orders(@lot_size, plan.total_size())
+  claim result.equals(all - accepting_orders(plan, Lot { size: @lot_size, defective: @good }), all)
+
   chances.acceptance(plan, @good_lot()).complement()
 }
 
-pub fn Terms.buyer_risk(self, plan: Plan) -> Fraction { chances.acceptance(plan, @bad_lot()) }
+pub fn Terms.buyer_risk(self, plan: Plan) -> Fraction {
+  spec all = orders(@lot_size, plan.total_size())
+  claim result.equals(accepting_orders(plan, Lot { size: @lot_size, defective: @bad }), all)
+
+  chances.acceptance(plan, @bad_lot())
+}
 
 pub type Objection = too_large | too_lenient | too_strict
 

@@ -1,0 +1,22 @@
+part of report
+
+proof fn states_equal(
+  text: [u8],
+  risk: Fraction,
+  misjudged: Int,
+  all: Int,
+  limit: RiskLimit,
+  places: Int,
+) {
+  require risk.equals(misjudged, all)
+  require states_risk(text, risk.top.value(), risk.bottom.value(), limit, places)
+  claim states_risk(text, misjudged, all, limit, places)
+
+  prove every shown: Text {
+    if percent.shows(shown, risk.top.value(), risk.bottom.value(), places) {
+      percent.shows(shown, misjudged, all, places)
+    }
+  } by {
+    percent.shows_equal(shown, risk, misjudged, all, places)
+  }
+}
