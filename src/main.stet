@@ -2,7 +2,7 @@
 import cli
 import io
 import ./notation
-import ./plan { Verdict }
+import ./plan { Plan, Verdict }
 import ./report
 import ./risk { RiskLimit }
 import ./search
@@ -45,6 +45,31 @@ table exit_code(verdict: Verdict) -> u8 {
 }
 
 fn design(options: Design) -> u8 {
+  spec typed = Terms {
+    lot_size: options.lot,
+    good: options.good,
+    bad: options.bad,
+    supplier_limit: options.supplier_risk,
+    buyer_limit: options.buyer_risk,
+    max_sample: options.max_sample else options.lot,
+  }
+
+  // It prints the report on the best plans for the terms that were typed, and nothing else.
+  spec best = search.best_plans(typed)
+  claim io.printed() == "{report.design(typed, best, options.at)}\n"
+  claim result == if best.recommended() is none { 1 } else { 0 }
+
+  // With exit code 0, what it printed recommends a plan that meets those terms, and shows its
+  // risks.
+  claim if result == 0 {
+    any text: Text, plan: Plan {
+      io.printed() == text + "\n"
+        and typed.allow(plan)
+        and report.recommends(text, plan)
+        and report.offers(text, typed, plan)
+    }
+  }
+
   asked = Terms {
     lot_size: options.lot,
     good: options.good,
@@ -60,6 +85,21 @@ fn design(options: Design) -> u8 {
 }
 
 fn give_verdict(written_plan: Str, in_first: Size, in_second: Size?) -> u8 {
+  // For a plan as `design` writes it, the exit code is that plan's verdict, or 2 if it has none.
+  claim every plan: Plan {
+    if written_plan == notation.written(plan) {
+      if plan.verdict(in_first, in_second) returns verdict {
+        result == match verdict {
+          :accept => 0
+          :reject => 1
+          :sample_again => 3
+        }
+      } else {
+        result == 2
+      }
+    }
+  }
+
   chosen = notation.read(written_plan) catch mistake { return refuse(mistake.message) }
   verdict = chosen.verdict(in_first, in_second) catch problem {
     return refuse(match problem {
