@@ -3,12 +3,27 @@
 import ./chances { Lot }
 import ./distribution { Distribution }
 import ./risk { RiskLimit }
+import ./rule { Rule }
 
 // A first stage. Unlike a Stage, it may have no parts, which stands for a one-stage plan.
 pub data Opening { size: Size, accept: Int, reject: Int } where accept < reject
 
 // The last stage, counting the parts and the defects of both samples.
 pub data Ending { total: Size, accept: Size }
+
+pub spec fn Ending.is_at_most(self, other: Ending) -> Bool {
+  @total <= other.total and @accept <= other.accept
+}
+
+pub spec fn Opening.with_ending(self, ending: Ending) -> Rule {
+  Rule {
+    first: @size,
+    accept: @accept,
+    reject: @reject,
+    total: max(ending.total, @size),
+    last_accept: ending.accept,
+  }
+}
 
 // An estimate's relative error is at most about 1e-15 for each term of its sums, and those have
 // no more terms than the sample has parts. So this covers a hundred million parts at the least.
@@ -19,8 +34,9 @@ const tiny = 1e-280
 
 // How one lot fares after a given first stage, and how often it may be misjudged.
 pub type Outlook {
-  lot: Lot,
-  opening: Opening,
+  pub readonly lot: Lot,
+  pub readonly opening: Opening,
+  pub readonly exact_limit: ProofOnly<RiskLimit>,
   found: Distribution,  // in the first sample
   limit: F64?,          // none if the lot must never be misjudged
   negligible: F64,
@@ -29,13 +45,68 @@ pub type Outlook {
 data Split { accepted: F64, rejected: F64 }
 
 pub fn Outlook.new(lot: Lot, opening: Opening, limit: RiskLimit) -> Outlook {
+  claim result.lot == lot and result.opening == opening and result.exact_limit == limit
+
   chance = limit.chance.top.divide_to_float(limit.chance.bottom) else panic("a limit is below 1")
   is_zero = limit.chance.top.is_zero()
 
   // Dropping a tail is safe. It can lower an estimate, but only raises one by a negligible share.
   negligible = if is_zero { 1e-12 } else { max(chance * 1e-12, tiny) }
   found = distribution.of_sample(lot, opening.size, negligible)
-  Outlook { lot, opening, found, limit: if is_zero { none } else { chance }, negligible }
+  Outlook {
+    lot,
+    opening,
+    exact_limit: proof_only(limit),
+    found,
+    limit: if is_zero { none } else { chance },
+    negligible,
+  }
+}
+
+pub spec fn Outlook.is_too_lenient(self, ending: Ending) -> Bool {
+  @opening.with_ending(ending).accepts_too_often(@lot, @exact_limit)
+}
+
+pub spec fn Outlook.is_too_strict(self, ending: Ending) -> Bool {
+  @opening.with_ending(ending).rejects_too_often(@lot, @exact_limit)
+}
+
+// Whatever it's sure of is true. This is only tested, so the claims that need it start with an
+// `if`.
+pub spec fn Outlook.is_safe(self) -> Bool {
+  every ending: Ending {
+    if ending.total <= @lot.size {
+      (if @surely_too_lenient(ending) returns true { @is_too_lenient(ending) })
+        and (if @surely_too_lenient_at_once() returns true { @is_too_lenient(ending) })
+        and (if @opening.size <= ending.total and @surely_too_strict(ending) returns true {
+          @is_too_strict(ending)
+        })
+    }
+  }
+}
+
+pub spec fn is_safe_for(lot: Lot, limit: RiskLimit) -> Bool {
+  every opening: Opening {
+    if Outlook(lot, opening, limit) returns outlook { outlook.is_safe() }
+  }
+}
+
+// What's true of one ending is true of all those beyond it.
+pub proof fn endings_spread(outlook: Outlook) {
+  claim every strict: Ending, lenient: Ending {
+    if (strict.total >= lenient.total and strict.accept <= lenient.accept)
+        or lenient.accept >= max(lenient.total, outlook.opening.size) {
+      (if outlook.is_too_lenient(strict) { outlook.is_too_lenient(lenient) })
+        and (if outlook.is_too_strict(lenient) { outlook.is_too_strict(strict) })
+    }
+  } by {
+    rule.risks_spread(
+      outlook.opening.with_ending(strict),
+      outlook.opening.with_ending(lenient),
+      outlook.lot,
+      outlook.exact_limit,
+    )
+  }
 }
 
 pub fn Outlook.surely_too_lenient(self, asked: Ending) -> Bool {

@@ -1,6 +1,10 @@
+import big { Integer }
+import random
+import ./draws
 import ./fraction { Fraction }
 import ./model
 import ./notation
+import ./numeral
 import ./plan { Plan }
 
 fn outlook(plan: Plan, lot: Lot, limit: Str) -> Outlook {
@@ -60,3 +64,73 @@ test "a risk that's exactly at its limit isn't ruled out" {
   expect outlook(plan, lot, "{defective - 1}.99%").surely_too_strict(ending(plan))
   expect outlook(plan, lot, "{99 - defective}.99%").surely_too_lenient(ending(plan))
 }
+
+// The tests below try `Outlook.is_safe`, which the search's proofs suppose. A family's extremes
+// needn't be valid plans, so this works out the chance for any five numbers.
+fn exact_acceptance(lot: Lot, opening: Opening, ending: Ending) -> Fraction {
+  Opening { size, accept, reject } = opening
+  more = max(ending.total - size, 0)
+  var below = draws.count_below(lot.defective, lot.sound(), size, accept + 1)
+  var accepting = below.mul(draws.count(lot.size - size, more))
+  for found in accept + 1..reject {
+    up_to = draws.count_below(lot.defective, lot.sound(), size, found + 1)
+    sound_left = lot.sound() - (size - found)
+    endings = draws.count_below(lot.defective - found, sound_left, more, ending.accept - found + 1)
+    accepting = accepting.add(up_to.sub(below).mul(endings))
+    below = up_to
+  }
+
+  Fraction(accepting, draws.count(lot.size, size + more))
+}
+
+// The lowest limit with this many decimals that allows the risk, if there is one.
+fn limit_at(risk: Fraction, places: Size) -> RiskLimit? {
+  units = try risk.top.mul(Integer.from_int(10).pow(places)).div_rounded(risk.bottom, :ceiling)
+  RiskLimit.parse(numeral.write(units, places))
+}
+
+// A coarse limit drops the most of the tails, and one that's all but exact leaves the least room.
+fn expect_safe(lot: Lot, opening: Opening, ending: Ending) {
+  accepted = exact_acceptance(lot, opening, ending)
+  for places in [2, 12, 400] {
+    if limit_at(accepted, places) is some(limit) {
+      expect not Outlook(lot, opening, limit).surely_too_lenient(ending)
+      expect not Outlook(lot, opening, limit).surely_too_lenient_at_once()
+    }
+
+    if opening.size <= ending.total and limit_at(accepted.complement(), places) is some(limit) {
+      expect not Outlook(lot, opening, limit).surely_too_strict(ending)
+    }
+  }
+}
+
+test "on a small lot, no five numbers are ruled out by a limit that they meet" {
+  lot = Lot { size: 5, defective: each(0..=5) }
+  size = each(0..=5)
+  for accept in -2..=6 {
+    for reject in accept + 1..=7 {
+      for total in 0..=5 {
+        for last_accept in 0..=6 {
+          expect_safe(lot, Opening { size, accept, reject }, Ending { total, accept: last_accept })
+        }
+      }
+    }
+  }
+}
+
+test "on a large lot, no five numbers are ruled out by a limit that they meet" (seed: u64) {
+  var rng = random.new(seed)
+  lot_size = 100 + rng.below(rng.choice([900, 100_000, 1 << 55]) else panic("no choices"))
+  lot = Lot { size: lot_size, defective: rng.below(lot_size >> rng.below(7)) }
+  total = rng.below(min(lot_size, 1000) + 1)
+  size = rng.below(min(total + 20, lot_size))
+
+  // The numbers are near the likeliest counts, or far out in their tails.
+  reach = 2 << rng.below(7)
+  accept = max(likeliest(lot, size) - reach + rng.below(2 * reach), -1)
+  opening = Opening { size, accept, reject: accept + 1 + rng.below(20) }
+  last_accept = max(likeliest(lot, total) - reach + rng.below(2 * reach), 0)
+  expect_safe(lot, opening, Ending { total, accept: last_accept })
+}
+
+fn likeliest(lot: Lot, sample: Int) -> Int { Int(i128(sample) * lot.defective / lot.size) }

@@ -33,6 +33,10 @@ pub RiskLimit is FromText {
   }
 }
 
+pub spec fn is_within(misjudged: Int, all: Int, limit: RiskLimit) -> Bool {
+  misjudged * limit.chance.bottom.value() <= limit.chance.top.value() * all
+}
+
 pub spec fn RiskLimit.is_written_as(self, text: [u8]) -> Bool {
   chance_in(text) is some(typed) and @chance.equals(typed.units, typed.scale())
 }

@@ -8,6 +8,7 @@ part proofs/rule
 import ./chances { Lot, accepting_orders }
 import ./draws { orders, orders_below, orders_finding }
 import ./plan { Plan }
+import ./risk { RiskLimit, is_within }
 
 // A plan's five numbers, with no limits on them. A one-stage plan has an empty first stage.
 pub spec data Rule {
@@ -37,13 +38,14 @@ pub spec fn rule_of(plan: Plan) -> Rule {
   }
 }
 
-// It tests at least as many parts as `other`, and tolerates no more defects.
+// Each stage tests at least as many parts as the other's, and tolerates no more defects. A last
+// stage is also as strict as one that can't reject.
 pub spec fn Rule.is_as_strict_as(self, other: Rule) -> Bool {
   @first >= other.first
-    and @total >= other.total
     and @accept <= other.accept
     and @reject <= other.reject
-    and @last_accept <= other.last_accept
+    and ((@total >= other.total and @last_accept <= other.last_accept)
+      or other.last_accept >= max(other.total, 0))
 }
 
 // The rule for the rest of the lot, if the next part is sound.
@@ -75,6 +77,17 @@ pub spec fn Rule.accepted(self, defective: Int, sound: Int) -> Int {
     + sound * @after_sound().accepted(defective, sound - 1)
 }
 
+pub spec fn Rule.accepts_too_often(self, lot: Lot, limit: RiskLimit) -> Bool {
+  opaque
+  not is_within(@accepted(lot.defective, lot.sound()), orders(lot.size, lot.size), limit)
+}
+
+pub spec fn Rule.rejects_too_often(self, lot: Lot, limit: RiskLimit) -> Bool {
+  opaque
+  all = orders(lot.size, lot.size)
+  not is_within(all - @accepted(lot.defective, lot.sound()), all, limit)
+}
+
 // This ties a rule to the chances that the program works out. The parts that the plan doesn't
 // sample may come in any order.
 pub proof fn rule_matches_plan(plan: Plan, lot: Lot) {
@@ -95,19 +108,28 @@ pub proof fn rule_matches_plan(plan: Plan, lot: Lot) {
   }
 }
 
-// The search rests on this.
-pub proof fn stricter_accepts_less(strict: Rule, lenient: Rule, defective: Int, sound: Int) {
-  require strict.is_as_strict_as(lenient), defective >= 0, sound >= 0
-  decreases defective + sound
-  claim strict.accepted(defective, sound) <= lenient.accepted(defective, sound)
+pub proof fn risks_match_plan(plan: Plan, lot: Lot, limit: RiskLimit) {
+  require plan.total_size() <= lot.size
 
-  if defective > 0 {
-    stricter_accepts_less(strict.after_defective(), lenient.after_defective(), defective - 1, sound)
-  }
+  spec all = orders(lot.size, plan.total_size())
+  spec accepted = accepting_orders(plan, lot)
+  claim rule_of(plan).accepts_too_often(lot, limit) == not is_within(accepted, all, limit)
+  claim rule_of(plan).rejects_too_often(lot, limit) == not is_within(all - accepted, all, limit)
 
-  if sound > 0 {
-    stricter_accepts_less(strict.after_sound(), lenient.after_sound(), defective, sound - 1)
-  }
+  unsampled = lot.size - plan.total_size()
+  rule_matches_plan(plan, lot)
+  draws.orders_split(lot.size, plan.total_size(), unsampled)
+  same_share(accepted, all, orders(unsampled, unsampled), limit)
+  same_share(all - accepted, all, orders(unsampled, unsampled), limit)
+}
+
+// The search rests on this, since it lets one plan rule out many.
+pub proof fn risks_spread(strict: Rule, lenient: Rule, lot: Lot, limit: RiskLimit) {
+  require strict.is_as_strict_as(lenient)
+  claim if strict.accepts_too_often(lot, limit) { lenient.accepts_too_often(lot, limit) }
+  claim if lenient.rejects_too_often(lot, limit) { strict.rejects_too_often(lot, limit) }
+
+  stricter_accepts_less(strict, lenient, lot.defective, lot.sound())
 }
 
 // No plan accepts a lot more often than one of the same size with fewer defective parts.

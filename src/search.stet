@@ -4,18 +4,27 @@
 // rises, and less often if it samples more parts. So ruling out one plan rules out many.
 //
 // A plan's *work* is its average workload for a good lot plus that for a bad one.
+part proofs/search
+
 import ./bisect { first_where }
 import ./chances
 import ./estimate { Ending, Opening, Outlook, margin }
 import ./family { Family }
 import ./fraction { Fraction }
 import ./plan { Plan, Stage }
-import ./terms { Terms }
+import ./rule { rule_of }
+import ./terms { Terms, allowed_by_rule }
 
 // The best plan of each kind. There's a two-stage one only if it needs less work than any other.
 pub data Plans { one_stage: Plan?, two_stage: Plan? }
 
 pub fn Plans.recommended(self) -> Plan? { @two_stage else @one_stage }
+
+// The floats never put a risk over its limit when it isn't.
+spec fn risks_are_safe(terms: Terms) -> Bool {
+  estimate.is_safe_for(terms.good_lot(), terms.supplier_limit)
+    and estimate.is_safe_for(terms.bad_lot(), terms.buyer_limit)
+}
 
 pub fn best_plans(terms: Terms) -> Plans {
   claim if result.one_stage is some(plan) { terms.allow(plan) and plan.second is none }
@@ -28,6 +37,11 @@ pub fn best_plans(terms: Terms) -> Plans {
 // The one-stage plan with the smallest sample, or none if no such plan meets the terms.
 fn one_stage(terms: Terms) -> Plan? {
   claim if result is some(plan) { terms.allow(plan) and plan.second is none }
+  claim every rival: Plan {
+    if risks_are_safe(terms) and terms.allow(rival) and rival.second is none {
+      result is some(plan) and plan.first.size <= rival.first.size
+    }
+  }
 
   nothing = Opening { size: 0, accept: -1, reject: 1 }
   complete(terms, nothing, Ending { total: 1, accept: 0 }, terms.sample_limit())
@@ -140,12 +154,46 @@ fn complete(terms: Terms, opening: Opening, from: Ending, max_total: Size) -> Pl
     terms.allow(plan) and (plan.second is none) == (opening.size == 0)
   }
 
+  claim if result is some(plan) and opening.size > 0 { opening_of(plan) == opening }
+  claim every rival: Plan {
+    if risks_are_safe(terms)
+        and opening.size <= from.total
+        and max_total <= terms.lot_size
+        and is_in_reach(terms, rival, from, max_total)
+        and opening_of(rival) == opening {
+      result is some(plan) and plan.total_size() <= rival.total_size()
+    }
+  }
+
   good = Outlook(terms.good_lot(), opening, terms.supplier_limit)
   bad = Outlook(terms.bad_lot(), opening, terms.buyer_limit)
   var ending = from
+  proof estimate.endings_spread(good)
+  proof estimate.endings_spread(bad)
+  prove every rival: Plan {
+    if terms.allow(rival) and opening_of(rival) == opening { is_open(good, bad, ending_of(rival)) }
+  } by {
+    allowed_is_open(terms, rival, good, bad)
+  }
+
   loop {
+    invariant from.total <= ending.total
+    invariant every rival: Plan {
+      if risks_are_safe(terms)
+          and opening.size <= from.total
+          and max_total <= terms.lot_size
+          and is_in_reach(terms, rival, from, max_total)
+          and opening_of(rival) == opening {
+        ending.is_at_most(ending_of(rival))
+      }
+    }
+
     ending = try least_ending(good, bad, ending, max_total)
     plan = assemble(opening, ending)
+    prove if opening.size > 0 or (opening.accept == -1 and opening.reject == 1) {
+      rule_of(plan) == opening.with_ending(ending)
+    }
+
     match terms.objection(plan) else return plan {
       :too_lenient => ending.total += 1
       :too_strict => ending.accept += 1
@@ -157,11 +205,35 @@ fn complete(terms: Terms, opening: Opening, from: Ending, max_total: Size) -> Pl
 // Raises an ending until the estimates no longer rule it out. Only a larger sample can help the
 // buyer, and only a higher accept number can help the supplier, so each step is forced.
 fn least_ending(good: Outlook, bad: Outlook, from: Ending, max_total: Size) -> Ending? {
+  spec is_safe = good.is_safe()
+    and bad.is_safe()
+    and good.opening.size <= from.total
+    and max_total <= min(good.lot.size, bad.lot.size)
+  claim if result is some(least) { from.is_at_most(least) }
+  claim every goal: Ending {
+    if is_safe and from.is_at_most(goal) and goal.total <= max_total and is_open(good, bad, goal) {
+      result is some(least) and least.is_at_most(goal)
+    }
+  }
+
+  proof estimate.endings_spread(good)
+  proof estimate.endings_spread(bad)
+
   // No second sample can make up for this, and in a huge lot it would take long to try them all.
   if bad.surely_too_lenient_at_once() { return none }
 
   var ending = from
   loop {
+    invariant from.is_at_most(ending)
+    invariant every goal: Ending {
+      if is_safe
+          and from.is_at_most(goal)
+          and goal.total <= max_total
+          and is_open(good, bad, goal) {
+        ending.is_at_most(goal)
+      }
+    }
+
     total = try first_where(max(ending.total, ending.accept + 1), max_total, total => {
       not bad.surely_too_lenient(Ending { total, accept: ending.accept })
     })

@@ -3,8 +3,8 @@ import ./chances { Lot, accepting_orders }
 import ./draws { orders }
 import ./fraction { Fraction }
 import ./plan { Plan }
-import ./risk { RiskLimit }
-import ./rule
+import ./risk { RiskLimit, is_within }
+import ./rule { rule_of }
 
 pub data Terms {
   lot_size: Size,
@@ -34,10 +34,6 @@ pub spec fn Terms.allow(self, plan: Plan) -> Bool {
     and is_within(bad_accepted, all, @buyer_limit)
 }
 
-pub spec fn is_within(misjudged: Int, all: Int, limit: RiskLimit) -> Bool {
-  misjudged * limit.chance.bottom.value() <= limit.chance.top.value() * all
-}
-
 // The limits hold for every good lot and every bad one, and not just at the two counts.
 pub proof fn limits_cover_every_lot(terms: Terms, plan: Plan, lot: Lot) {
   require terms.allow(plan), lot.size == terms.lot_size
@@ -65,13 +61,34 @@ pub fn Terms.buyer_risk(self, plan: Plan) -> Fraction {
   chances.acceptance(plan, @bad_lot())
 }
 
+pub proof fn allowed_by_rule(terms: Terms, plan: Plan) {
+  claim terms.allow(plan)
+    == (plan.total_size() <= terms.sample_limit()
+      and not rule_of(plan).rejects_too_often(terms.good_lot(), terms.supplier_limit)
+      and not rule_of(plan).accepts_too_often(terms.bad_lot(), terms.buyer_limit))
+
+  if plan.total_size() <= terms.lot_size {
+    rule.risks_match_plan(plan, terms.good_lot(), terms.supplier_limit)
+    rule.risks_match_plan(plan, terms.bad_lot(), terms.buyer_limit)
+  }
+}
+
 pub type Objection = too_large | too_lenient | too_strict
 
 // Why the plan can't be recommended, or none if it can.
 pub fn Terms.objection(self, plan: Plan) -> Objection? {
   claim (result is none) == @allow(plan)
+  claim if result is some(:too_lenient) {
+    rule_of(plan).accepts_too_often(@bad_lot(), @buyer_limit)
+  }
+
+  claim if result is some(:too_strict) {
+    rule_of(plan).rejects_too_often(@good_lot(), @supplier_limit)
+  }
 
   if plan.total_size() > @sample_limit() { return :too_large }
+  proof rule.risks_match_plan(plan, @good_lot(), @supplier_limit)
+  proof rule.risks_match_plan(plan, @bad_lot(), @buyer_limit)
   if @buyer_risk(plan).compare(@buyer_limit.chance) > 0 { return :too_lenient }
   if @supplier_risk(plan).compare(@supplier_limit.chance) > 0 { return :too_strict }
   none

@@ -1,5 +1,19 @@
 part of rule
 
+proof fn stricter_accepts_less(strict: Rule, lenient: Rule, defective: Int, sound: Int) {
+  require strict.is_as_strict_as(lenient), defective >= 0, sound >= 0
+  decreases defective + sound
+  claim strict.accepted(defective, sound) <= lenient.accepted(defective, sound)
+
+  if defective > 0 {
+    stricter_accepts_less(strict.after_defective(), lenient.after_defective(), defective - 1, sound)
+  }
+
+  if sound > 0 {
+    stricter_accepts_less(strict.after_sound(), lenient.after_sound(), defective, sound - 1)
+  }
+}
+
 proof fn one_more_defect(rule: Rule, defective: Int, sound: Int) {
   require defective >= 0, sound >= 0
   decreases defective + sound
@@ -136,4 +150,9 @@ proof fn both_stages(plan: Plan, lot: Lot, limit: Int) {
     last_stage(rest, lot.defective - found, lot.sound() - (plan.first.size - found))
     prove rest.last_limit() == chances.second_limit(plan, found)
   }
+}
+
+proof fn same_share(misjudged: Int, all: Int, factor: Int, limit: RiskLimit) {
+  require factor > 0
+  claim is_within(misjudged * factor, all * factor, limit) == is_within(misjudged, all, limit)
 }
