@@ -2,18 +2,16 @@
 //
 // All of it rests on one fact: a plan accepts more often if any of its accept or reject numbers
 // rises, and less often if it samples more parts. So ruling out one plan rules out many.
-//
-// A plan's *work* is its average workload for a good lot plus that for a bad one.
 part proofs/search
 
 import ./bisect { first_where }
-import ./chances
 import ./estimate { Ending, Opening, Outlook, margin }
 import ./family { Family }
 import ./fraction { Fraction }
 import ./plan { Plan, Stage }
 import ./rule { rule_of }
 import ./terms { Terms, allowed_by_rule }
+import ./work { is_work_of, work }
 
 // The best plan of each kind. There's a two-stage one only if it needs less work than any other.
 pub data Plans { one_stage: Plan?, two_stage: Plan? }
@@ -70,16 +68,22 @@ fn Lead.max_total(self, terms: Terms, max_work: F64) -> Size {
 
 fn is_more_promising(a: Lead, b: Lead) -> Bool { a.least_work() < b.least_work() }
 
-data Best { plan: Plan, work: Fraction, rough_work: F64 }
+data Best { plan: Plan, average: Fraction, max_work: F64 }
 
 fn Best.new(terms: Terms, take plan: Plan) -> Best {
-  work = chances.workload(plan, terms.good_lot()).add(chances.workload(plan, terms.bad_lot()))
-  rough_work = work.top.divide_to_float(work.bottom) else panic("a workload fits in a float")
-  Best { plan, work, rough_work }
+  claim result.plan == plan and is_work_of(result.average, terms, plan)
+
+  average = work.average(terms, plan)
+  Best { plan, average, max_work: with_margin(average) }
+}
+
+fn with_margin(average: Fraction) -> F64 {
+  rough = average.top.divide_to_float(average.bottom) else panic("a workload fits in a float")
+  rough * (1.0 + margin)
 }
 
 fn Best.beats(self, other: Best) -> Bool {
-  order = @work.compare(other.work)
+  order = @average.compare(other.average)
   order < 0 or (order == 0 and tie_break(@plan) < tie_break(other.plan))
 }
 
@@ -112,7 +116,7 @@ fn two_stage(terms: Terms, single: Plan?) -> Plan? {
   while leads.pop(is_more_promising) is some(lead) {
     invariant if found is some(plan) { terms.allow(plan) and plan.second is not none }
 
-    max_work = (best?.rough_work else F64.infinity()) * (1.0 + margin)
+    max_work = best?.max_work else F64.infinity()
     if lead.least_work() > max_work { break }
     if lead.family.only_member() is some(opening) {
       plan = complete(terms, opening, lead.ending, lead.max_total(terms, max_work)) else continue

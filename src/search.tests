@@ -3,6 +3,7 @@ import ./model
 import ./notation
 import ./risk { RiskLimit }
 import ./sweep
+import ./chances
 
 fn terms_of(
   lot_size: Size,

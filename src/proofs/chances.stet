@@ -109,7 +109,7 @@ proof fn accepting_is_a_share(plan: Plan, lot: Lot, limit: Int) {
   }
 }
 
-proof fn sum_between(lot: Lot, size: Int, low: Int, high: Int) {
+pub proof fn sum_between(lot: Lot, size: Int, low: Int, high: Int) {
   require 0 <= low <= high
   decreases high - low
   claim range_list(low, high).sum(found => orders_finding(lot.defective, lot.sound(), size, found))

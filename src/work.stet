@@ -1,0 +1,115 @@
+// A plan's *work* is its average workload for a good lot plus that for a bad one.
+import ./chances { Lot, unsure_orders }
+import ./draws { orders }
+import ./fraction { Fraction }
+import ./plan { Plan, Stage }
+import ./terms { Terms }
+
+// The parts tested, added up over every order of the whole lot. All plans have the same orders, so
+// the one with the lower total has the lower average.
+pub spec fn tested(plan: Plan, lot: Lot) -> Int {
+  rest = lot.size - plan.first.size
+  plan.first.size * orders(lot.size, lot.size)
+    + plan.second_size() * unsure_orders(plan, lot) * orders(rest, rest)
+}
+
+pub spec fn work(terms: Terms, plan: Plan) -> Int {
+  opaque
+
+  tested(plan, Lot { size: terms.lot_size, defective: terms.good })
+    + tested(plan, Lot { size: terms.lot_size, defective: terms.bad })
+}
+
+pub spec fn is_work_of(average: Fraction, terms: Terms, plan: Plan) -> Bool {
+  average.equals(work(terms, plan), orders(terms.lot_size, terms.lot_size))
+}
+
+pub fn average(terms: Terms, plan: Plan) -> Fraction {
+  claim is_work_of(result, terms, plan)
+
+  good = chances.workload(plan, terms.good_lot())
+  bad = chances.workload(plan, terms.bad_lot())
+  proof over_whole_lot(good, plan, terms.good_lot())
+  proof over_whole_lot(bad, plan, terms.bad_lot())
+  proof sum_of_shares(
+    good,
+    bad,
+    tested(plan, terms.good_lot()),
+    tested(plan, terms.bad_lot()),
+    orders(terms.lot_size, terms.lot_size),
+  )
+  good.add(bad)
+}
+
+proof fn over_whole_lot(average: Fraction, plan: Plan, lot: Lot) {
+  spec openings = orders(lot.size, plan.first.size)
+
+  require plan.first.size <= lot.size
+  require average.equals(
+    plan.first.size * openings + plan.second_size() * unsure_orders(plan, lot),
+    openings,
+  )
+
+  claim average.equals(tested(plan, lot), orders(lot.size, lot.size))
+
+  draws.orders_split(lot.size, plan.first.size, lot.size - plan.first.size)
+}
+
+proof fn sum_of_shares(a: Fraction, b: Fraction, first: Int, second: Int, all: Int) {
+  require a.equals(first, all), b.equals(second, all)
+  claim (a.top.value() * b.bottom.value() + b.top.value() * a.bottom.value()) * all
+    == (first + second) * (a.bottom.value() * b.bottom.value())
+}
+
+pub proof fn averages_compare(terms: Terms, a: Fraction, plan: Plan, b: Fraction, other: Plan) {
+  require is_work_of(a, terms, plan), is_work_of(b, terms, other)
+
+  spec left = a.top.value() * b.bottom.value()
+  spec right = b.top.value() * a.bottom.value()
+  claim (left < right) == (work(terms, plan) < work(terms, other))
+  claim (left == right) == (work(terms, plan) == work(terms, other))
+
+  all = orders(terms.lot_size, terms.lot_size)
+  prove left * all == work(terms, plan) * (a.bottom.value() * b.bottom.value())
+  prove right * all == work(terms, other) * (a.bottom.value() * b.bottom.value())
+}
+
+// The plan's first sample is no larger than the other's. If it has a second one, so does the other,
+// after the same first sample, and the plan's is no larger and is needed for no more counts.
+pub spec fn is_no_longer(plan: Plan, other: Plan) -> Bool {
+  if plan.second is none { return plan.first.size <= other.first.size }
+  plan.first.size == other.first.size
+    and plan.first.accept == other.first.accept
+    and plan.first.reject <= other.first.reject
+    and plan.second_size() <= other.second_size()
+}
+
+pub proof fn no_longer_is_no_more_work(terms: Terms, plan: Plan, other: Plan) {
+  require is_no_longer(plan, other), other.first.size <= terms.lot_size
+  claim work(terms, plan) <= work(terms, other)
+
+  tests_no_more(plan, other, terms.good_lot())
+  tests_no_more(plan, other, terms.bad_lot())
+}
+
+proof fn tests_no_more(plan: Plan, other: Plan, lot: Lot) {
+  require is_no_longer(plan, other), other.first.size <= lot.size
+  claim tested(plan, lot) <= tested(other, lot)
+
+  Stage { size, accept, reject } = plan.first
+  chances.sum_between(lot, size, accept + 1, reject)
+  chances.sum_between(lot, other.first.size, other.first.accept + 1, other.first.reject)
+  draws.below_grows(lot.defective, lot.sound(), size, accept + 1, reject)
+  draws.below_grows(
+    lot.defective,
+    lot.sound(),
+    other.first.size,
+    other.first.accept + 1,
+    other.first.reject,
+  )
+  if plan.second is not none {
+    draws.below_grows(lot.defective, lot.sound(), size, reject, other.first.reject)
+    prove plan.second_size() * unsure_orders(plan, lot)
+      <= other.second_size() * unsure_orders(other, lot)
+  }
+}
