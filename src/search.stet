@@ -5,6 +5,7 @@
 part proofs/search
 
 import ./bisect { first_where }
+import ./draws { orders }
 import ./estimate { Ending, Opening, Outlook, margin }
 import ./family { Family }
 import ./fraction { Fraction }
@@ -22,6 +23,18 @@ pub fn Plans.recommended(self) -> Plan? { @two_stage else @one_stage }
 spec fn risks_are_safe(terms: Terms) -> Bool {
   estimate.is_safe_for(terms.good_lot(), terms.supplier_limit)
     and estimate.is_safe_for(terms.bad_lot(), terms.buyer_limit)
+}
+
+// Nor do they put a plan's work over an amount when it isn't.
+pub spec fn floats_are_safe(terms: Terms) -> Bool {
+  risks_are_safe(terms) and every average: Fraction, rival: Plan {
+    if with_margin(average) returns most
+        and terms.allow(rival)
+        and is_priced_out(terms, rival, most) {
+      average.top.value() * orders(terms.lot_size, terms.lot_size)
+        < work(terms, rival) * average.bottom.value()
+    }
+  }
 }
 
 pub fn best_plans(terms: Terms) -> Plans {
@@ -59,10 +72,17 @@ fn Lead.work_with(self, total: Int) -> F64 {
 
 fn Lead.least_work(self) -> F64 { @work_with(@ending.total) }
 
-// The most parts that its plans may test in all, if they aren't to need more than `max_work`.
-fn Lead.max_total(self, terms: Terms, max_work: F64) -> Size {
+// The most parts that its plans may test in all, if they aren't to need more than `most` work.
+fn Lead.max_total(self, terms: Terms, most: F64) -> Size {
+  claim result <= terms.sample_limit()
+  claim every rival: Plan {
+    if terms.allow(rival) and @covers(terms, rival) {
+      rival.total_size() <= result or is_priced_out(terms, rival, most)
+    }
+  }
+
   limit = terms.sample_limit()
-  too_many = first_where(@ending.total, limit, total => @work_with(total) > max_work)
+  too_many = first_where(@ending.total, limit, total => @work_with(total) > most)
   (too_many else return limit) - 1
 }
 
@@ -71,7 +91,7 @@ fn is_more_promising(a: Lead, b: Lead) -> Bool { a.least_work() < b.least_work()
 data Best { plan: Plan, average: Fraction, max_work: F64 }
 
 fn Best.new(terms: Terms, take plan: Plan) -> Best {
-  claim result.plan == plan and is_work_of(result.average, terms, plan)
+  claim result.plan == plan and is_right(terms, result)
 
   average = work.average(terms, plan)
   Best { plan, average, max_work: with_margin(average) }
@@ -83,6 +103,19 @@ fn with_margin(average: Fraction) -> F64 {
 }
 
 fn Best.beats(self, other: Best) -> Bool {
+  claim every terms: Terms {
+    if is_work_of(@average, terms, @plan) and is_work_of(other.average, terms, other.plan) {
+      saving = work(terms, other.plan) - work(terms, @plan)
+      if saving == 0 {
+        result == (tie_break(@plan) < tie_break(other.plan))
+      } else {
+        result == (saving > 0)
+      }
+    }
+  } by {
+    work.averages_compare(terms, @average, @plan, other.average, other.plan)
+  }
+
   order = @average.compare(other.average)
   order < 0 or (order == 0 and tie_break(@plan) < tie_break(other.plan))
 }
@@ -101,32 +134,54 @@ fn tie_break(plan: Plan) -> (Bool, Int, Int, Int, Int) {
 // work than `single`, which has to be the result of `one_stage`.
 fn two_stage(terms: Terms, single: Plan?) -> Plan? {
   claim if result is some(plan) { terms.allow(plan) and plan.second is not none }
+  claim if result is some(plan) and single is some(simple) and simple.second is none {
+    work(terms, plan) < work(terms, simple)
+  }
+
+  claim every rival: Plan {
+    if floats_are_safe(terms) and is_candidate(terms, single, rival) {
+      is_match_for(terms, result else single, rival)
+    }
+  }
 
   // A first sample as large as the one-stage plan's can't save work. Nor is there any point in
   // sampling again after finding a bad lot's whole count of defects.
   max_first = (single?.first.size else terms.sample_limit()) - 1
   everything = try Family.all(max_first, terms.bad)
   var best = single.map(plan => Best(terms, plan)), found: Plan? = none
-
-  // Each of the two samples has at least one part.
-  start = Lead { family: everything, ending: Ending { total: 2, accept: 0 }, unsure: 0.0 }
-  var leads = Heap.of([start], is_more_promising)
+  var leads = Heap<Lead>()
+  proof pruning_is_safe(terms, best)
+  follow(terms, everything, Ending { total: 1, accept: 0 }, max_work(best), edit leads)
 
   // Branch and bound: keep splitting the most promising family, until none could match the best.
-  while leads.pop(is_more_promising) is some(lead) {
+  while next_lead(edit leads) is some(lead) {
     invariant if found is some(plan) { terms.allow(plan) and plan.second is not none }
+    invariant if found is some(plan) and single is some(simple) and simple.second is none {
+      work(terms, plan) < work(terms, simple)
+    }
 
-    max_work = best?.max_work else F64.infinity()
-    if lead.least_work() > max_work { break }
+    invariant best?.plan == (found else single) and is_right(terms, best)
+    invariant every rival: Plan {
+      if floats_are_safe(terms) and is_candidate(terms, single, rival) {
+        is_match_for(terms, best?.plan, rival) or is_pending(terms, leads.items(), rival)
+      }
+    }
+
+    proof pruning_is_safe(terms, best)
+    if lead.least_work() > max_work(best) { continue }
     if lead.family.only_member() is some(opening) {
-      plan = complete(terms, opening, lead.ending, lead.max_total(terms, max_work)) else continue
-      rival = Best(terms, plan)
-      if best is some(holder) and not rival.beats(holder) { continue }
-      (best, found) = (rival, plan)
+      plan = best_of_one(terms, lead, opening, max_work(best)) else continue
+      challenger = Best(terms, plan)
+      if best is some(holder) and not challenger.beats(holder) { continue }
+      (best, found) = (challenger, plan)
     } else {
-      for half in lead.family.split(terms.bad_lot()) {
-        some(family) = half else continue
-        leads.push(assess(terms, family, lead.ending, max_work) else continue, is_more_promising)
+      [low, high] = lead.family.split(terms.bad_lot())
+      if low is some(family) {
+        follow(terms, family, lead.ending, max_work(best), edit leads)
+      }
+
+      if high is some(family) {
+        follow(terms, family, lead.ending, max_work(best), edit leads)
       }
     }
   }
@@ -134,21 +189,91 @@ fn two_stage(terms: Terms, single: Plan?) -> Plan? {
   found
 }
 
-// Returns none if no plan in the family can meet the terms with `max_work` or less.
-fn assess(terms: Terms, family: Family, from: Ending, max_work: F64) -> Lead? {
+fn max_work(best: Best?) -> F64 { best?.max_work else F64.infinity() }
+
+fn next_lead(edit leads: Heap<Lead>) -> Lead? {
+  claim every terms: Terms, rival: Plan {
+    if is_pending(terms, (old leads).items(), rival) {
+      result is some(lead)
+        and (lead.covers(terms, rival) or is_pending(terms, leads.items(), rival))
+    }
+  }
+
+  leads.pop(is_more_promising)
+}
+
+fn best_of_one(terms: Terms, lead: Lead, opening: Opening, most: F64) -> Plan? {
+  proved require opening == lead.family.strictest() and opening == lead.family.most_lenient()
+  claim if result is some(plan) { terms.allow(plan) and plan.second is not none }
+  claim every rival: Plan {
+    if risks_are_safe(terms) and terms.allow(rival) and lead.covers(terms, rival) {
+      is_match_for(terms, result, rival) or is_priced_out(terms, rival, most)
+    }
+  }
+
+  found = complete(terms, opening, lead.ending, lead.max_total(terms, most))
+  prove every rival: Plan {
+    if found is some(plan) and terms.allow(rival) and work.is_no_longer(plan, rival) {
+      work(terms, plan) <= work(terms, rival)
+    }
+  } by {
+    if found is some(plan) { work.no_longer_is_no_more_work(terms, plan, rival) }
+  }
+
+  found
+}
+
+// Adds a lead for the family, unless none of its plans can meet the terms with `most` work or less.
+fn follow(terms: Terms, family: Family, from: Ending, most: F64, edit leads: Heap<Lead>) {
+  claim every rival: Plan {
+    if is_pending(terms, (old leads).items(), rival) { is_pending(terms, leads.items(), rival) }
+  }
+
+  claim every rival: Plan {
+    if risks_are_safe(terms)
+        and terms.allow(rival)
+        and is_member(rival, family)
+        and from.is_at_most(ending_of(rival)) {
+      is_pending(terms, leads.items(), rival) or is_priced_out(terms, rival, most)
+    }
+  }
+
+  leads.push(assess(terms, family, from, most) else return, is_more_promising)
+}
+
+// Returns none if no plan in the family can meet the terms with `most` work or less.
+fn assess(terms: Terms, family: Family, from: Ending, most: F64) -> Lead? {
+  claim every rival: Plan {
+    if risks_are_safe(terms)
+        and terms.allow(rival)
+        and is_member(rival, family)
+        and from.is_at_most(ending_of(rival)) {
+      (result is some(lead) and lead.covers(terms, rival)) or is_priced_out(terms, rival, most)
+    }
+  }
+
   // A first stage that goes on with more defects than the last one accepts only wastes work.
   start = Ending {
     total: max(from.total, family.size.low + 1),
     accept: max(from.accept, family.reject.low - 1),
   }
 
-  unsure = family.least_unsure(terms.good_lot()) + family.least_unsure(terms.bad_lot())
-  lead = Lead { family, ending: start, unsure }
+  lead = Lead { family, ending: start, unsure: least_unsure(terms, family) }
 
   // Each side gets the extreme that suits it, so what fails here fails for every member.
   good = Outlook(terms.good_lot(), family.most_lenient(), terms.supplier_limit)
   bad = Outlook(terms.bad_lot(), family.strictest(), terms.buyer_limit)
-  Lead { ..lead, ending: try least_ending(good, bad, start, lead.max_total(terms, max_work)) }
+  prove every rival: Plan {
+    if terms.allow(rival) and is_member(rival, family) { is_open(good, bad, ending_of(rival)) }
+  } by {
+    allowed_is_open(terms, rival, good, bad)
+  }
+
+  Lead { ..lead, ending: try least_ending(good, bad, start, lead.max_total(terms, most)) }
+}
+
+fn least_unsure(terms: Terms, family: Family) -> F64 {
+  family.least_unsure(terms.good_lot()) + family.least_unsure(terms.bad_lot())
 }
 
 // The smallest plan that begins with `opening` and meets the terms with at most `max_total` parts.

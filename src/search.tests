@@ -221,3 +221,41 @@ test "on random terms, the search agrees with sweeping every plan" (seed: u64) {
   single = one_stage(terms) else return
   expect_sweep_agrees(Terms { ..terms, max_sample: single.first.size * (90 + rng.below(10)) / 100 })
 }
+
+// This tries the part of `floats_are_safe` that's about work, for each family on the way to the
+// plan.
+fn expect_never_priced_out(terms: Terms, plan: Plan) {
+  Stage { size, accept, reject } = plan.first
+  most = with_margin(work_of(terms, plan))
+  var family = Family.all(terms.lot_size - 1, terms.lot_size) else panic("no first stages")
+  loop {
+    ending = Ending { total: plan.total_size(), accept: reject }
+    expect Lead { family, ending, unsure: least_unsure(terms, family) }.least_work() <= most
+    if family.only_member() is not none { return }
+    halves = family.split(terms.bad_lot()).filter_map(half => half)
+    family = halves.first_where(half => {
+      half.size.low <= size <= half.size.high
+        and half.accept.low <= accept <= half.accept.high
+        and half.reject.low <= reject <= half.reject.high
+    }) else panic("the plan is in neither half")
+  }
+}
+
+test "on a small lot, the floats put no plan's work too high" {
+  bad = each(1..=6)
+  terms = terms_of(6, each(0..bad), bad, "5%", "10%", 6)
+  for plan in model.all_plans(6) {
+    if plan.second is not none { expect_never_priced_out(terms, plan) }
+  }
+}
+
+test "on a large lot, the floats put no plan's work too high" (seed: u64) {
+  var rng = random.new(seed)
+  lot_size = 1000 + rng.below(100_000)
+  bad = 1 + rng.below(lot_size / 10)
+  size = 10 + rng.below(490)
+  accept = rng.below(size * bad / lot_size + 2) - 1
+  first = Stage { size, accept, reject: accept + 2 + rng.below(8) }
+  plan = Plan { first, second: Stage.final(1 + rng.below(500), first.reject - 1) }
+  expect_never_priced_out(terms_of(lot_size, rng.below(bad), bad, "5%", "10%", lot_size), plan)
+}

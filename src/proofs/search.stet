@@ -35,3 +35,61 @@ proof fn allowed_is_open(terms: Terms, plan: Plan, good: Outlook, bad: Outlook) 
   rule.risks_spread(rule_of(plan), good.opening.with_ending(ending), good.lot, good.exact_limit)
   rule.risks_spread(bad.opening.with_ending(ending), rule_of(plan), bad.lot, bad.exact_limit)
 }
+
+// The two-stage plans that the search looks at.
+spec fn is_candidate(terms: Terms, single: Plan?, plan: Plan) -> Bool {
+  terms.allow(plan)
+    and plan.second is not none
+    and plan.first.reject <= terms.bad
+    and (if single is some(simple) { plan.first.size < simple.first.size })
+}
+
+spec fn is_match_for(terms: Terms, found: Plan?, rival: Plan) -> Bool {
+  found is some(plan) and work(terms, plan) <= work(terms, rival)
+}
+
+spec fn is_member(plan: Plan, family: Family) -> Bool {
+  plan.second is not none and family.has(plan.first.size, plan.first.accept, plan.first.reject)
+}
+
+spec fn Lead.covers(self, terms: Terms, plan: Plan) -> Bool {
+  is_member(plan, @family)
+    and @ending.is_at_most(ending_of(plan))
+    and @family.size.low < @ending.total
+    and least_unsure(terms, @family) returns _
+    and identical(least_unsure(terms, @family), @unsure)
+}
+
+spec fn is_pending(terms: Terms, leads: [Lead], plan: Plan) -> Bool {
+  any lead in leads { lead.covers(terms, plan) }
+}
+
+// The floats say that the plan needs more than `most` work.
+spec fn is_priced_out(terms: Terms, plan: Plan, most: F64) -> Bool {
+  any lead: Lead, total: Int {
+    lead.covers(terms, plan)
+      and lead.ending.total <= total <= plan.total_size()
+      and lead.work_with(total) > most
+  }
+}
+
+spec fn is_right(terms: Terms, best: Best?) -> Bool {
+  if best is some(held) {
+    is_work_of(held.average, terms, held.plan)
+      and with_margin(held.average) returns _
+      and identical(with_margin(held.average), held.max_work)
+  } else {
+    true
+  }
+}
+
+proof fn pruning_is_safe(terms: Terms, best: Best?) {
+  require is_right(terms, best)
+  claim every rival: Plan {
+    if floats_are_safe(terms)
+        and terms.allow(rival)
+        and is_priced_out(terms, rival, max_work(best)) {
+      is_match_for(terms, best?.plan, rival)
+    }
+  }
+}
