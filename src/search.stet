@@ -10,7 +10,7 @@ import ./estimate { Ending, Opening, Outlook, margin }
 import ./family { Family }
 import ./fraction { Fraction }
 import ./plan { Plan, Stage }
-import ./rule { rule_of }
+import ./rule { Rule, rule_of }
 import ./terms { Terms, allowed_by_rule }
 import ./work { is_work_of, work }
 
@@ -40,9 +40,38 @@ pub spec fn floats_are_safe(terms: Terms) -> Bool {
 pub fn best_plans(terms: Terms) -> Plans {
   claim if result.one_stage is some(plan) { terms.allow(plan) and plan.second is none }
   claim if result.two_stage is some(plan) { terms.allow(plan) and plan.second is not none }
+  claim if result.recommended() is some(plan) { terms.allow(plan) }
+
+  // A two-stage plan is only offered if it saves work.
+  claim if result.one_stage is some(simple) and result.two_stage is some(plan) {
+    work(terms, plan) < work(terms, simple)
+  }
+
+  // If any plan meets the terms, then one is recommended, and it needs no more work.
+  claim every rival: Plan {
+    if floats_are_safe(terms) and terms.allow(rival) {
+      result.recommended() is some(plan) and work(terms, plan) <= work(terms, rival)
+    }
+  }
+
+  // The same goes for the one-stage plan, among those of its kind.
+  claim every rival: Plan {
+    if floats_are_safe(terms) and terms.allow(rival) and rival.second is none {
+      result.one_stage is some(plan) and plan.first.size <= rival.first.size
+    }
+  }
 
   single = one_stage(terms)
-  Plans { one_stage: single, two_stage: two_stage(terms, single) }
+  double = two_stage(terms, single)
+  prove every rival: Plan {
+    if floats_are_safe(terms) and terms.allow(rival) {
+      is_match_for(terms, double else single, rival)
+    }
+  } by {
+    others_are_no_better(terms, single, rival)
+  }
+
+  Plans { one_stage: single, two_stage: double }
 }
 
 // The one-stage plan with the smallest sample, or none if no such plan meets the terms.

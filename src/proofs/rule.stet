@@ -156,3 +156,42 @@ proof fn same_share(misjudged: Int, all: Int, factor: Int, limit: RiskLimit) {
   require factor > 0
   claim is_within(misjudged * factor, all * factor, limit) == is_within(misjudged, all, limit)
 }
+
+// A reject number makes no difference while it's above the lot's whole count of defects.
+pub proof fn reject_is_out_of_reach(rule: Rule, reject: Int, defective: Int, sound: Int) {
+  require 0 <= defective < reject <= rule.reject, sound >= 0
+  decreases defective + sound
+  claim Rule { ..rule, reject }.accepted(defective, sound) == rule.accepted(defective, sound)
+
+  left = if rule.first > 0 { reject - 1 } else { reject }
+  prove Rule { ..rule, reject }.after_defective() == Rule { ..rule.after_defective(), reject: left }
+  prove Rule { ..rule, reject }.after_sound() == Rule { ..rule.after_sound(), reject }
+  if defective > 0 {
+    reject_is_out_of_reach(rule.after_defective(), left, defective - 1, sound)
+  }
+
+  if sound > 0 {
+    reject_is_out_of_reach(rule.after_sound(), reject, defective, sound - 1)
+  }
+}
+
+// A first stage that leaves no count open is a one-stage plan.
+pub proof fn decided_at_once(rule: Rule, defective: Int, sound: Int) {
+  spec single = Rule {
+    first: 0,
+    accept: -1,
+    reject: 1,
+    total: rule.first,
+    last_accept: rule.accept,
+  }
+
+  require rule.reject == rule.accept + 1
+  decreases defective + sound
+
+  claim single.accepted(defective, sound) == rule.accepted(defective, sound)
+
+  if defective + sound > 0 {
+    decided_at_once(rule.after_defective(), defective - 1, sound)
+    decided_at_once(rule.after_sound(), defective, sound - 1)
+  }
+}

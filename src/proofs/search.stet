@@ -93,3 +93,54 @@ proof fn pruning_is_safe(terms: Terms, best: Best?) {
     }
   }
 }
+
+// The plan, but rejecting at once where its first sample shows that the lot is bad.
+spec fn trimmed(terms: Terms, plan: Plan) -> Plan {
+  first = plan.first
+  if plan.second is none or first.reject <= terms.bad { return plan }
+  if first.accept + 1 >= terms.bad {
+    return Plan { first: Stage { ..first, reject: first.accept + 1 } }
+  }
+
+  Plan { ..plan, first: Stage { ..first, reject: terms.bad } }
+}
+
+proof fn trimming_is_harmless(terms: Terms, plan: Plan) {
+  require terms.allow(plan)
+  claim terms.allow(trimmed(terms, plan))
+
+  if plan.second is not none and plan.first.reject > terms.bad {
+    reject = max(terms.bad, plan.first.accept + 1)
+    stricter = Rule { ..rule_of(plan), reject }
+    good = terms.good_lot()
+    bad = terms.bad_lot()
+    allowed_by_rule(terms, plan)
+    allowed_by_rule(terms, trimmed(terms, plan))
+    rule.reject_is_out_of_reach(rule_of(plan), reject, good.defective, good.sound())
+    rule.risks_spread(stricter, rule_of(plan), bad, terms.buyer_limit)
+    if reject == plan.first.accept + 1 {
+      rule.decided_at_once(stricter, good.defective, good.sound())
+      rule.decided_at_once(stricter, bad.defective, bad.sound())
+    }
+  }
+}
+
+// A plan that the search doesn't look at is no better than one that it does, or than `single`.
+proof fn others_are_no_better(terms: Terms, single: Plan?, rival: Plan) {
+  spec stand_in = trimmed(terms, rival)
+
+  require terms.allow(rival)
+  require if single is some(simple) { simple.second is none }
+  require if stand_in.second is none and terms.allow(stand_in) {
+    single is some(simple) and simple.first.size <= stand_in.first.size
+  }
+
+  claim is_match_for(terms, single, rival)
+    or (is_candidate(terms, single, stand_in) and work(terms, stand_in) <= work(terms, rival))
+
+  trimming_is_harmless(terms, rival)
+  work.no_longer_is_no_more_work(terms, stand_in, rival)
+  if single is some(simple) and simple.first.size <= rival.first.size {
+    work.no_longer_is_no_more_work(terms, simple, rival)
+  }
+}
