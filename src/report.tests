@@ -1,3 +1,5 @@
+import ./model
+import ./search
 import ./risk { RiskLimit }
 
 test "a first stage says so if it can't accept, or can't reject" {
@@ -15,4 +17,84 @@ test "the table always has the good and the bad lot, and stays within the lot" {
   terms = Terms { lot_size, good, bad, supplier_limit: limit, buyer_limit: limit, max_sample: 1 }
   counts = defect_counts(terms, [])
   expect counts.has(good) and counts.has(bad) and counts.all(count => count <= lot_size)
+}
+
+// These two round a half up. A lot of 9 has too few arrangements for a chance to round to 0 or
+// 100%.
+fn model_percent(tally: model.Tally) -> Text {
+  if tally.accepted == 0 { return "0%" }
+  if tally.accepted == tally.rows { return "100%" }
+  hundredths = (20_000 * tally.accepted + tally.rows) / (2 * tally.rows)
+  "{hundredths / 100}.{(hundredths % 100).zero_pad(2)}%"
+}
+
+fn model_workload(tally: model.Tally) -> Text {
+  tenths = (20 * tally.tested + tally.rows) / (2 * tally.rows)
+  "{tenths / 10}.{tenths % 10}"
+}
+
+test "the table and the workloads agree with inspecting every arrangement" {
+  bad = each(1..=9)
+  good = each(0..bad)
+  limit = RiskLimit.parse(each("0", "10%", "30%")) else panic("not a limit")
+  max_sample = each(5, 9)
+  terms = Terms { lot_size: 9, good, bad, supplier_limit: limit, buyer_limit: limit, max_sample }
+  plans = search.best_plans(terms)
+  if plans.recommended() is none { return }
+  text = design(terms, plans, List.filled_by(10, defective => defective))
+  rows = text.lines().map(line => line.words().list().join(" "))
+  for defective in 0..=9 {
+    var row = "{defective}"
+    if defective == good { row.add(" good") }
+    if defective == bad { row.add(" bad") }
+    for plan in [plans.one_stage, plans.two_stage].filter_map(plan => plan) {
+      tally = model.inspect_every_row(plan, 9, defective)
+      row.add(" {model_percent(tally)} {model_workload(tally)}")
+    }
+
+    expect rows.has(row)
+  }
+
+  plan = plans.two_stage else return
+  for_good = model_workload(model.inspect_every_row(plan, 9, good))
+  for_bad = model_workload(model.inspect_every_row(plan, 9, bad))
+  expect rows.has("Average workload: {for_good} parts for a good lot, {for_bad} for a bad one")
+}
+
+fn number_after(line: Str, words: Str) -> Int? {
+  (_, rest) = line.cut_text(words)
+  (try rest).cut(' ').0.to_int()
+}
+
+// What an inspector does who goes by one line of the instructions.
+fn follow_line(line: Str, found: Int) -> Verdict {
+  if number_after(line, "Accept with ") is some(most) and found <= most { return :accept }
+  if number_after(line, "Reject with ") is some(least) and found >= least { return :reject }
+  :sample_again
+}
+
+test "following the instructions gives the plan's verdict" {
+  limit = RiskLimit.parse("5%") else panic("not a limit")
+  terms = Terms {
+    lot_size: 6,
+    good: 1,
+    bad: 3,
+    supplier_limit: limit,
+    buyer_limit: limit,
+    max_sample: 6,
+  }
+
+  for plan in model.all_plans(6) {
+    text = instructions(terms, plan)
+    lines = text.lines()
+    expect number_after(lines[0], "Test ") == plan.first.size
+    for found in 0..=plan.first.size {
+      expect follow_line(lines[0], found) == plan.verdict(found, none)
+      if plan.verdict(found, none) is not :sample_again { continue }
+      expect number_after(lines[1], "Otherwise test ") == plan.second_size()
+      for more in 0..=plan.second_size() {
+        expect follow_line(lines[1], found + more) == plan.verdict(found, more)
+      }
+    }
+  }
 }
