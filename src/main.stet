@@ -85,15 +85,17 @@ fn design(options: Design) -> u8 {
 }
 
 fn give_verdict(written_plan: Str, in_first: Size, in_second: Size?) -> u8 {
-  // For a plan as `design` writes it, the exit code is that plan's verdict, or 2 if it has none.
+  // For a plan as `design` writes it, the words and the exit code are that plan's verdict.
   claim every plan: Plan {
     if written_plan == notation.written(plan) {
       if plan.verdict(in_first, in_second) returns verdict {
-        result == match verdict {
-          :accept => 0
-          :reject => 1
-          :sample_again => 3
-        }
+        io.printed() is some(text)
+          and report.announces(text, verdict)
+          and result == match verdict {
+            :accept => 0
+            :reject => 1
+            :sample_again => 3
+          }
       } else {
         result == 2
       }

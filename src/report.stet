@@ -201,8 +201,18 @@ fn chance_places(terms: Terms) -> Size {
   max(max(terms.supplier_limit.places, terms.buyer_limit.places) + 1, 2)
 }
 
+pub spec fn announces(text: [u8], verdict: Verdict) -> Bool {
+  match verdict {
+    :accept => text.starts_with("Accept the lot: ")
+    :reject => text.starts_with("Reject the lot: ")
+    :sample_again => text.starts_with("Sample again: ")
+  }
+}
+
 // Explains a verdict that `plan` gave for these findings.
 pub fn explain(plan: Plan, in_first: Size, in_second: Size?, verdict: Verdict) -> Text {
+  claim announces(result, verdict)
+
   found = in_first + (in_second else 0)
   tested = if in_second is none { plan.first.size } else { plan.total_size() }
   stage = if in_second is not none and plan.second is some(last) { last } else { plan.first }
