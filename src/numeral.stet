@@ -63,7 +63,6 @@ proof fn padded_digits(number: Int, width: Int) {
   claim is_digits(digits) and digits.size >= width and value_of_digits(digits, 10) == number
 
   zeros = width - decimal(number).char_count()
-  decimal_back(number)
   zeros_are_zero(zeros)
   digits_join(repeated_byte('0', zeros), decimal(number))
 }
@@ -78,8 +77,6 @@ proof fn point_reads_back(digits: [u8], point: Int) {
   claim number_in(digits[..point] + ['.'] + digits[point..])
     == some(Numeral { units, places: digits.size - point })
 
-  cut_join(digits, '.', [])
-  cut_join(digits[..point], '.', digits[point..])
   digits_join(digits[..point], digits[point..])
 }
 

@@ -44,6 +44,7 @@ pub proof fn shows_equal(text: [u8], chance: Fraction, top: Int, bottom: Int, pl
   require chance.equals(top, bottom), shows(text, chance.top.value(), chance.bottom.value(), places)
   claim shows(text, top, bottom, places)
 
+  // These are the three numbers that `shows` compares with the chance.
   nothing = Numeral { units: 0, places: places + 2 }
   same_nearest(nothing, chance, top, bottom)
   same_nearest(Numeral { ..nothing, units: nothing.scale() }, chance, top, bottom)

@@ -142,6 +142,7 @@ fn Best.beats(self, other: Best) -> Bool {
       }
     }
   } by {
+    // The averages are in the same order as the totals.
     work.averages_compare(terms, @average, @plan, other.average, other.plan)
   }
 
@@ -184,12 +185,15 @@ fn two_stage(terms: Terms, single: Plan?) -> Plan? {
 
   // Branch and bound: keep splitting the most promising family, until none could match the best.
   while next_lead(edit leads) is some(lead) {
+    // What's been found so far meets the terms, and saves work.
     invariant if found is some(plan) { terms.allow(plan) and plan.second is not none }
     invariant if found is some(plan) and single is some(simple) and simple.second is none {
       work(terms, plan) < work(terms, simple)
     }
 
     invariant best?.plan == (found else single) and is_right(terms, best)
+
+    // Every plan that could still do better is in some lead's family.
     invariant every rival: Plan {
       if floats_are_safe(terms) and is_candidate(terms, single, rival) {
         is_match_for(terms, best?.plan, rival) or is_pending(terms, leads.items(), rival)

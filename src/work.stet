@@ -70,6 +70,8 @@ pub proof fn averages_compare(terms: Terms, a: Fraction, plan: Plan, b: Fraction
   claim (left == right) == (work(terms, plan) == work(terms, other))
 
   all = orders(terms.lot_size, terms.lot_size)
+
+  // Both sides have the same positive factor.
   prove left * all == work(terms, plan) * (a.bottom.value() * b.bottom.value())
   prove right * all == work(terms, other) * (a.bottom.value() * b.bottom.value())
 }
@@ -88,6 +90,7 @@ pub proof fn no_longer_is_no_more_work(terms: Terms, plan: Plan, other: Plan) {
   require is_no_longer(plan, other), other.first.size <= terms.lot_size
   claim work(terms, plan) <= work(terms, other)
 
+  // It holds for each lot by itself.
   tests_no_more(plan, other, terms.good_lot())
   tests_no_more(plan, other, terms.bad_lot())
 }
@@ -99,7 +102,6 @@ proof fn tests_no_more(plan: Plan, other: Plan, lot: Lot) {
   Stage { size, accept, reject } = plan.first
   chances.sum_between(lot, size, accept + 1, reject)
   chances.sum_between(lot, other.first.size, other.first.accept + 1, other.first.reject)
-  draws.below_grows(lot.defective, lot.sound(), size, accept + 1, reject)
   draws.below_grows(
     lot.defective,
     lot.sound(),

@@ -84,10 +84,6 @@ proof fn first_stage(rule: Rule, defective: Int, sound: Int) {
     below_by_first_part(rule, defective, sound, rule.first + 1)
     first_stage(rule.after_defective(), defective - 1, sound)
     first_stage(rule.after_sound(), defective, sound - 1)
-    prove rule.after_sound().accepted_below(defective, sound - 1, rule.first + 1)
-      == rule.after_sound().accepted_below(defective, sound - 1, rule.first)
-  } else {
-    prove rule.after_first(0) == rule
   }
 }
 
@@ -113,7 +109,6 @@ proof fn last_stage(rule: Rule, defective: Int, sound: Int) {
     last_stage(rule.after_defective(), defective - 1, sound)
     last_stage(rule.after_sound(), defective, sound - 1)
     draws.below_by_first_draw(defective, sound, rule.total, rule.last_limit())
-    draws.below_levels_off(defective, sound - 1, rule.total - 1, rule.last_limit())
   }
 }
 
@@ -127,7 +122,6 @@ proof fn settled(rule: Rule, defective: Int, sound: Int) {
     == if rule.last_limit() > 0 { orders(size, size) } else { 0 }
 
   if size > 0 {
-    prove rule.after_defective() == rule and rule.after_sound() == rule
     settled(rule, defective - 1, sound)
     settled(rule, defective, sound - 1)
   }
@@ -164,8 +158,6 @@ pub proof fn reject_is_out_of_reach(rule: Rule, reject: Int, defective: Int, sou
   claim Rule { ..rule, reject }.accepted(defective, sound) == rule.accepted(defective, sound)
 
   left = if rule.first > 0 { reject - 1 } else { reject }
-  prove Rule { ..rule, reject }.after_defective() == Rule { ..rule.after_defective(), reject: left }
-  prove Rule { ..rule, reject }.after_sound() == Rule { ..rule.after_sound(), reject }
   if defective > 0 {
     reject_is_out_of_reach(rule.after_defective(), left, defective - 1, sound)
   }

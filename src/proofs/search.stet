@@ -31,6 +31,7 @@ proof fn allowed_is_open(terms: Terms, plan: Plan, good: Outlook, bad: Outlook) 
 
   claim is_open(good, bad, ending)
 
+  // The plan is within both limits, and each side's opening only suits that side better.
   allowed_by_rule(terms, plan)
   rule.risks_spread(rule_of(plan), good.opening.with_ending(ending), good.lot, good.exact_limit)
   rule.risks_spread(bad.opening.with_ending(ending), rule_of(plan), bad.lot, bad.exact_limit)
@@ -140,6 +141,8 @@ proof fn others_are_no_better(terms: Terms, single: Plan?, rival: Plan) {
 
   trimming_is_harmless(terms, rival)
   work.no_longer_is_no_more_work(terms, stand_in, rival)
+
+  // A first sample as large as the one-stage plan's can't save work.
   if single is some(simple) and simple.first.size <= rival.first.size {
     work.no_longer_is_no_more_work(terms, simple, rival)
   }
