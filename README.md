@@ -44,7 +44,8 @@ Build it with `stet release -o out/lotplan`, and put out/ on your PATH.
 
 A search whose accept numbers stay under 50 or so usually takes less than a second. Telling very
 similar lots apart takes longer: 1% from 1.2% defective in a lot of a million takes about 20 seconds,
-and accept numbers in the thousands can take many minutes. A low `--max-sample` keeps it short.
+and accept numbers in the thousands can take many minutes. So can sampling most of a huge lot: telling
+0 from 1 defective in a lot of a billion takes about 20 seconds. A low `--max-sample` keeps it short.
 
 ## Get a verdict
 
@@ -62,24 +63,46 @@ can't accept.
 
 ## How sure it is
 
+The proofs cover runs that finish. That a run doesn't crash or go on for too long is only tested.
+
 **Proved**
 - The acceptance chance and the average workload are exactly those of drawing parts one at a time
   without putting any back, with the second sample coming from what the first one left.
+- A risk limit is exactly the number that you typed.
 - The test of a plan against your limits is exact. It passes just those plans that fit the sample
   limit and the lot, and whose risks at the good and bad counts are at most their limits.
 - No plan accepts a worse lot more often than a better one. So the limits hold for every lot with
   the good count or fewer, and for every lot with the bad count or more.
-- The search returns no plan that hasn't passed that test, which is run on every call. Floats only
-  ever rule plans out.
+- Each plan that `design` finds has passed that test, which is run on every call. It exits with 0
+  just when it has found one, and then the report ends by recommending such a plan. Otherwise the
+  report ends by saying that there's none. A two-stage plan needs less work than the one-stage plan.
+- The report has a paragraph for each plan that was found, headed by its written form. That ends with
+  the plan's own two risks, correctly rounded, and your two limits, with no digit lost. A risk shows
+  as 0% only if it's impossible.
+- `verdict` reads a plan's written form as that same plan. Its opening words and its exit code are
+  that plan's verdict.
 - Every possible finding gets exactly one of accept, reject or sample again, by the same rule that
   the chances count. Impossible findings are refused, and there's never a third sample.
-- More defective parts in a sample never turn a rejection into an acceptance.
+- More defective parts in a sample never get a better verdict.
+
+**Proved if the floats are safe**
+
+The search uses floats to rule plans out. They're *safe* if they never put a plan's risk over a limit
+that it meets, or its work over an amount that it doesn't exceed (`floats_are_safe` in
+src/search.stet). That's only tested. Given that, at any size:
+- It says that there's no plan only if no one-stage or two-stage plan meets your limits.
+- No plan that meets your limits needs less work than the recommended one.
+- The one-stage plan is the smallest that meets them, and is left out only if there's none.
 
 **Only tested**
-- That the search misses nothing: it says that there's no plan only if there's none, and no plan
-  needs less work than the recommended one. It's compared with trying every plan, on every
-  arrangement of lots of up to 8 parts, and on larger lots with samples of up to 10. At ordinary
-  sizes, with samples of about 50 to 600, it's compared with a second search that tries each plan
-  in turn.
-- That the floats which rule plans out are well inside their safety margin.
-- Reading the command line, risks and plans, and all that's printed, including its rounding.
+- That the floats are safe. Their risks are compared with exact ones for all the stages that fit a
+  lot of 5, and for random ones of up to 1,000 parts in lots of up to 2^55. Their work is compared
+  for every two-stage plan on a lot of 6, and for random ones in lots of up to about 100,000.
+- The search as a whole, including its choice between plans with equal work. It's compared with
+  trying every plan, on every arrangement of lots of up to 8 parts, and on larger lots with samples
+  of up to 10. At ordinary sizes, with samples of up to about 600, it's compared with a second search
+  that tries each plan in turn. Larger searches have only a few fixed answers.
+- The rest of what's printed. The table and the workloads are compared with every arrangement of a
+  lot of 9, and the instructions with the verdicts of every plan of up to 6 parts. The first line
+  and the rest of a verdict's sentence have fixed examples.
+- Splitting the command line into options, reading its counts, and refusing a malformed plan.

@@ -25,7 +25,8 @@ spec fn risks_are_safe(terms: Terms) -> Bool {
     and estimate.is_safe_for(terms.bad_lot(), terms.buyer_limit)
 }
 
-// Nor do they put a plan's work over an amount when it isn't.
+// Nor do they put a plan's work over an amount when it isn't. Both are only tested, so a change to
+// the floats can make this false, and the claims that start from it empty, with no proof failing.
 pub spec fn floats_are_safe(terms: Terms) -> Bool {
   risks_are_safe(terms) and every average: Fraction, rival: Plan {
     if with_margin(average) returns most
