@@ -1,4 +1,5 @@
 import random
+import tasks
 import ./model
 import ./notation
 import ./risk { RiskLimit }
@@ -258,4 +259,15 @@ test "on a large lot, the floats put no plan's work too high" (seed: u64) {
   first = Stage { size, accept, reject: accept + 2 + rng.below(8) }
   plan = Plan { first, second: Stage.final(1 + rng.below(500), first.reject - 1) }
   expect_never_priced_out(terms_of(lot_size, rng.below(bad), bad, "5%", "10%", lot_size), plan)
+}
+
+// Gives the search far more time than it should need.
+fn quick_plans(terms: Terms) -> Plans {
+  tasks.isolated(limits: tasks.Limits { cpu: :total(10s) }, () => best_plans(terms))
+}
+
+// Only a sample with one part more than a bad lot has sound ones is sure to find a defect.
+test "a buyer who allows no risk gets a plan in good time" {
+  plans = quick_plans(terms_of(100_000, 0, 10_000, "5%", "0", 100_000))
+  expect written(plans.one_stage) == "90001:0" and written(plans.two_stage) == "87:-/1+89914:0"
 }
