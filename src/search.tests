@@ -271,3 +271,19 @@ test "a buyer who allows no risk gets a plan in good time" {
   plans = quick_plans(terms_of(100_000, 0, 10_000, "5%", "0", 100_000))
   expect written(plans.one_stage) == "90001:0" and written(plans.two_stage) == "87:-/1+89914:0"
 }
+
+// A lot, and its good and bad counts. The good ones are low, so the accept numbers are too.
+const low_counts: List<(Size, Size, Size)> = [
+  (2000, 20, 60),
+  (50_000, 0, 5000),
+  (30_000, 3, 12_000),
+  (100_000, 5, 500),
+]
+
+const kinds_of_limit: List<Text> = ["0", "0.0001%", "5%", "90%"]
+
+test "a search for low accept numbers is quick, whatever the limits" {
+  (lot_size, good, bad) = low_counts[each(0..low_counts.size)]
+  terms = terms_of(lot_size, good, bad, each(kinds_of_limit), each(kinds_of_limit), lot_size)
+  expect quick_plans(terms).recommended() is not none
+}
