@@ -68,12 +68,20 @@ pub fn Family.only_member(self) -> Opening? {
   if @most_lenient() == @strictest() { @strictest() } else { none }
 }
 
-// Halves the range that most affects the verdict for `lot`.
-pub fn Family.split(self, lot: Lot) -> [Family?; 2] {
+// Sets apart the accept numbers above `max_accept`, so that they can be ruled out together. If
+// there's nothing to set apart, it halves the range that most affects the verdict for `lot`.
+pub fn Family.split(self, lot: Lot, max_accept: Int?) -> [Family?; 2] {
   // No member is lost.
   claim every size: Int, accept: Int, reject: Int {
     @has(size, accept, reject)
       == any half in result { half is some(family) and family.has(size, accept, reject) }
+  }
+
+  if max_accept is some(most) and @accept.low <= most < @accept.high {
+    return [
+      Family { ..self, accept: Span { low: @accept.low, high: most } }.trimmed(),
+      Family { ..self, accept: Span { low: most + 1, high: @accept.high } }.trimmed(),
+    ]
   }
 
   // A range of sizes counts for the defects that so many parts would hold.

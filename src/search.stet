@@ -209,7 +209,7 @@ fn two_stage(terms: Terms, single: Plan?) -> Plan? {
       if best is some(holder) and not challenger.beats(holder) { continue }
       (best, found) = (challenger, plan)
     } else {
-      [low, high] = lead.family.split(terms.bad_lot())
+      [low, high] = lead.family.split(terms.bad_lot(), max_accept(terms, lead.family))
       if low is some(family) {
         follow(terms, family, lead.ending, max_work(best), edit leads)
       }
@@ -224,6 +224,13 @@ fn two_stage(terms: Terms, single: Plan?) -> Plan? {
 }
 
 fn max_work(best: Best?) -> F64 { best?.max_work else F64.infinity() }
+
+// If the buyer allows no risk, a first sample may only accept counts that a bad lot can't give. The
+// plans are then long, and have far too many other accept numbers to rule out a few at a time.
+fn max_accept(terms: Terms, family: Family) -> Int? {
+  if not terms.buyer_limit.chance.top.is_zero() { return none }
+  max(family.size.high - terms.bad_lot().sound(), 0) - 1
+}
 
 fn next_lead(edit leads: Heap<Lead>) -> Lead? {
   claim every terms: Terms, rival: Plan {
