@@ -261,15 +261,24 @@ test "on a large lot, the floats put no plan's work too high" (seed: u64) {
   expect_never_priced_out(terms_of(lot_size, rng.below(bad), bad, "5%", "10%", lot_size), plan)
 }
 
-// Gives the search far more time than it should need.
+// Gives the search far more time and memory than it should need.
 fn quick_plans(terms: Terms) -> Plans {
-  tasks.isolated(limits: tasks.Limits { cpu: :total(10s) }, () => best_plans(terms))
+  tasks.isolated(
+    limits: tasks.Limits { cpu: :total(10s), memory: 16 << 20 },
+    () => best_plans(terms),
+  )
 }
 
 // Only a sample with one part more than a bad lot has sound ones is sure to find a defect.
 test "a buyer who allows no risk gets a plan in good time" {
   plans = quick_plans(terms_of(100_000, 0, 10_000, "5%", "0", 100_000))
   expect written(plans.one_stage) == "90001:0" and written(plans.two_stage) == "87:-/1+89914:0"
+}
+
+test "a plan that tests all of a huge lot is found in little memory" {
+  plans = quick_plans(terms_of(10_000_000, 1, 2, "5%", "10%", 10_000_000))
+  expect written(plans.one_stage) == "9486834:1"
+  expect written(plans.two_stage) == "6837722:0/2+3162278:1"
 }
 
 // A lot, and its good and bad counts. The good ones are low, so the accept numbers are too.
