@@ -1,11 +1,12 @@
 import big { Integer }
 import random
+import tasks
 import ./draws
 import ./fraction { Fraction }
 import ./model
 import ./notation
 import ./numeral
-import ./plan { Plan }
+import ./plan { Plan, Stage }
 
 fn outlook(plan: Plan, lot: Lot, limit: Str) -> Outlook {
   first = plan.first
@@ -89,9 +90,12 @@ fn limit_at(risk: Fraction, places: Size) -> RiskLimit? {
   RiskLimit.parse(numeral.write(units, places))
 }
 
-// A coarse limit drops the most of the tails, and one that's all but exact leaves the least room.
 fn expect_safe(lot: Lot, opening: Opening, ending: Ending) {
-  accepted = exact_acceptance(lot, opening, ending)
+  expect_safe_at(exact_acceptance(lot, opening, ending), lot, opening, ending)
+}
+
+// A coarse limit drops the most of the tails, and one that's all but exact leaves the least room.
+fn expect_safe_at(accepted: Fraction, lot: Lot, opening: Opening, ending: Ending) {
   for places in [2, 12, 400] {
     if limit_at(accepted, places) is some(limit) {
       expect not Outlook(lot, opening, limit).surely_too_lenient(ending)
@@ -131,6 +135,24 @@ test "on a large lot, no five numbers are ruled out by a limit that they meet" (
   opening = Opening { size, accept, reject: accept + 1 + rng.below(20) }
   last_accept = max(likeliest(lot, total) - reach + rng.below(2 * reach), 0)
   expect_safe(lot, opening, Ending { total, accept: last_accept })
+}
+
+// Each sample, and the rest of the lot, is anything from a few parts to 2^54.
+test "with few defects, the estimates for any plan are close, safe and cheap" (seed: u64) {
+  var rng = random.new(seed)
+  size = 1 + rng.below(1 << rng.below(55))
+  more = 1 + rng.below(1 << rng.below(55))
+  lot_size = size + more + rng.below(1 << rng.below(55))
+  lot = Lot { size: lot_size, defective: rng.below(min(lot_size, 40) + 1) }
+  reject = 1 + rng.below(min(size, lot.defective) + 1)
+  accept = rng.below(reject) - 1
+  last_accept = min(reject - 1 + rng.below(lot.defective - reject + 2), size + more - 1)
+  plan = Plan { first: Stage { size, accept, reject }, second: Stage.final(more, last_accept) }
+  accepted = chances.acceptance(plan, lot)
+  tasks.isolated(limits: tasks.Limits { cpu: :total(1s), memory: 1 << 20 }, () => {
+    expect_close(plan, lot)
+    expect_safe_at(accepted, lot, Opening { size, accept, reject }, ending(plan))
+  })
 }
 
 fn likeliest(lot: Lot, sample: Int) -> Int { Int(i128(sample) * lot.defective / lot.size) }
