@@ -150,7 +150,8 @@ fn Outlook.split(self, ending: Ending) -> Split {
   // Think of the defects that the first sample left as striking the other parts one at a time. The
   // lot is accepted if they get that many misses before too many hits. Put that way, one
   // distribution serves for every count in the first sample.
-  hits = distribution.of_hits_before(misses, ending.total - size, unsampled, @negligible)
+  more = ending.total - size
+  hits = distribution.of_hits_before(misses, more, unsampled, ending.accept, @negligible)
   Split {
     accepted: @found.at_most(accept)
       + @found.sum_between(accept, reject, first => hits.at_most(ending.accept - first)),
