@@ -281,6 +281,11 @@ test "a plan that tests all of a huge lot is found in little memory" {
   expect written(plans.two_stage) == "6837722:0/2+3162278:1"
 }
 
+// The plan has to accept 28 defective parts, and 500 parts of a bad lot all but never have more.
+test "a limit that's all but 100% gets an answer in good time" {
+  expect quick_plans(terms_of(5000, 28, 56, "0", "99.999999%", 500)).recommended() is none
+}
+
 // A lot, and its good and bad counts. The good ones are low, so the accept numbers are too.
 const low_counts: List<(Size, Size, Size)> = [
   (2000, 20, 60),
