@@ -294,10 +294,13 @@ const low_counts: List<(Size, Size, Size)> = [
   (100_000, 5, 500),
 ]
 
-const kinds_of_limit: List<Text> = ["0", "0.0001%", "5%", "90%"]
+const kinds_of_limit: List<Text> = ["0", "0.0001%", "5%", "90%", "99.999999%", "0.{"9".repeat(30)}"]
 
 test "a search for low accept numbers is quick, whatever the limits" {
   (lot_size, good, bad) = low_counts[each(0..low_counts.size)]
   terms = terms_of(lot_size, good, bad, each(kinds_of_limit), each(kinds_of_limit), lot_size)
-  expect quick_plans(terms).recommended() is not none
+  single = quick_plans(terms).one_stage else panic("testing the whole lot meets any limits")
+
+  // With no one-stage plan to beat, only the risks can rule families out.
+  expect quick_plans(Terms { ..terms, max_sample: single.first.size * 9 / 10 }).one_stage is none
 }
