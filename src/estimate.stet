@@ -38,27 +38,32 @@ pub type Outlook {
   pub readonly opening: Opening,
   pub readonly exact_limit: ProofOnly<RiskLimit>,
   found: Distribution,  // in the first sample
-  limit: F64?,          // none if the lot must never be misjudged
+  limit: Limit?,        // none if the lot must never be misjudged
   negligible: F64,
 }
+
+// The most often that a lot may be judged wrongly, and so the least often that it's to be judged
+// rightly. A float that's near 1 has too few digits to give the other.
+data Limit { wrong: F64, right: F64 }
 
 data Split { accepted: F64, rejected: F64 }
 
 pub fn Outlook.new(lot: Lot, opening: Opening, limit: RiskLimit) -> Outlook {
   claim result.lot == lot and result.opening == opening and result.exact_limit == limit
 
-  chance = limit.chance.top.divide_to_float(limit.chance.bottom) else panic("a limit is below 1")
+  wrong = limit.chance.to_float()
+  right = limit.chance.complement().to_float()
   is_zero = limit.chance.top.is_zero()
 
-  // Dropping a tail is safe. It can lower an estimate, but only raises one by a negligible share.
-  negligible = if is_zero { 1e-12 } else { max(chance * 1e-12, tiny) }
+  // Dropping tails moves an estimate by a few times this at most, which is far inside the margin.
+  negligible = if is_zero { 1e-12 } else { max(min(wrong, right), tiny) * 1e-12 }
   found = distribution.of_sample(lot, opening.size, negligible)
   Outlook {
     lot,
     opening,
     exact_limit: proof_only(limit),
     found,
-    limit: if is_zero { none } else { chance },
+    limit: if is_zero { none } else { Limit { wrong, right } },
     negligible,
   }
 }
@@ -112,7 +117,7 @@ pub proof fn endings_spread(outlook: Outlook) {
 pub fn Outlook.surely_too_lenient(self, asked: Ending) -> Bool {
   // A family's strictest opening may be larger than the total. Raising that is stricter still.
   ending = Ending { ..asked, total: max(asked.total, @opening.size) }
-  if @limit is some(limit) { return is_surely_over(@split(ending).accepted, limit) }
+  if @limit is some(limit) { return @split(ending).is_too_lenient(limit) }
 
   // A float can't tell a tiny chance from none, so try drawing all of the sound parts first.
   @accepts(max(@opening.size - @lot.sound(), 0), max(ending.total - @lot.sound(), 0), ending)
@@ -120,17 +125,25 @@ pub fn Outlook.surely_too_lenient(self, asked: Ending) -> Bool {
 
 // Whether the first stage alone accepts too often. It doesn't judge a limit of zero.
 pub fn Outlook.surely_too_lenient_at_once(self) -> Bool {
-  @limit is some(limit) and is_surely_over(@found.at_most(@opening.accept), limit)
+  @limit is some(limit) and @cut_at(@opening.accept + 1).is_too_lenient(limit)
 }
 
 pub fn Outlook.surely_too_strict(self, ending: Ending) -> Bool {
-  if @limit is some(limit) { return is_surely_over(@split(ending).rejected, limit) }
+  if @limit is some(limit) { return @split(ending).is_too_strict(limit) }
 
   // Here the worst order has all of the defective parts first.
   not @accepts(min(@opening.size, @lot.defective), min(ending.total, @lot.defective), ending)
 }
 
-fn is_surely_over(estimate: F64, limit: F64) -> Bool { estimate > limit * (1.0 + margin) + tiny }
+fn Split.is_too_lenient(self, limit: Limit) -> Bool {
+  is_surely_over(@accepted, limit.wrong) or is_surely_over(limit.right, @rejected)
+}
+
+fn Split.is_too_strict(self, limit: Limit) -> Bool {
+  is_surely_over(@rejected, limit.wrong) or is_surely_over(limit.right, @accepted)
+}
+
+fn is_surely_over(chance: F64, other: F64) -> Bool { chance > other * (1.0 + margin) + tiny }
 
 fn Outlook.accepts(self, in_first: Int, in_all: Int, ending: Ending) -> Bool {
   in_first <= @opening.accept or (in_first < @opening.reject and in_all <= ending.accept)

@@ -42,6 +42,10 @@ pub fn Fraction.add(self, other: Fraction) -> Fraction {
   Fraction(@top.mul(other.bottom).add(other.top.mul(@bottom)), @bottom.mul(other.bottom))
 }
 
+pub fn Fraction.to_float(self) -> F64 {
+  @top.divide_to_float(@bottom) else panic("too large for a float")
+}
+
 pub fn power_of_ten(exponent: Size) -> Integer {
   claim result.value() == Int(10).power(exponent)
 

@@ -127,10 +127,7 @@ fn Best.new(terms: Terms, take plan: Plan) -> Best {
   Best { plan, average, max_work: with_margin(average) }
 }
 
-fn with_margin(average: Fraction) -> F64 {
-  rough = average.top.divide_to_float(average.bottom) else panic("a workload fits in a float")
-  rough * (1.0 + margin)
-}
+fn with_margin(average: Fraction) -> F64 { average.to_float() * (1.0 + margin) }
 
 fn Best.beats(self, other: Best) -> Bool {
   claim every terms: Terms {
