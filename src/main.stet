@@ -102,6 +102,14 @@ fn give_verdict(written_plan: Str, in_first: Size, in_second: Size?) -> u8 {
     }
   }
 
+  // Whatever was typed, it either gives the verdict of the plan that it read, or prints none.
+  claim if notation.read(written_plan) returns plan
+      and plan.verdict(in_first, in_second) returns verdict {
+    result == exit_code(verdict) and io.printed() is some(text) and report.announces(text, verdict)
+  } else {
+    result == 2 and io.printed() == ""
+  }
+
   chosen = notation.read(written_plan) catch mistake { return refuse(mistake.message) }
   verdict = chosen.verdict(in_first, in_second) catch problem {
     return refuse(match problem {

@@ -35,6 +35,18 @@ test "a plan with any odd numbers in it is read or refused, with no panic" {
   }
 }
 
+test "a mistyped plan is refused, or read as just what was typed" {
+  text = each("128:3", "58:1/3+77:12", "61:-/3+95:3")
+  for at in 0..=text.size {
+    for typo in ["", "1", "-", ":", "/", "+", " ", ",", ".", "_", "x"] {
+      expect_read_or_refused("{text[..at]}{typo}{text[at..]}")
+      if at < text.size { expect_read_or_refused("{text[..at]}{typo}{text[at + 1..]}") }
+    }
+
+    expect_read_or_refused(text[..at])
+  }
+}
+
 fn expect_read_or_refused(text: Str) {
   plan = read(text) catch _ { return }
   expect write(plan) == text
