@@ -137,6 +137,18 @@ test "on a large lot, no five numbers are ruled out by a limit that they meet" (
   expect_safe(lot, opening, Ending { total, accept: last_accept })
 }
 
+// Half of the lot is defective, so these risks run from about 1e-271 to below the smallest float.
+test "a risk that's too near 0 or 100% for a float isn't ruled out by a limit that it meets" {
+  lot = Lot { size: 1 << 40, defective: 1 << 39 }
+  ending = Ending { total: 900 + 10 * each(0..=20), accept: 0 }
+  expect_safe(lot, Opening { size: 0, accept: -1, reject: 1 }, ending)
+}
+
+test "a very small risk is close even if most of the lot is sampled" {
+  plan = notation.read(each("600:5", "600:75", "100:-/60+500:75"))
+  expect_close(plan, Lot { size: 1000, defective: 80 })
+}
+
 // Each sample, and the rest of the lot, is anything from a few parts to 2^54.
 test "with few defects, the estimates for any plan are close, safe and cheap" (seed: u64) {
   var rng = random.new(seed)

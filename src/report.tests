@@ -19,6 +19,20 @@ test "the table always has the good and the bad lot, and stays within the lot" {
   expect counts.has(good) and counts.has(bad) and counts.all(count => count <= lot_size)
 }
 
+test "the table steps by a quarter of the gap, even if that isn't a whole number" {
+  limit = RiskLimit.parse("5%") else panic("not a limit")
+  terms = Terms {
+    lot_size: 100,
+    good: 20,
+    bad: 30,
+    supplier_limit: limit,
+    buyer_limit: limit,
+    max_sample: 1,
+  }
+
+  expect defect_counts(terms, []) == [0, 15, 18, 20, 22, 25, 27, 30, 32, 35]
+}
+
 // These two round a half up. A lot of 9 has too few arrangements for a chance to round to 0 or
 // 100%.
 fn model_percent(tally: model.Tally) -> Text {

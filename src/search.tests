@@ -71,6 +71,11 @@ test "a difference that no float can show changes the plan" {
   expect written(one_stage(terms_of(20, 1, 18, "5%", "9.99999999999999999999%", 20))) == "3:1"
 }
 
+// 3:0/2+4:2 meets these terms with exactly the same work.
+test "between plans with equal work, a smaller total beats a smaller first sample" {
+  expect written(best_plans(terms_of(9, 2, 5, "20%", "10%", 9)).two_stage) == "4:0/2+2:2"
+}
+
 // The only first stage has one part, and no float shows that it accepts too often by itself.
 test "a second sample is never empty" {
   plans = best_plans(terms_of(2, 0, 1, "5%", "49.999999%", 2))
