@@ -42,5 +42,11 @@ expect_text out 'One-stage plan 369042:0'
 expect_exit 0 design --lot 72057594037927936 --good 1000000000000000 --bad 5000000000000000
 expect_text out 'One-stage plan 95:3'
 
+# All of a huge lot, and a buyer who allows no risk.
+expect_exit 0 design --lot 1000000000 --good 1 --bad 2
+expect_text out 'Recommended: 683772234:0/2+316227766:1'
+expect_exit 0 "$PROGRAM" design --lot 1000000 --good 0 --bad 10000 --supplier-risk 5% --buyer-risk 0
+expect_text out 'Recommended: 916:-/1+989085:0'
+
 expect_exit 0 "$PROGRAM" --help
 expect_text out usage
