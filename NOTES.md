@@ -7,6 +7,9 @@
 - May a first sample be unable to accept (or to reject) the lot? Here it may, since such a plan is
   sometimes the cheapest, or the only one within the sample limit.
 - A risk limit of 100% is refused. It limits nothing, and `1` is more likely a slip for `1%`.
+- Should a very long search give up? Here it runs, silently, until it has the best plan, which for
+  the cases that README.md lists may take too long to wait for. It could instead stop after a while
+  with a plan that meets both limits but may not need the least work. That would weaken rule 7.
 
 ## Rules that must always hold
 1. A recommended plan never rejects a good lot, or accepts a bad one, more often than I allowed, not

@@ -42,10 +42,14 @@ Build it with `stet release -o out/lotplan`, and put out/ on your PATH.
 - The recommended plan has the least workload, averaged over a good lot and a bad one.
 - It exits with 0 if there's a plan, 1 if there's none, and 2 for a mistake in the command.
 
-A search whose accept numbers stay under 50 or so usually takes less than a second. Telling very
-similar lots apart takes longer: 1% from 1.2% defective in a lot of a million takes about 20 seconds,
-and accept numbers in the thousands can take many minutes. So can sampling most of a huge lot: telling
-0 from 1 defective in a lot of a billion takes about 20 seconds. A low `--max-sample` keeps it short.
+A search whose accept numbers stay under 50 or so usually takes less than a second. These take
+longer, and print nothing until they finish. A `--max-sample` of a few hundred keeps them short.
+- Very similar lots. Telling 1% from 1.2% defective in a lot of a million takes about 30 seconds, and
+  accept numbers in the thousands can take many minutes.
+- Huge samples. Telling 0 from 1 defective in a lot of a billion takes about 10 seconds, and in a
+  much larger lot it may be out of reach.
+- A risk that isn't 0, but is within 10^-280 of 0 or of 100%. That can take minutes or more, even
+  in a lot of 10,000.
 
 ## Get a verdict
 
@@ -55,7 +59,8 @@ and accept numbers in the thousands can take many minutes. So can sampling most 
     Accept the lot: 3 defective in 135 parts, and the plan accepts 3 or fewer.
 
 Give the plan, and then each sample's own count of defective parts. It exits with 0 to accept, 1 to
-reject, 3 to sample again, and 2 for a mistake in the command.
+reject, 3 to sample again, and 2 for a mistake in the command. Either command exits with 101 if it
+can't write its output, and with 0 after `--help`.
 
 A one-stage plan is written `SIZE:ACCEPT`, and a two-stage plan `SIZE:ACCEPT/REJECT+SIZE:ACCEPT`,
 where the last number counts both samples. A `-` for the first ACCEPT means that the first sample
@@ -80,7 +85,7 @@ The proofs cover runs that finish. That a run doesn't crash or go on for too lon
   the plan's own two risks, correctly rounded, and your two limits, with no digit lost. A risk shows
   as 0% only if it's impossible.
 - `verdict` reads a plan's written form as that same plan. Its opening words and its exit code are
-  that plan's verdict.
+  that plan's verdict. If it refuses the plan or the findings, it prints no verdict and exits with 2.
 - Every possible finding gets exactly one of accept, reject or sample again, by the same rule that
   the chances count. Impossible findings are refused, and there's never a third sample.
 - More defective parts in a sample never get a better verdict.
@@ -89,19 +94,23 @@ The proofs cover runs that finish. That a run doesn't crash or go on for too lon
 
 The search uses floats to rule plans out. They're *safe* if they never put a plan's risk over a limit
 that it meets, or its work over an amount that it doesn't exceed (`floats_are_safe` in
-src/search.stet). That's only tested. Given that, at any size:
+src/search.stet). That includes the formulas that feed them, and the shortcut that stands in for them
+when a limit is 0. It's only tested. Given that, at any size:
 - It says that there's no plan only if no one-stage or two-stage plan meets your limits.
 - No plan that meets your limits needs less work than the recommended one.
 - The one-stage plan is the smallest that meets them, and is left out only if there's none.
 
 **Only tested**
 - That the floats are safe. Their risks are compared with exact ones for all the stages that fit a
-  lot of 5, and for random ones of up to 1,000 parts in lots of up to 2^55. Their work is compared
-  for every two-stage plan on a lot of 6, and for random ones in lots of up to about 100,000.
+  lot of 5, and for random ones in lots of up to 2^55, where the samples have up to 1,000 parts or
+  the lot has up to 40 defective. Their work is compared for every two-stage plan on a lot of 6, and
+  for random ones in lots of up to about 100,000.
 - The search as a whole, including its choice between plans with equal work. It's compared with
   trying every plan, on every arrangement of lots of up to 8 parts, and on larger lots with samples
   of up to 10. At ordinary sizes, with samples of up to about 600, it's compared with a second search
-  that tries each plan in turn. Larger searches have only a few fixed answers.
+  that tries each plan in turn. Larger searches have only a few fixed answers. No test has a tie
+  that the accept numbers decide.
+- The search's time and memory, for low accept numbers and for limits from 0 to nearly 100%.
 - The rest of what's printed. The table and the workloads are compared with every arrangement of a
   lot of 9, and the instructions with the verdicts of every plan of up to 6 parts. The first line
   and the rest of a verdict's sentence have fixed examples.
