@@ -1,4 +1,5 @@
 // What the buyer and the supplier ask of a plan, and the exact test of whether they get it.
+import ./bisect { first_where }
 import ./chances { Lot, accepting_orders }
 import ./draws { orders }
 import ./fraction { Fraction }
@@ -89,7 +90,60 @@ pub fn Terms.objection(self, plan: Plan) -> Objection? {
   if plan.total_size() > @sample_limit() { return :too_large }
   proof rule.risks_match_plan(plan, @good_lot(), @supplier_limit)
   proof rule.risks_match_plan(plan, @bad_lot(), @buyer_limit)
-  if @buyer_risk(plan).compare(@buyer_limit.chance) > 0 { return :too_lenient }
-  if @supplier_risk(plan).compare(@supplier_limit.chance) > 0 { return :too_strict }
+  if not @buyer_limit_holds(plan, @bad) { return :too_lenient }
+  if not @supplier_limit_holds(plan, @good) { return :too_strict }
   none
+}
+
+// The plan's chance of rejecting a lot with this many defective parts is within the supplier's
+// limit.
+pub spec fn Terms.protect_supplier(self, plan: Plan, defective: Size) -> Bool {
+  all = orders(@lot_size, plan.total_size())
+  defective <= @lot_size
+    and is_within(
+      all - accepting_orders(plan, Lot { size: @lot_size, defective }),
+      all,
+      @supplier_limit,
+    )
+}
+
+// Its chance of accepting such a lot is within the buyer's limit.
+pub spec fn Terms.protect_buyer(self, plan: Plan, defective: Size) -> Bool {
+  all = orders(@lot_size, plan.total_size())
+  defective <= @lot_size
+    and is_within(accepting_orders(plan, Lot { size: @lot_size, defective }), all, @buyer_limit)
+}
+
+pub fn Terms.supplier_limit_holds(self, plan: Plan, defective: Size) -> Bool {
+  claim result == @protect_supplier(plan, defective)
+
+  rejection = chances.acceptance(plan, Lot { size: @lot_size, defective }).complement()
+  rejection.compare(@supplier_limit.chance) <= 0
+}
+
+pub fn Terms.buyer_limit_holds(self, plan: Plan, defective: Size) -> Bool {
+  claim result == @protect_buyer(plan, defective)
+
+  chances.acceptance(plan, Lot { size: @lot_size, defective }).compare(@buyer_limit.chance) <= 0
+}
+
+// The most defective parts that a lot can have while the supplier's limit holds for it.
+pub fn Terms.most_for_supplier(self, plan: Plan) -> Size {
+  claim every defective in 0..=@lot_size {
+    @protect_supplier(plan, defective) == (defective <= result)
+  }
+
+  // This and the next search start from 0, since a huge plan is only quick to judge on few defects.
+  too_many = first_where(0, @lot_size, defective => not @supplier_limit_holds(plan, defective))
+  (too_many else panic("every plan rejects a lot with no sound part")) - 1
+}
+
+// The fewest defective parts that a lot can have while the buyer's limit holds for it.
+pub fn Terms.fewest_for_buyer(self, plan: Plan) -> Size {
+  claim every defective in 0..=@lot_size {
+    @protect_buyer(plan, defective) == (defective >= result)
+  }
+
+  first_where(0, @lot_size, defective => @buyer_limit_holds(plan, defective))
+    else panic("every plan rejects a lot with no sound part")
 }

@@ -1,3 +1,4 @@
+import ./model
 import ./plan { Stage }
 
 // One part from a lot of 20, which has a 5% chance of being defective in a good lot, and a 10%
@@ -22,4 +23,26 @@ test "both samples together have to fit the sample limit and the lot" {
   expect terms("5%", "10%", 10).objection(Plan { first, second: Stage.final(5, 2) }) is none
   expect terms("5%", "10%", 10).objection(Plan { first, second: Stage.final(6, 2) }) == :too_large
   expect terms("5%", "10%", 99).objection(Plan { first, second: Stage.final(16, 2) }) == :too_large
+}
+
+test "each limit holds for just the lots in its range, by inspecting every arrangement" {
+  lot_size = each(1..=6)
+  (supplier, buyer) = each((0, 99), (10, 50), (50, 20), (99, 0))
+  asked = Terms { ..terms("{supplier}%", "{buyer}%"), lot_size, good: 0, bad: 1 }
+  for plan in model.all_plans(lot_size) {
+    most = asked.most_for_supplier(plan)
+    fewest = asked.fewest_for_buyer(plan)
+    for defective in 0..=lot_size {
+      tally = model.inspect_every_row(plan, lot_size, defective)
+      expect (100 * (tally.rows - tally.accepted) <= supplier * tally.rows) == (defective <= most)
+      expect (100 * tally.accepted <= buyer * tally.rows) == (defective >= fewest)
+    }
+  }
+}
+
+test "a range takes in a lot that's exactly at the limit, and none that's just over" {
+  exact = terms("5%", "10%")
+  expect exact.most_for_supplier(one_part) == 1 and exact.fewest_for_buyer(one_part) == 18
+  under = terms("4.999999999999999999999999%", "9.999999999999999999999999%")
+  expect under.most_for_supplier(one_part) == 0 and under.fewest_for_buyer(one_part) == 19
 }
