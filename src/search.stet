@@ -75,6 +75,40 @@ pub fn best_plans(terms: Terms) -> Plans {
   Plans { one_stage: single, two_stage: double }
 }
 
+// The given plan that meets the terms and ranks before all the others that do.
+pub fn best_of(terms: Terms, given: [Plan]) -> Plan? {
+  claim is_best_of(result, terms, given)
+
+  var best: Best? = none
+  for plan in given {
+    if terms.objection(plan) is not none { continue }
+    challenger = Best(terms, plan)
+    if best is some(holder) and not challenger.beats(holder) { continue }
+    best = challenger
+  }
+
+  best?.plan
+}
+
+pub spec fn is_best_of(best: Plan?, terms: Terms, given: [Plan]) -> Bool {
+  plan = best else return every rival in given { not terms.allow(rival) }
+  given.has(plan) and terms.allow(plan) and every rival in given {
+    if terms.allow(rival) { rival == plan or ranks_before(terms, plan, rival) }
+  }
+}
+
+spec fn ranks_before(terms: Terms, plan: Plan, rival: Plan) -> Bool {
+  work(terms, plan) < work(terms, rival)
+    or (work(terms, plan) == work(terms, rival) and tie_break(plan) < tie_break(rival))
+}
+
+// Neither the order of the given plans nor any repeat changes which is best.
+pub proof fn order_is_ignored(terms: Terms, given: [Plan], reordered: [Plan]) {
+  require every plan in given { reordered.has(plan) }
+  require every plan in reordered { given.has(plan) }
+  claim best_of(terms, given) == best_of(terms, reordered)
+}
+
 // The one-stage plan with the smallest sample, or none if no such plan meets the terms.
 fn one_stage(terms: Terms) -> Plan? {
   claim if result is some(plan) { terms.allow(plan) and plan.second is none }
@@ -148,13 +182,16 @@ fn Best.beats(self, other: Best) -> Bool {
   order < 0 or (order == 0 and tie_break(@plan) < tie_break(other.plan))
 }
 
-fn tie_break(plan: Plan) -> (Bool, Int, Int, Int, Int) {
+// No two plans have the same key, since a final stage's reject number follows from its accept
+// number.
+fn tie_break(plan: Plan) -> (Bool, Int, Int, Int, Int, Int) {
   (
     plan.second is not none,
     plan.total_size(),
     plan.first.size,
     plan.first.accept,
     plan.first.reject,
+    (plan.second else plan.first).accept,
   )
 }
 

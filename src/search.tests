@@ -31,10 +31,11 @@ fn Trial.meets(self, supplier_percent: Int, buyer_percent: Int, max_sample: Int)
 }
 
 // The least work comes first, and then the simplest and smallest plan.
-fn Trial.rank(self) -> (Int, Bool, Int, Int, Int, Int) {
+fn Trial.rank(self) -> (Int, Bool, Int, Int, (Int, Int, Int)) {
   work = @good.tested * @bad.rows + @bad.tested * @good.rows
   first = @plan.first
-  (work, @plan.second is not none, @plan.total_size(), first.size, first.accept, first.reject)
+  numbers = (first.accept, first.reject, @plan.second?.accept else 0)
+  (work, @plan.second is not none, @plan.total_size(), first.size, numbers)
 }
 
 // Several of these are exactly the risk of some plan on a small lot.
@@ -63,6 +64,54 @@ test "on small lots, the search agrees with trying every plan on every arrangeme
       }
     }
   }
+}
+
+test "the best of the given plans agrees with inspecting every arrangement" (seed: u64) {
+  var rng = random.new(seed)
+  size = 1 + rng.below(6)
+  bad = 1 + rng.below(size)
+  good = rng.below(bad)
+  supplier = percents[rng.below(percents.size)]
+  buyer = percents[rng.below(percents.size)]
+  max_sample = size - 1 + rng.below(3)
+  var given = model.all_plans(size + 1)
+  rng.shuffle(edit given)
+  given.truncate(40)
+  trials = given.filter(plan => plan.total_size() <= size).map(plan => Trial {
+    plan,
+    good: model.inspect_every_row(plan, size, good),
+    bad: model.inspect_every_row(plan, size, bad),
+  })
+
+  allowed = trials.filter(trial => trial.meets(supplier, buyer, max_sample))
+  best = allowed.min_by(trial => trial.rank())
+  terms = terms_of(size, good, bad, "{supplier}%", "{buyer}%", max_sample)
+  expect written(best_of(terms, given)) == written(best?.plan)
+  expect written(best_of(terms, given.reversed())) == written(best?.plan)
+}
+
+// The lots are flawless or all defective, so each of these tests 8 parts for the two together.
+const equal_work: List<Text> = [
+  "4:1",
+  "4:2",
+  "1:-/2+3:2",
+  "2:-/3+2:2",
+  "2:-/3+2:3",
+  "3:-/1+2:4",
+  "3:-/2+2:1",
+  "3:0/4+2:3",
+  "4:0/4+1:4",
+  "4:1/3+1:2",
+  "2:-/1+4:0",
+]
+
+test "between given plans with equal work, each rule for ties applies in its turn" {
+  terms = terms_of(10, 0, 10, "0", "0", 10)
+  later = each(1..equal_work.size)
+  winner = notation.read(equal_work[each(0..later)])
+  loser = notation.read(equal_work[later])
+  expect work.average(terms, winner).compare(work.average(terms, loser)) == 0
+  expect best_of(terms, [winner, loser]) == winner and best_of(terms, [loser, winner]) == winner
 }
 
 test "a difference that no float can show changes the plan" {
