@@ -8,14 +8,18 @@ import ./risk { RiskLimit }
 import ./search
 import ./terms { Terms }
 
-// Designs sampling plans for an incoming lot, and gives the verdict for what you find.
+// Designs or checks sampling plans for an incoming lot, and gives the verdict for what you find.
 type Command =
   // find the plans that meet both risk limits with the least work
-  | design(Design)
+  | design(Options)
+  // say whether each plan that you've been given meets your limits, and which of them to use
+  | check(plan: WrittenPlans, Options)
   // accept, reject or sample again, given the defective parts in each sample tested so far
   | verdict(plan: Text, found: Size, found_in_second: Size?)
 
-data Design {
+type WrittenPlans = List<Text> where it.size > 0
+
+data Options {
   lot: Size,                 // how many parts the lot has
   good: Size,                // a lot with this many defective parts or fewer is good
   bad: Size,                 // a lot with this many or more is bad
@@ -30,7 +34,7 @@ data Design {
 
 Command is cli.Cli
 
-Design is cli.Cli {
+Options is cli.Cli {
   supplier_risk as "--supplier-risk CHANCE", buyer_risk as "--buyer-risk CHANCE"
 }
 
@@ -44,15 +48,31 @@ table exit_code(verdict: Verdict) -> u8 {
   :sample_again => 3
 }
 
-fn design(options: Design) -> u8 {
-  spec typed = Terms {
-    lot_size: options.lot,
-    good: options.good,
-    bad: options.bad,
-    supplier_limit: options.supplier_risk,
-    buyer_limit: options.buyer_risk,
-    max_sample: options.max_sample else options.lot,
+// The claims use this and not `terms`, so that a slip in one can't change the other too.
+spec fn Options.typed(self) -> Terms {
+  Terms {
+    lot_size: @lot,
+    good: @good,
+    bad: @bad,
+    supplier_limit: @supplier_risk,
+    buyer_limit: @buyer_risk,
+    max_sample: @max_sample else @lot,
   }
+}
+
+fn Options.terms(self) -> Terms {
+  Terms {
+    lot_size: @lot,
+    good: @good,
+    bad: @bad,
+    supplier_limit: @supplier_risk,
+    buyer_limit: @buyer_risk,
+    max_sample: @max_sample else @lot,
+  }
+}
+
+fn design(options: Options) -> u8 {
+  spec typed = options.typed()
 
   // It prints the report on the best plans for the terms that were typed, and nothing else.
   spec best = search.best_plans(typed)
@@ -70,18 +90,21 @@ fn design(options: Design) -> u8 {
     }
   }
 
-  asked = Terms {
-    lot_size: options.lot,
-    good: options.good,
-    bad: options.bad,
-    supplier_limit: options.supplier_risk,
-    buyer_limit: options.buyer_risk,
-    max_sample: options.max_sample else options.lot,
-  }
-
+  asked = options.terms()
   plans = search.best_plans(asked)
   Console.print(report.design(asked, plans, options.at))
   if plans.recommended() is none { no_plan } else { 0 }
+}
+
+fn check(written_plans: [Text], options: Options) -> u8 {
+  given = written_plans.map(text => notation.read(text)) catch mistake {
+    return refuse(mistake.message)
+  }
+
+  asked = options.terms()
+  best = search.best_of(asked, given)
+  Console.print(report.check(asked, given, best, options.at))
+  if best is none { no_plan } else { 0 }
 }
 
 fn give_verdict(written_plan: Str, in_first: Size, in_second: Size?) -> u8 {
@@ -128,6 +151,7 @@ fn main() -> u8 {
   command = cli.read<Command>("lotplan", reject_repeats: true) catch e { return cli.report(e) }
   match command {
     :design(options) => design(options)
+    :check(written_plans, options) => check(written_plans, options)
     :verdict(written_plan, in_first, in_second) => give_verdict(written_plan, in_first, in_second)
   }
 }

@@ -69,15 +69,68 @@ pub fn design(terms: Terms, plans: Plans, extra_rows: [Size]) -> Text {
     )
   }
 
-  heading = "A lot of {parts(terms.lot_size)} is good with {at_most(terms.good)} defective, "
-    + "and bad with {at_least(terms.bad)}."
+  heading = state_terms(terms)
   within = "meets both risk limits within {parts(terms.sample_limit())}"
   best = plans.recommended() else return "{heading}\n\nNo one-stage or two-stage plan {within}."
   single = plans.one_stage.map(plan => describe(terms, plan)) else "No one-stage plan {within}."
   double = plans.two_stage.map(plan => describe(terms, plan))
     else "No two-stage plan {within} with less work."
-  offered = "{heading}\n\n{single}\n\n{double}\n\n{curve(terms, plans, extra_rows)}"
+  shown = [plans.one_stage, plans.two_stage].filter_map(plan => plan)
+  offered = "{heading}\n\n{single}\n\n{double}\n\n{curve(terms, shown, extra_rows, kind)}"
   recommend(offered, best)
+}
+
+// What `check` prints for the given plans, where `best` is the one to recommend.
+pub fn check(terms: Terms, given: [Plan], best: Plan?, extra_rows: [Size]) -> Text {
+  plans = Set.of(given).keys()
+  var text = state_terms(terms)
+  for plan in plans { text.add("\n\n{review(terms, plan)}") }
+
+  fitting = plans.filter(plan => plan.total_size() <= terms.lot_size)
+  if not fitting.is_empty() {
+    text.add("\n\n{curve(terms, fitting, extra_rows, notation.write)}")
+  }
+
+  chosen = best else return "{text}\n\nNo plan that you gave meets your limits. Try lotplan design."
+  recommend(text, chosen)
+}
+
+fn review(terms: Terms, plan: Plan) -> Text {
+  if plan.total_size() > terms.lot_size {
+    return "{title(plan)}\n  Fails: it may test {parts(plan.total_size())}, "
+      + "and the lot has {terms.lot_size.with_commas()}."
+  }
+
+  ranges = state_ranges(terms.most_for_supplier(plan), terms.fewest_for_buyer(plan))
+  "{describe(terms, plan)}{ranges}{conclusion(terms, plan)}"
+}
+
+fn state_ranges(most: Size, fewest: Size) -> Text {
+  "\n  The supplier's limit holds for lots with {at_most(most)} defective."
+    + "\n  The buyer's limit holds for lots with {at_least(fewest)} defective."
+}
+
+fn conclusion(terms: Terms, plan: Plan) -> Text {
+  var failures = ""
+  if plan.total_size() > terms.max_sample {
+    failures.add("\n  Fails: it may test {parts(plan.total_size())}, ")
+    failures.add("and your sample limit is {terms.max_sample.with_commas()}.")
+  }
+
+  if not terms.supplier_limit_holds(plan, terms.good) {
+    failures.add("\n  Fails: the supplier's risk is over its limit.")
+  }
+
+  if not terms.buyer_limit_holds(plan, terms.bad) {
+    failures.add("\n  Fails: the buyer's risk is over its limit.")
+  }
+
+  if failures.is_empty() { "\n  Meets your limits." } else { failures }
+}
+
+fn state_terms(terms: Terms) -> Text {
+  "A lot of {parts(terms.lot_size)} is good with {at_most(terms.good)} defective, "
+    + "and bad with {at_least(terms.bad)}."
 }
 
 fn recommend(offered: Str, best: Plan) -> Text {
@@ -106,11 +159,12 @@ fn describe(terms: Terms, plan: Plan) -> Text {
     places,
   )
   proof states_equal(buyer, terms.buyer_risk(plan), bad_accepted, all, terms.buyer_limit, places)
-  title = "{kind(plan)} plan {notation.write(plan)}\n"
   risks = "\n  Supplier's risk of a good lot being rejected: {supplier}"
     + "\n  Buyer's risk of a bad lot being accepted: {buyer}"
-  "{title}  {instructions(terms, plan)}{risks}"
+  "{title(plan)}\n  {instructions(terms, plan)}{risks}"
 }
+
+fn title(plan: Plan) -> Text { "{kind(plan)} plan {notation.write(plan)}" }
 
 fn instructions(terms: Terms, plan: Plan) -> Text {
   first = "Test {parts(plan.first.size)}. {rule(plan.first, plan.first.size, "defective")}"
@@ -134,6 +188,7 @@ fn kind(plan: Plan) -> Text {
 
 fn rule(stage: Stage, tested: Int, defective: Str) -> Text {
   if stage.accept < 0 {
+    if stage.reject > tested { return "Don't accept yet. Don't reject yet." }
     return "Don't accept yet. Reject with {at_least(stage.reject)} {defective}."
   }
 
@@ -143,12 +198,13 @@ fn rule(stage: Stage, tested: Int, defective: Str) -> Text {
 }
 
 // A table of how each plan treats lots from flawless to worse than bad.
-fn curve(terms: Terms, plans: Plans, extra_rows: [Size]) -> Text {
-  offered = [plans.one_stage, plans.two_stage].filter_map(plan => plan)
+fn curve(terms: Terms, plans: [Plan], extra_rows: [Size], name: fn(Plan) -> Text) -> Text {
   var titles: List<Text> = ["Defective", ""], subtitles: List<Text> = ["in the lot", ""]
-  for plan in offered {
-    titles.extend([kind(plan), "Average"])
+  var alignments: List<unicode.Align> = [:right, :left]
+  for plan in plans {
+    titles.extend([name(plan), "Average"])
     subtitles.extend(["accepts", "workload"])
+    alignments.extend([:right, :right])
   }
 
   var rows: List<List<Text>> = [titles, subtitles]
@@ -163,7 +219,7 @@ fn curve(terms: Terms, plans: Plans, extra_rows: [Size]) -> Text {
     }
 
     var row: List<Text> = [defective.with_commas(), label]
-    for plan in offered {
+    for plan in plans {
       row.extend([
         percent.write(chances.acceptance(plan, lot), chance_places(terms)),
         workload(plan, lot),
@@ -173,7 +229,7 @@ fn curve(terms: Terms, plans: Plans, extra_rows: [Size]) -> Text {
     rows.push(row)
   }
 
-  unicode.format_table(rows, [:right, :left, :right, :right, :right, :right]).trim_end()
+  unicode.format_table(rows, alignments).trim_end()
 }
 
 // Zero, and steps of a quarter of the gap between good and bad (or of one part, if that's more),
