@@ -112,3 +112,67 @@ test "following the instructions gives the plan's verdict" {
     }
   }
 }
+
+// The lines that end a plan's paragraph, from the ticket's words. The two limits are percentages.
+fn model_review(terms: Terms, plan: Plan, supplier: Int, buyer: Int) -> Text {
+  tallies = List.filled_by(
+    terms.lot_size + 1,
+    defective => model.inspect_every_row(plan, terms.lot_size, defective),
+  )
+  for_supplier = tallies.map(tally => 100 * (tally.rows - tally.accepted) <= supplier * tally.rows)
+  for_buyer = tallies.map(tally => 100 * tally.accepted <= buyer * tally.rows)
+  most = for_supplier.find_last_where(holds => holds) else panic("no lot suits the supplier")
+  fewest = for_buyer.find_where(holds => holds) else panic("no lot suits the buyer")
+  or_fewer = if most == 0 { "" } else { " or fewer" }
+  var lines: List<Text> = [
+    "The supplier's limit holds for lots with {most}{or_fewer} defective.",
+    "The buyer's limit holds for lots with {fewest} or more defective.",
+  ]
+
+  size = plan.total_size()
+  if size > terms.max_sample {
+    lines.push("Fails: it may test {size} parts, and your sample limit is {terms.max_sample}.")
+  }
+
+  if not for_supplier[terms.good] { lines.push("Fails: the supplier's risk is over its limit.") }
+  if not for_buyer[terms.bad] { lines.push("Fails: the buyer's risk is over its limit.") }
+  if lines.size == 2 { lines.push("Meets your limits.") }
+  lines.join("\n  ")
+}
+
+test "what check says of each plan agrees with inspecting every arrangement" {
+  bad = each(1..=5)
+  good = each(0..bad)
+  (supplier, buyer) = each((0, 60), (20, 10), (40, 0))
+  supplier_limit = RiskLimit.parse("{supplier}%") else panic("not a limit")
+  buyer_limit = RiskLimit.parse("{buyer}%") else panic("not a limit")
+  terms = Terms { lot_size: 5, good, bad, supplier_limit, buyer_limit, max_sample: 4 }
+  for plan in model.all_plans(5) {
+    expect review(terms, plan)
+      == "{describe(terms, plan)}\n  {model_review(terms, plan, supplier, buyer)}"
+  }
+}
+
+test "the plans that design offers pass check, with the same paragraphs and recommendation" {
+  (good, bad) = each((0, 1), (0, 12), (2, 9), (10, 25), (30, 40))
+  supplier_limit = RiskLimit.parse(each("0", "5%", "50%")) else panic("not a limit")
+  buyer_limit = RiskLimit.parse(each("0", "2.5%", "50%")) else panic("not a limit")
+  terms = Terms { lot_size: 40, good, bad, supplier_limit, buyer_limit, max_sample: each(20, 99) }
+  plans = search.best_plans(terms)
+  offered = [plans.one_stage, plans.two_stage].filter_map(plan => plan)
+  best = search.best_of(terms, offered)
+  expect best == plans.recommended()
+
+  designed = design(terms, plans, [])
+  checked = check(terms, offered, best, [])
+  for plan in offered {
+    offer = paragraph_on(plan, designed)
+    expect paragraph_on(plan, checked).starts_with("{offer}\n")
+    expect paragraph_on(plan, checked).ends_with("\n  Meets your limits.")
+  }
+}
+
+fn paragraph_on(plan: Plan, text: Str) -> Text {
+  text.split_text("\n\n").first_where(paragraph => paragraph.starts_with("{title(plan)}\n"))
+    else panic("no such paragraph")
+}
