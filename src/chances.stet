@@ -4,6 +4,7 @@ part proofs/chances
 import big { Integer }
 import ./draws { orders, orders_below, orders_finding }
 import ./fraction { Fraction }
+import ./patterns { Samples }
 import ./plan { Plan }
 
 pub data Lot { size: Size, defective: Size } where defective <= size
@@ -71,24 +72,14 @@ fn count_accepting_orders(plan: Plan, lot: Lot) -> Integer {
   claim result.value() == accepting_orders(plan, lot)
 
   first = plan.first
-  var accepting = first_below(plan, lot, first.accept + 1)
+  at_once = draws.count_below(lot.defective, lot.sound(), first.size, first.accept + 1)
     .mul(draws.count(lot.size - first.size, plan.second_size()))
   proof accepted_at_once(plan, lot, first.accept + 1)
-
-  if plan.second is some(last) {
-    for found in first.accept + 1..first.reject {
-      invariant accepting.value() == accepting_below(plan, lot, found)
-
-      openings = first_below(plan, lot, found + 1).sub(first_below(plan, lot, found))
-      sound_left = lot.sound() - (first.size - found)
-      endings = draws.count_below(lot.defective - found, sound_left, last.size, last.reject - found)
-      accepting = accepting.add(openings.mul(endings))
-      proof accepted_later(plan, lot, found)
-    }
-  }
-
   proof rejected_at_once(plan, lot, first.size + 1)
-  accepting
+
+  last = plan.second else return at_once
+  later = draws.count_both(lot.defective, lot.sound(), unsure_samples(plan), last.accept)
+  at_once.add(later.mul(draws.count(lot.sound(), plan.total_size() - last.accept)))
 }
 
 // Fixes which parts are sampled, and has the defects "draw" the parts that they fall on.
@@ -100,29 +91,25 @@ fn count_accepting_placements(plan: Plan, lot: Lot) -> Integer {
 
   first = plan.first
   unsampled = lot.size - plan.total_size()
-  var accepting =
-    draws.count_below(first.size, lot.size - first.size, lot.defective, first.accept + 1)
+  at_once = draws.count_below(first.size, lot.size - first.size, lot.defective, first.accept + 1)
   proof placed_at_once(plan, lot)
-
-  if plan.second is some(last) {
-    for found in first.accept + 1..first.reject {
-      invariant accepting.value() * all_orders == accepting_below(plan, lot, found) * all_placements
-
-      if found > lot.defective {
-        proof accepted_later(plan, lot, found)
-        proof draws.no_part_is_drawn_twice(lot.defective, lot.sound(), first.size, found)
-        continue
-      }
-
-      openings = draws.count_fillings(first.size, lot.defective, found)
-      endings = draws.count_below(last.size, unsampled, lot.defective - found, last.reject - found)
-      accepting = accepting.add(openings.mul(endings))
-      proof placed_later(plan, lot, found, openings.value(), endings.value())
-    }
-  }
-
   proof rejected_at_once(plan, lot, first.size + 1)
-  accepting
+
+  last = plan.second else return at_once
+  most = min(last.accept, lot.defective)
+  later = draws.count_both(lot.defective, lot.sound(), unsure_samples(plan), most)
+  at_once.add(later.mul(draws.count(unsampled, lot.defective - most)))
+}
+
+// Both samples, where the first calls for the second.
+fn unsure_samples(plan: Plan) -> Samples {
+  first = plan.first
+  Samples {
+    first: first.size,
+    second: plan.second_size(),
+    low: first.accept + 1,
+    high: first.reject,
+  }
 }
 
 // The average number of parts tested. A sample that's begun is always finished.
@@ -146,11 +133,4 @@ pub fn workload(plan: Plan, lot: Lot) -> Fraction {
   proof draws.below_swaps(lot.size, lot.defective, first.size, first.accept + 1)
   prove unsure.value() * openings == unsure_orders(plan, lot) * all.value()
   Fraction(all.mul_int(first.size).add(unsure.mul_int(plan.second_size())), all)
-}
-
-// Counts the first samples that have fewer than `limit` defective parts.
-fn first_below(plan: Plan, lot: Lot, limit: Int) -> Integer {
-  claim result.value() == orders_below(lot.defective, lot.sound(), plan.first.size, limit)
-
-  draws.count_below(lot.defective, lot.sound(), plan.first.size, limit)
 }

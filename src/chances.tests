@@ -1,3 +1,4 @@
+import random
 import ./model
 import ./plan { Stage }
 
@@ -42,4 +43,35 @@ test "a huge sample is quick to judge if the lot has few defects" {
   lot = Lot { size: 1_000_000_000, defective: 2 }
   expect acceptance(plan, lot).compare(Fraction.of(accepted, 1_000_000_000 * 999_999_999)) == 0
   expect workload(plan, Lot { ..lot, defective: 1 }).compare(Fraction.of(180_000_000, 1)) == 0
+}
+
+// The orders with exactly `found` defective parts, by the textbook's formula.
+fn plain_finding(defective: Int, sound: Int, size: Size, found: Size) -> Integer {
+  places = draws.count(size, found).div_rem_truncated(draws.count(found, found))
+    else panic("divided by zero")
+  places.quotient.mul(draws.count(defective, found)).mul(draws.count(sound, size - found))
+}
+
+test "a plan that leaves many counts open agrees with adding up each finding" (seed: u64) {
+  var rng = random.new(seed)
+  size = 1 + rng.below(40)
+  more = 1 + rng.below(40)
+  accept = rng.below(size + 1) - 1
+  reject = accept + 2 + rng.below(size - accept)
+  in_all = reject - 1 + rng.below(size + more - reject + 1)
+  plan = Plan { first: Stage { size, accept, reject }, second: Stage.final(more, in_all) }
+  lot_size = size + more + rng.below([1, 50, 1 << 55][rng.below(3)])
+  lot = Lot { size: lot_size, defective: rng.below([size + more, lot_size][rng.below(2)] + 1) }
+
+  var accepting = Integer.from_int(0)
+  for found in 0..reject {
+    openings = plain_finding(lot.defective, lot.sound(), size, found)
+    for later in 0..=more {
+      if found > accept and found + later > in_all { break }
+      endings = plain_finding(lot.defective - found, lot.sound() - (size - found), more, later)
+      accepting = accepting.add(openings.mul(endings))
+    }
+  }
+
+  expect acceptance(plan, lot).compare(Fraction(accepting, draws.count(lot_size, size + more))) == 0
 }

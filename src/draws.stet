@@ -5,6 +5,7 @@
 part proofs/draws
 
 import big { Integer }
+import ./patterns { Counter, Samples }
 
 // The orders of `draws` parts from a lot of `parts`. Each draw leaves one part fewer.
 pub spec fn orders(parts: Int, draws: Int) -> Int {
@@ -38,6 +39,29 @@ pub spec fn orders_below(defective: Int, sound: Int, draws: Int, limit: Int) -> 
     + orders_finding(defective, sound, draws, limit - 1)
 }
 
+// The orders of both samples in which fewer than `limit` parts are defective, of which the first
+// sample has at least `samples.low`, and fewer than `high`.
+pub spec fn orders_of_both(
+  defective: Int,
+  sound: Int,
+  samples: Samples,
+  high: Int,
+  limit: Int,
+) -> Int {
+  decreases high - samples.low
+
+  if high <= samples.low { return 0 }
+  found = high - 1
+  sound_left = sound - (samples.first - found)
+  orders_of_both(defective, sound, samples, found, limit)
+    + orders_finding(defective, sound, samples.first, found) * orders_below(
+      defective - found,
+      sound_left,
+      samples.second,
+      limit - found,
+    )
+}
+
 pub fn count(parts: Int, draws: Size) -> Integer {
   claim result.value() == orders(parts, draws)
 
@@ -56,51 +80,32 @@ pub fn count_below(defective: Int, sound: Int, draws: Size, limit: Int) -> Integ
 
   if limit <= 0 { return Integer.from_int(0) }
   most = min(limit - 1, draws)
-
-  // The terms share most of their factors for the sound parts, so those are left until the end.
-  var sum = Integer.from_int(1), term = Integer.from_int(1)
-  proof finding_by_formula(defective, sound, draws, 0)
-  for found in 0..most {
-    // `term` counts the fillings of `found` draws.
-    invariant term.value() == choose(draws, found) * orders(defective, found)
-
-    // `sum` is the answer so far, without the factors that are left until the end.
-    invariant sum.value() * orders(sound, draws - found)
-      == orders_below(defective, sound, draws, found + 1)
-
-    spec before = sum.value()
-    term = next_term(term, defective, draws, found)
-    sum = sum.mul_int(sound - (draws - found - 1)).add(term)
-    proof below_step(defective, sound, draws, found, before, term.value())
-  }
-
-  proof below_levels_off(defective, sound, draws, limit)
-  sum.mul(count(sound, draws - most))
+  alone = Samples { first: draws, second: 0, low: 0, high: most + 1 }
+  count_both(defective, sound, alone, most).mul(count(sound, draws - most))
 }
 
-// Counts the ways to fill `found` of the draws with defective parts, leaving the others open.
-pub fn count_fillings(defective: Int, draws: Size, found: Size) -> Integer {
-  claim result.value() == choose(draws, found) * orders(defective, found)
+// Counts the orders of both samples with `most` defective parts or fewer. Each of those has a sound
+// part for all but `most` of its draws, and the factors for these are left out.
+pub fn count_both(defective: Int, sound: Int, samples: Samples, most: Size) -> Integer {
+  require most <= samples.first + samples.second
+  claim result.value() * orders(sound, samples.first + samples.second - most)
+    == orders_of_both(defective, sound, samples, samples.high, most + 1)
 
-  var term = Integer.from_int(1)
-  for filled in 0..found { term = next_term(term, defective, draws, filled) }
-
-  term
+  var counter = Counter(samples)
+  fill_patterns(edit counter, defective, sound - (samples.first + samples.second - most), most)
 }
 
-// From the fillings of `found` draws, works out those of one more.
-fn next_term(term: Integer, defective: Int, draws: Size, found: Size) -> Integer {
-  proved require term.value() == choose(draws, found) * orders(defective, found)
-  claim result.value() == choose(draws, found + 1) * orders(defective, found + 1)
+// Adds up the ways to fill `open` draws of each pattern with parts. Those draws are all sound in
+// the counter's current patterns, have one defective part in its next ones, and so on up to all of
+// them.
+fn fill_patterns(edit counter: Counter, defective: Int, sound: Int, open: Size) -> Integer {
+  if open == 0 { return counter.count }
 
-  proof term_step(defective, draws, found)
-  product = term.mul_int(draws - found).mul_int(defective - found)
-  division = product.div_rem_truncated(Integer.from_int(found + 1)) else panic("divided by zero")
-  proof exact_quotient(
-    choose(draws, found + 1) * orders(defective, found + 1),
-    found + 1,
-    division.quotient.value(),
-    division.remainder.value(),
-  )
-  division.quotient
+  // As in `count`, working by halves leaves only a few multiplications of long numbers.
+  half = (open + 1) / 2
+  rest = open + 1 - half
+  lower = fill_patterns(edit counter, defective, sound - rest, half - 1)
+  counter.advance()
+  upper = fill_patterns(edit counter, defective - half, sound, rest - 1)
+  lower.mul(count(sound, rest)).add(upper.mul(count(defective, half)))
 }

@@ -48,5 +48,25 @@ expect_text out 'Recommended: 683772234:0/2+316227766:1'
 expect_exit 0 "$PROGRAM" design --lot 1000000 --good 0 --bad 10000 --supplier-risk 5% --buyer-risk 0
 expect_text out 'Recommended: 916:-/1+989085:0'
 
+# The slowest of these takes about a second. The limit leaves room for a slow or busy machine.
+check() {
+  timeout 20 "$PROGRAM" check --lot 1000000000 --supplier-risk 5% --buyer-risk 10% "$@"
+}
+
+# Plans of 2,500 parts, with the highest accept numbers and the most counts left open.
+expect_exit 0 check 1250:-/1251+1250:1250 --good 400000000 --bad 700000000
+expect_text out 'Meets your limits.'
+
+# Each of these rejects only if all 2,500 are defective, so they have the same range.
+for plan in 2500:2499 2400:2300/2401+100:2499 1250:600/1251+1250:2499 1:-/2+2499:2499; do
+  expect_exit 1 check "$plan" --good 400000000 --bad 700000000
+  expect_text out "The buyer's limit holds for lots with 999,957,857 or more defective."
+done
+
+# A plan that design offers can be checked, even if it tests all of a huge lot.
+expect_exit 0 check 683772234:0/2+316227766:1 --good 1 --bad 2
+expect_text out "The supplier's limit holds for lots with 1 or fewer defective."
+
 expect_exit 0 "$PROGRAM" --help
 expect_text out usage
+expect_text out 'check PLAN...'

@@ -131,28 +131,6 @@ proof fn placed_at_once(plan: Plan, lot: Lot) {
   draws.orders_split(lot.size, size, plan.second_size())
 }
 
-proof fn placed_later(plan: Plan, lot: Lot, found: Int, openings: Int, endings: Int) {
-  spec size = plan.first.size
-  spec more = plan.second_size()
-  spec left = lot.defective - found
-  spec limit = second_limit(plan, found)
-
-  require 0 <= found <= lot.defective
-  require openings == draws.choose(lot.defective, found) * orders(size, found)
-  require endings == orders_below(more, lot.size - size - more, left, limit)
-
-  claim openings * endings * orders(lot.size, plan.total_size())
-    == (accepting_below(plan, lot, found + 1) - accepting_below(plan, lot, found))
-      * orders(lot.size, lot.defective)
-
-  rest = lot.size - size
-  accepted_later(plan, lot, found)
-  draws.finding_swaps(lot.size, lot.defective, size, found)
-  draws.finding_by_formula(size, rest, lot.defective, found)
-  draws.below_swaps(rest, left, more, limit)
-  draws.orders_split(lot.size, size, more)
-}
-
 // A fraction that equals one between 0 and 1 is between them too.
 proof fn same_share(top: Int, bottom: Int, part: Int, whole: Int) {
   require bottom > 0, whole > 0, 0 <= part <= whole, top * whole == part * bottom

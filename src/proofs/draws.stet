@@ -32,11 +32,6 @@ pub proof fn orders_split(parts: Int, first: Int, second: Int) {
   if first > 0 { orders_split(parts - 1, first - 1, second) }
 }
 
-proof fn last_draw(parts: Int, draws: Int) {
-  require draws >= 0
-  claim orders(parts, draws + 1) == orders(parts, draws) * (parts - draws)
-}
-
 pub proof fn finding_by_formula(defective: Int, sound: Int, draws: Int, found: Int) {
   require draws >= 0
   decreases draws
@@ -55,22 +50,6 @@ proof fn term_step(defective: Int, draws: Int, found: Int) {
     == choose(draws, found + 1) * orders(defective, found + 1) * (found + 1)
 
   choose_step(draws, found)
-}
-
-proof fn exact_quotient(factor: Int, divisor: Int, quotient: Int, remainder: Int) {
-  require -divisor < remainder < divisor, quotient * divisor + remainder == factor * divisor
-  claim quotient == factor
-}
-
-proof fn below_step(defective: Int, sound: Int, draws: Int, found: Int, sum: Int, term: Int) {
-  require 0 <= found < draws
-  require sum * orders(sound, draws - found) == orders_below(defective, sound, draws, found + 1)
-  require term == choose(draws, found + 1) * orders(defective, found + 1)
-  claim (sum * (sound - (draws - found - 1)) + term) * orders(sound, draws - found - 1)
-    == orders_below(defective, sound, draws, found + 2)
-
-  finding_by_formula(defective, sound, draws, found + 1)
-  last_draw(sound, draws - found - 1)
 }
 
 pub proof fn below_levels_off(defective: Int, sound: Int, draws: Int, limit: Int) {
