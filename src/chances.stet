@@ -2,10 +2,10 @@
 part proofs/chances
 
 import big { Integer }
-import ./draws { orders, orders_below, orders_finding }
+import ./draws { orders, orders_below, orders_finding, orders_of_both }
 import ./fraction { Fraction }
 import ./patterns { Samples }
-import ./plan { Plan }
+import ./plan { Plan, Stage }
 
 pub data Lot { size: Size, defective: Size } where defective <= size
 
@@ -78,6 +78,7 @@ fn count_accepting_orders(plan: Plan, lot: Lot) -> Integer {
   proof rejected_at_once(plan, lot, first.size + 1)
 
   last = plan.second else return at_once
+  proof accepted_after_both(plan, lot, last, first.reject)
   later = draws.count_both(lot.defective, lot.sound(), unsure_samples(plan), last.accept)
   at_once.add(later.mul(draws.count(lot.sound(), plan.total_size() - last.accept)))
 }
@@ -96,8 +97,11 @@ fn count_accepting_placements(plan: Plan, lot: Lot) -> Integer {
   proof rejected_at_once(plan, lot, first.size + 1)
 
   last = plan.second else return at_once
+  proof accepted_after_both(plan, lot, last, first.reject)
   most = min(last.accept, lot.defective)
   later = draws.count_both(lot.defective, lot.sound(), unsure_samples(plan), most)
+  proof draws.both_level_off(lot.defective, lot.sound(), unsure_samples(plan), last.reject)
+  proof placed_later(lot, plan.total_size(), most, later.value())
   at_once.add(later.mul(draws.count(unsampled, lot.defective - most)))
 }
 

@@ -81,6 +81,8 @@ pub fn count_below(defective: Int, sound: Int, draws: Size, limit: Int) -> Integ
   if limit <= 0 { return Integer.from_int(0) }
   most = min(limit - 1, draws)
   alone = Samples { first: draws, second: 0, low: 0, high: most + 1 }
+  proof one_sample_alone(defective, sound, alone, most + 1, most + 1)
+  proof below_levels_off(defective, sound, draws, limit)
   count_both(defective, sound, alone, most).mul(count(sound, draws - most))
 }
 
@@ -91,6 +93,7 @@ pub fn count_both(defective: Int, sound: Int, samples: Samples, most: Size) -> I
   claim result.value() * orders(sound, samples.first + samples.second - most)
     == orders_of_both(defective, sound, samples, samples.high, most + 1)
 
+  proof fillings_are_orders(defective, sound, samples, most, most + 1)
   var counter = Counter(samples)
   fill_patterns(edit counter, defective, sound - (samples.first + samples.second - most), most)
 }
@@ -99,11 +102,16 @@ pub fn count_both(defective: Int, sound: Int, samples: Samples, most: Size) -> I
 // the counter's current patterns, have one defective part in its next ones, and so on up to all of
 // them.
 fn fill_patterns(edit counter: Counter, defective: Int, sound: Int, open: Size) -> Integer {
+  claim counter.samples == (old counter).samples and counter.found == (old counter).found + open
+  claim result.value()
+    == fillings(defective, sound, counter.samples, (old counter).found, open, open + 1)
+
   if open == 0 { return counter.count }
 
   // As in `count`, working by halves leaves only a few multiplications of long numbers.
   half = (open + 1) / 2
   rest = open + 1 - half
+  proof fillings_split(defective, sound, counter.samples, counter.found, half, rest, rest)
   lower = fill_patterns(edit counter, defective, sound - rest, half - 1)
   counter.advance()
   upper = fill_patterns(edit counter, defective - half, sound, rest - 1)

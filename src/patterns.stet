@@ -39,6 +39,7 @@ pub type Counter {
 pub fn Counter.new(samples: Samples) -> Counter {
   claim result.samples == samples and result.found == 0
 
+  proof flawless_patterns(samples, samples.high)
   at_low = Integer.from_int(if samples.low == 0 { 1 } else { 0 })
   at_high = Integer.from_int(if samples.high == 0 { 1 } else { 0 })
   Counter { samples, found: 0, count: at_low.sub(at_high), at_low, at_high }
@@ -55,6 +56,7 @@ pub fn Counter.advance(edit self) {
   at_high = next_with(@at_high, @samples, high, found)
   repeated =
     @count.mul_int(first + second - @found).add(at_low.mul_int(low)).sub(at_high.mul_int(high))
+  proof patterns_step(@samples, high, @found)
   self = Counter { samples: @samples, found, count: divide(repeated, found), at_low, at_high }
 }
 
@@ -67,6 +69,9 @@ fn next_with(before: Integer, samples: Samples, in_first: Int, found: Int) -> In
   in_second = found - in_first
   if in_second < 0 { return Integer.from_int(0) }
   if in_second == 0 { return binomial(samples.first, in_first) }
+  proof draws.choose_step(samples.second, in_second - 1)
+  prove before.value() * (samples.second - (in_second - 1))
+    == samples.patterns_with(in_first, found) * in_second
   divide(before.mul_int(samples.second - (in_second - 1)), in_second)
 }
 
@@ -74,12 +79,64 @@ fn binomial(n: Size, k: Size) -> Integer {
   claim result.value() == choose(n, k)
 
   var ways = Integer.from_int(1)
-  for chosen in 0..k { ways = divide(ways.mul_int(n - chosen), chosen + 1) }
+  for chosen in 0..k {
+    invariant ways.value() == choose(n, chosen)
+
+    proof draws.choose_step(n, chosen)
+    ways = divide(ways.mul_int(n - chosen), chosen + 1)
+  }
 
   ways
 }
 
 fn divide(multiple: Integer, divisor: Int) -> Integer {
+  claim every factor: Int {
+    if divisor > 0 and multiple.value() == factor * divisor { result.value() == factor }
+  }
+
   division = multiple.div_rem_truncated(Integer.from_int(divisor)) else panic("divided by zero")
+  prove every factor: Int {
+    if divisor > 0 and multiple.value() == factor * divisor { division.quotient.value() == factor }
+  } by {
+    exact_quotient(factor, divisor, division.quotient.value(), division.remainder.value())
+  }
+
   division.quotient
+}
+
+proof fn exact_quotient(factor: Int, divisor: Int, quotient: Int, remainder: Int) {
+  require -divisor < remainder < divisor, quotient * divisor + remainder == factor * divisor
+  claim quotient == factor
+}
+
+proof fn flawless_patterns(samples: Samples, high: Int) {
+  decreases high - samples.low
+  claim samples.patterns_below(high, 0) == if samples.low == 0 and high > 0 { 1 } else { 0 }
+
+  if high > samples.low { flawless_patterns(samples, high - 1) }
+}
+
+proof fn patterns_step(samples: Samples, high: Int, found: Int) {
+  require high >= samples.low
+  decreases high - samples.low
+  claim samples.patterns_below(high, found + 1) * (found + 1)
+    == samples.patterns_below(high, found) * (samples.first + samples.second - found)
+      + samples.patterns_with(samples.low, found + 1) * samples.low
+      - samples.patterns_with(high, found + 1) * high
+
+  if high > samples.low {
+    patterns_step(samples, high - 1, found)
+    one_count_step(samples, high - 1, found)
+  }
+}
+
+// The same for a range of one count. The corrections of neighboring counts cancel.
+proof fn one_count_step(samples: Samples, in_first: Int, found: Int) {
+  claim samples.patterns_with(in_first, found + 1) * (found + 1)
+    == samples.patterns_with(in_first, found) * (samples.first + samples.second - found)
+      + samples.patterns_with(in_first, found + 1) * in_first
+      - samples.patterns_with(in_first + 1, found + 1) * (in_first + 1)
+
+  draws.choose_step(samples.first, in_first)
+  draws.choose_step(samples.second, found - in_first)
 }

@@ -80,7 +80,9 @@ pub fn best_of(terms: Terms, given: [Plan]) -> Plan? {
   claim is_best_of(result, terms, given)
 
   var best: Best? = none
-  for plan in given {
+  for at, plan in given {
+    invariant is_right(terms, best) and is_best_of(best?.plan, terms, given[..at])
+
     if terms.objection(plan) is not none { continue }
     challenger = Best(terms, plan)
     if best is some(holder) and not challenger.beats(holder) { continue }
@@ -106,7 +108,9 @@ spec fn ranks_before(terms: Terms, plan: Plan, rival: Plan) -> Bool {
 pub proof fn order_is_ignored(terms: Terms, given: [Plan], reordered: [Plan]) {
   require every plan in given { reordered.has(plan) }
   require every plan in reordered { given.has(plan) }
-  claim best_of(terms, given) == best_of(terms, reordered)
+  claim if best_of(terms, given) returns best and best_of(terms, reordered) returns other {
+    best == other
+  }
 }
 
 // The one-stage plan with the smallest sample, or none if no such plan meets the terms.

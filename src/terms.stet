@@ -127,23 +127,88 @@ pub fn Terms.buyer_limit_holds(self, plan: Plan, defective: Size) -> Bool {
   chances.acceptance(plan, Lot { size: @lot_size, defective }).compare(@buyer_limit.chance) <= 0
 }
 
+// The supplier's limit holds for every lot with `most` defective parts or fewer, and for no other.
+pub spec fn Terms.protect_supplier_up_to(self, plan: Plan, most: Size) -> Bool {
+  most <= @lot_size and every defective in 0..=@lot_size {
+    @protect_supplier(plan, defective) == (defective <= most)
+  }
+}
+
+// The buyer's holds for every lot with `fewest` or more, and for no other.
+pub spec fn Terms.protect_buyer_from(self, plan: Plan, fewest: Size) -> Bool {
+  fewest <= @lot_size and every defective in 0..=@lot_size {
+    @protect_buyer(plan, defective) == (defective >= fewest)
+  }
+}
+
 // The most defective parts that a lot can have while the supplier's limit holds for it.
 pub fn Terms.most_for_supplier(self, plan: Plan) -> Size {
-  claim every defective in 0..=@lot_size {
-    @protect_supplier(plan, defective) == (defective <= result)
-  }
+  require plan.total_size() <= @lot_size
+  claim @protect_supplier_up_to(plan, result)
 
   // This and the next search start from 0, since a huge plan is only quick to judge on few defects.
   too_many = first_where(0, @lot_size, defective => not @supplier_limit_holds(plan, defective))
-  (too_many else panic("every plan rejects a lot with no sound part")) - 1
+    else panic("every plan rejects a lot with no sound part")
+
+  // Both confirm the edge, since a proof can't see that the calls inside `first_where` returned.
+  most = too_many - 1
+  if not @supplier_limit_holds(plan, most) or @supplier_limit_holds(plan, too_many) {
+    panic("the search missed the end of the supplier's range")
+  }
+
+  proof supplier_range_ends_once(self, plan, most)
+  most
 }
 
 // The fewest defective parts that a lot can have while the buyer's limit holds for it.
 pub fn Terms.fewest_for_buyer(self, plan: Plan) -> Size {
-  claim every defective in 0..=@lot_size {
-    @protect_buyer(plan, defective) == (defective >= result)
+  require plan.total_size() <= @lot_size
+  claim @protect_buyer_from(plan, result)
+
+  fewest = first_where(0, @lot_size, defective => @buyer_limit_holds(plan, defective))
+    else panic("every plan rejects a lot with no sound part")
+  if not @buyer_limit_holds(plan, fewest) or @buyer_limit_holds(plan, fewest - 1) {
+    panic("the search missed the start of the buyer's range")
   }
 
-  first_where(0, @lot_size, defective => @buyer_limit_holds(plan, defective))
-    else panic("every plan rejects a lot with no sound part")
+  proof buyer_range_starts_once(self, plan, fewest)
+  fewest
+}
+
+// A worse lot is never accepted more often, so the two lots at a range's edge settle all the
+// others.
+proof fn supplier_range_ends_once(terms: Terms, plan: Plan, most: Size) {
+  spec size = terms.lot_size
+
+  require plan.total_size() <= size, most < size
+  require terms.protect_supplier(plan, most), not terms.protect_supplier(plan, most + 1)
+
+  claim every defective in 0..=size {
+    terms.protect_supplier(plan, defective) == (defective <= most)
+  } by {
+    lot = Lot { size, defective }
+    if defective <= most {
+      rule.worse_lot_is_accepted_less(plan, lot, Lot { size, defective: most })
+    } else {
+      rule.worse_lot_is_accepted_less(plan, Lot { size, defective: most + 1 }, lot)
+    }
+  }
+}
+
+proof fn buyer_range_starts_once(terms: Terms, plan: Plan, fewest: Size) {
+  spec size = terms.lot_size
+
+  require plan.total_size() <= size, terms.protect_buyer(plan, fewest)
+  require fewest == 0 or not terms.protect_buyer(plan, fewest - 1)
+
+  claim every defective in 0..=size {
+    terms.protect_buyer(plan, defective) == (defective >= fewest)
+  } by {
+    lot = Lot { size, defective }
+    if defective >= fewest {
+      rule.worse_lot_is_accepted_less(plan, Lot { size, defective: fewest }, lot)
+    } else {
+      rule.worse_lot_is_accepted_less(plan, lot, Lot { size, defective: fewest - 1 })
+    }
+  }
 }

@@ -131,6 +131,29 @@ proof fn placed_at_once(plan: Plan, lot: Lot) {
   draws.orders_split(lot.size, size, plan.second_size())
 }
 
+proof fn accepted_after_both(plan: Plan, lot: Lot, last: Stage, high: Int) {
+  require plan.second == some(last), plan.first.accept < high <= plan.first.reject
+  decreases high
+  claim accepting_below(plan, lot, high)
+    == accepting_below(plan, lot, plan.first.accept + 1)
+      + orders_of_both(lot.defective, lot.sound(), unsure_samples(plan), high, last.reject)
+
+  if high > plan.first.accept + 1 {
+    accepted_after_both(plan, lot, last, high - 1)
+    accepted_later(plan, lot, high - 1)
+  }
+}
+
+// Placing the defects beyond `most` among the unsampled parts is like drawing the sound parts.
+proof fn placed_later(lot: Lot, sampled: Int, most: Int, later: Int) {
+  require 0 <= most <= min(sampled, lot.defective)
+  claim later * orders(lot.size - sampled, lot.defective - most) * orders(lot.size, sampled)
+    == later * orders(lot.sound(), sampled - most) * orders(lot.size, lot.defective)
+
+  draws.orders_split(lot.size, sampled, lot.defective - most)
+  draws.orders_split(lot.size, lot.defective, sampled - most)
+}
+
 // A fraction that equals one between 0 and 1 is between them too.
 proof fn same_share(top: Int, bottom: Int, part: Int, whole: Int) {
   require bottom > 0, whole > 0, 0 <= part <= whole, top * whole == part * bottom

@@ -13,7 +13,7 @@ pub spec fn choose(n: Int, k: Int) -> Int {
   choose(n - 1, k - 1) + choose(n - 1, k)
 }
 
-proof fn choose_step(n: Int, k: Int) {
+pub proof fn choose_step(n: Int, k: Int) {
   require n >= 0
   decreases n
   claim choose(n, k + 1) * (k + 1) == choose(n, k) * (n - k)
@@ -143,5 +143,154 @@ pub proof fn below_swaps(parts: Int, defective: Int, draws: Int, limit: Int) {
   if limit > 0 {
     below_swaps(parts, defective, draws, limit - 1)
     finding_swaps(parts, defective, draws, limit - 1)
+  }
+}
+
+// The ways to fill `open` draws, with fewer than `limit` defective parts, in patterns that have
+// `others` more defects than that.
+spec fn fillings(
+  defective: Int,
+  sound: Int,
+  samples: Samples,
+  others: Int,
+  open: Int,
+  limit: Int,
+) -> Int {
+  decreases limit
+
+  if limit <= 0 { return 0 }
+  found = limit - 1
+  fillings(defective, sound, samples, others, open, found)
+    + samples.patterns_below(samples.high, others + found) * orders(defective, found)
+      * orders(sound, open - found)
+}
+
+proof fn lower_fillings(
+  defective: Int,
+  sound: Int,
+  samples: Samples,
+  others: Int,
+  half: Int,
+  rest: Int,
+  limit: Int,
+) {
+  require limit <= half, rest >= 0
+  decreases limit
+  claim fillings(defective, sound, samples, others, half + rest - 1, limit)
+    == fillings(defective, sound - rest, samples, others, half - 1, limit) * orders(sound, rest)
+
+  if limit > 0 {
+    lower_fillings(defective, sound, samples, others, half, rest, limit - 1)
+    orders_split(sound, rest, half - limit)
+  }
+}
+
+proof fn fillings_split(
+  defective: Int,
+  sound: Int,
+  samples: Samples,
+  others: Int,
+  half: Int,
+  rest: Int,
+  limit: Int,
+) {
+  require half >= 0, rest >= 0, limit >= 0
+  decreases limit
+  claim fillings(defective, sound, samples, others, half + rest - 1, half + limit)
+    == fillings(defective, sound - rest, samples, others, half - 1, half) * orders(sound, rest)
+      + fillings(defective - half, sound, samples, others + half, rest - 1, limit) * orders(
+        defective, half,
+      )
+
+  if limit > 0 {
+    fillings_split(defective, sound, samples, others, half, rest, limit - 1)
+    orders_split(defective, half, limit - 1)
+  } else {
+    lower_fillings(defective, sound, samples, others, half, rest, half)
+  }
+}
+
+// Every pattern with `found` defects can be filled in the same number of ways.
+proof fn both_by_formula(defective: Int, sound: Int, samples: Samples, high: Int, found: Int) {
+  decreases high - samples.low
+  claim orders_of_both(defective, sound, samples, high, found + 1)
+    == orders_of_both(defective, sound, samples, high, found)
+      + samples.patterns_below(high, found) * orders(defective, found)
+        * orders(sound, samples.first + samples.second - found)
+
+  if high > samples.low {
+    both_by_formula(defective, sound, samples, high - 1, found)
+    findings_join(defective, sound, samples, high - 1, found)
+  }
+}
+
+proof fn findings_join(defective: Int, sound: Int, samples: Samples, in_first: Int, found: Int) {
+  spec in_second = found - in_first
+  spec sound_left = sound - (samples.first - in_first)
+
+  require in_first >= 0
+
+  claim orders_finding(defective, sound, samples.first, in_first)
+      * orders_finding(defective - in_first, sound_left, samples.second, in_second)
+    == samples.patterns_with(in_first, found) * orders(defective, found)
+      * orders(sound, samples.first + samples.second - found)
+
+  if in_first <= samples.first and 0 <= in_second <= samples.second {
+    finding_by_formula(defective, sound, samples.first, in_first)
+    finding_by_formula(defective - in_first, sound_left, samples.second, in_second)
+    orders_split(defective, in_first, in_second)
+    orders_split(sound, samples.first - in_first, samples.second - in_second)
+  }
+}
+
+proof fn fillings_are_orders(defective: Int, sound: Int, samples: Samples, most: Int, limit: Int) {
+  spec common = samples.first + samples.second - most
+
+  require common >= 0, 0 <= limit <= most + 1
+  decreases limit
+
+  claim fillings(defective, sound - common, samples, 0, most, limit) * orders(sound, common)
+    == orders_of_both(defective, sound, samples, samples.high, limit)
+
+  if limit > 0 {
+    fillings_are_orders(defective, sound, samples, most, limit - 1)
+    both_by_formula(defective, sound, samples, samples.high, limit - 1)
+    orders_split(sound, common, most - (limit - 1))
+  } else {
+    none_below_zero(defective, sound, samples, samples.high)
+  }
+}
+
+proof fn none_below_zero(defective: Int, sound: Int, samples: Samples, high: Int) {
+  decreases high - samples.low
+  claim orders_of_both(defective, sound, samples, high, 0) == 0
+
+  if high > samples.low { none_below_zero(defective, sound, samples, high - 1) }
+}
+
+proof fn one_sample_alone(defective: Int, sound: Int, samples: Samples, high: Int, limit: Int) {
+  require samples.second == 0, samples.low == 0, high <= limit
+  decreases high
+  claim orders_of_both(defective, sound, samples, high, limit)
+    == orders_below(defective, sound, samples.first, high)
+
+  if high > 0 {
+    found = high - 1
+    one_sample_alone(defective, sound, samples, found, limit)
+    below_levels_off(defective - found, sound - (samples.first - found), 0, limit - found)
+  }
+}
+
+// Both samples together never have more defective parts than the lot does.
+pub proof fn both_level_off(defective: Int, sound: Int, samples: Samples, limit: Int) {
+  require defective >= 0
+  decreases limit
+  claim orders_of_both(defective, sound, samples, samples.high, limit)
+    == orders_of_both(defective, sound, samples, samples.high, min(limit, defective + 1))
+
+  if limit > defective + 1 {
+    both_level_off(defective, sound, samples, limit - 1)
+    both_by_formula(defective, sound, samples, samples.high, limit - 1)
+    orders_split(defective, defective, limit - 1 - defective)
   }
 }
