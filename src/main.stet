@@ -61,6 +61,8 @@ spec fn Options.typed(self) -> Terms {
 }
 
 fn Options.terms(self) -> Terms {
+  claim identical(result, @typed())
+
   Terms {
     lot_size: @lot,
     good: @good,
@@ -96,15 +98,58 @@ fn design(options: Options) -> u8 {
   if plans.recommended() is none { no_plan } else { 0 }
 }
 
-fn check(written_plans: [Text], options: Options) -> u8 {
-  given = written_plans.map(text => notation.read(text)) catch mistake {
-    return refuse(mistake.message)
+// The report judges each plan, and recommends the best that meets the terms, if any does.
+spec fn is_check_of(text: [u8], code: u8, asked: Terms, plans: [Plan]) -> Bool {
+  opaque
+
+  report.judges_each(text, asked, plans)
+    and if code == 0 {
+      any plan: Plan {
+        search.is_best_of(plan, asked, plans) and report.recommends(text, plan)
+      }
+    } else {
+      code == 1 and search.is_best_of(none, asked, plans) and report.passes_none(text)
+    }
+}
+
+proof fn outcome_is_check(text: [u8], code: u8, asked: Terms, plans: [Plan], best: Plan?) {
+  require report.judges_each(text, asked, plans), search.is_best_of(best, asked, plans)
+  require if best is some(plan) {
+    code == 0 and report.recommends(text, plan)
+  } else {
+    code == 1 and report.passes_none(text)
   }
 
+  claim is_check_of(text, code, asked, plans)
+}
+
+fn check(written_plans: [Text], options: Options) -> u8 {
+  // It checks the plans against the terms that were typed, or refuses one and prints nothing.
+  claim if read_plans(written_plans) returns plans {
+    best = search.best_of(options.typed(), plans)
+    text = report.check(options.typed(), plans, best, options.at)
+    io.printed() == text + "\n" and is_check_of(text, result, options.typed(), plans)
+  } else {
+    result == 2 and io.printed() == ""
+  }
+
+  given = read_plans(written_plans) catch mistake { return refuse(mistake.message) }
   asked = options.terms()
-  best = search.best_of(asked, given)
-  Console.print(report.check(asked, given, best, options.at))
-  if best is none { no_plan } else { 0 }
+  chosen = search.best_of(asked, given)
+  findings = report.check(asked, given, chosen, options.at)
+  code = if chosen is none { no_plan } else { 0 }
+  proof outcome_is_check(findings, code, asked, given, chosen)
+  Console.print(findings)
+  code
+}
+
+fn read_plans(written_plans: [Text]) -> List<Plan> {
+  claim if succeeds { result.size == written_plans.size }
+  claim if succeeds {
+    every at, text in written_plans { notation.read(text) returns plan and result[at] == plan }
+  }
+
+  written_plans.map(text => notation.read(text))
 }
 
 fn give_verdict(written_plan: Str, in_first: Size, in_second: Size?) -> u8 {

@@ -24,18 +24,21 @@ spec fn describes(text: [u8], terms: Terms, plan: Plan) -> Bool {
   all = orders(terms.lot_size, plan.total_size())
   good_rejected = all - accepting_orders(plan, Lot { size: terms.lot_size, defective: terms.good })
   bad_accepted = accepting_orders(plan, Lot { size: terms.lot_size, defective: terms.bad })
+  text.starts_with(title_of(plan) + "\n") and any supplier: Text, buyer: Text {
+    text.ends_with(
+      "\n  Supplier's risk of a good lot being rejected: "
+        + supplier
+        + "\n  Buyer's risk of a bad lot being accepted: "
+        + buyer
+    )
+      and states_risk(supplier, good_rejected, all, terms.supplier_limit, chance_places(terms))
+      and states_risk(buyer, bad_accepted, all, terms.buyer_limit, chance_places(terms))
+  }
+}
+
+spec fn title_of(plan: Plan) -> [u8] {
   stages = if plan.second is none { "One" } else { "Two" }
-  text.starts_with(stages + "-stage plan " + written(plan) + "\n")
-    and any supplier: Text, buyer: Text {
-      text.ends_with(
-        "\n  Supplier's risk of a good lot being rejected: "
-          + supplier
-          + "\n  Buyer's risk of a bad lot being accepted: "
-          + buyer
-      )
-        and states_risk(supplier, good_rejected, all, terms.supplier_limit, chance_places(terms))
-        and states_risk(buyer, bad_accepted, all, terms.buyer_limit, chance_places(terms))
-    }
+  stages + "-stage plan " + written(plan)
 }
 
 spec fn states_risk(text: [u8], misjudged: Int, all: Int, limit: RiskLimit, places: Int) -> Bool {
@@ -44,6 +47,77 @@ spec fn states_risk(text: [u8], misjudged: Int, all: Int, limit: RiskLimit, plac
       and percent.shows(risk, misjudged, all, places)
       and limit.is_written_as(allowed)
   }
+}
+
+pub spec fn judges_each(text: [u8], terms: Terms, plans: [Plan]) -> Bool {
+  opaque
+
+  every plan: Plan {
+    if plans.has(plan) { judges(text, terms, plan) }
+  }
+}
+
+// The report has a paragraph that judges the plan.
+spec fn judges(text: [u8], terms: Terms, plan: Plan) -> Bool {
+  opaque
+
+  any paragraph: Text { text.contains(paragraph) and reviews(paragraph, terms, plan) }
+}
+
+// If the plan fits the lot, it describes the plan, gives each limit's range, and then concludes.
+spec fn reviews(text: [u8], terms: Terms, plan: Plan) -> Bool {
+  opaque
+
+  if plan.total_size() > terms.lot_size {
+    return text == title_of(plan) + too_large_for(plan, "the lot has ", terms.lot_size)
+  }
+
+  any description: Text, ranges: Text, ending: Text {
+    text == description + ranges + ending
+      and describes(description, terms, plan)
+      and states_ranges(ranges, terms, plan)
+      and concludes(ending, terms, plan)
+  }
+}
+
+spec fn states_ranges(text: [u8], terms: Terms, plan: Plan) -> Bool {
+  any most: Size, fewest: Size {
+    terms.protect_supplier_up_to(plan, most)
+      and terms.protect_buyer_from(plan, fewest)
+      and text == range_lines(most, fewest)
+  }
+}
+
+spec fn range_lines(most: Size, fewest: Size) -> [u8] {
+  "\n  The supplier's limit holds for lots with "
+    + (if most == 0 { "0" } else { decimal_with_commas(most) + " or fewer" })
+    + " defective.\n  The buyer's limit holds for lots with "
+    + decimal_with_commas(fewest)
+    + " or more defective."
+}
+
+// It passes the plan just if the terms allow it, and otherwise names each limit that it's over.
+spec fn concludes(text: [u8], terms: Terms, plan: Plan) -> Bool {
+  if terms.allow(plan) { return text == "\n  Meets your limits." }
+  size = too_large_for(plan, "your sample limit is ", terms.max_sample)
+  supplier = "\n  Fails: the supplier's risk is over its limit."
+  buyer = "\n  Fails: the buyer's risk is over its limit."
+  text.size > 0
+    and text
+      == (if plan.total_size() <= terms.max_sample { "" } else { size })
+        + (if terms.protect_supplier(plan, terms.good) { "" } else { supplier })
+        + (if terms.protect_buyer(plan, terms.bad) { "" } else { buyer })
+}
+
+spec fn too_large_for(plan: Plan, bound: [u8], count: Int) -> [u8] {
+  noun = if plan.total_size() == 1 { " part" } else { " parts" }
+  "\n  Fails: it may test "
+    + decimal_with_commas(plan.total_size())
+    + noun
+    + ", and "
+    + bound
+    + decimal_with_commas(count)
+    + "."
 }
 
 pub spec fn recommends(text: [u8], plan: Plan) -> Bool {
@@ -55,6 +129,10 @@ pub spec fn recommends(text: [u8], plan: Plan) -> Bool {
       + written(plan)
       + counts
   )
+}
+
+pub spec fn passes_none(text: [u8]) -> Bool {
+  text.ends_with("\n\nNo plan that you gave meets your limits. Try lotplan design.")
 }
 
 // What `design` prints for the plans that it found. `extra_rows` are defect counts for its table.
@@ -82,9 +160,18 @@ pub fn design(terms: Terms, plans: Plans, extra_rows: [Size]) -> Text {
 
 // What `check` prints for the given plans, where `best` is the one to recommend.
 pub fn check(terms: Terms, given: [Plan], best: Plan?, extra_rows: [Size]) -> Text {
-  plans = Set.of(given).keys()
+  claim judges_each(result, terms, given)
+  claim if best is some(plan) { recommends(result, plan) } else { passes_none(result) }
+
+  plans = without_repeats(given)
   var text = state_terms(terms)
-  for plan in plans { text.add("\n\n{review(terms, plan)}") }
+  for at, plan in plans {
+    invariant judges_each(text, terms, plans[..at])
+
+    text.add("\n\n{review(terms, plan)}")
+  }
+
+  proof judgments_stay(text, terms, given)
 
   fitting = plans.filter(plan => plan.total_size() <= terms.lot_size)
   if not fitting.is_empty() {
@@ -95,22 +182,40 @@ pub fn check(terms: Terms, given: [Plan], best: Plan?, extra_rows: [Size]) -> Te
   recommend(text, chosen)
 }
 
+fn without_repeats(plans: [Plan]) -> List<Plan> {
+  claim every plan: Plan { result.has(plan) == plans.has(plan) }
+
+  Set.of(plans).keys()
+}
+
 fn review(terms: Terms, plan: Plan) -> Text {
+  claim reviews(result, terms, plan)
+
   if plan.total_size() > terms.lot_size {
     return "{title(plan)}\n  Fails: it may test {parts(plan.total_size())}, "
       + "and the lot has {terms.lot_size.with_commas()}."
   }
 
-  ranges = state_ranges(terms.most_for_supplier(plan), terms.fewest_for_buyer(plan))
-  "{describe(terms, plan)}{ranges}{conclusion(terms, plan)}"
+  "{describe(terms, plan)}{state_ranges(terms, plan)}{conclusion(terms, plan)}"
 }
 
-fn state_ranges(most: Size, fewest: Size) -> Text {
+fn state_ranges(terms: Terms, plan: Plan) -> Text {
+  claim states_ranges(result, terms, plan)
+
+  write_ranges(terms.most_for_supplier(plan), terms.fewest_for_buyer(plan))
+}
+
+fn write_ranges(most: Size, fewest: Size) -> Text {
+  claim result == range_lines(most, fewest)
+
   "\n  The supplier's limit holds for lots with {at_most(most)} defective."
     + "\n  The buyer's limit holds for lots with {at_least(fewest)} defective."
 }
 
 fn conclusion(terms: Terms, plan: Plan) -> Text {
+  require plan.total_size() <= terms.lot_size
+  claim concludes(result, terms, plan)
+
   var failures = ""
   if plan.total_size() > terms.max_sample {
     failures.add("\n  Fails: it may test {parts(plan.total_size())}, ")

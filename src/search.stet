@@ -93,6 +93,8 @@ pub fn best_of(terms: Terms, given: [Plan]) -> Plan? {
 }
 
 pub spec fn is_best_of(best: Plan?, terms: Terms, given: [Plan]) -> Bool {
+  opaque
+
   plan = best else return every rival in given { not terms.allow(rival) }
   given.has(plan) and terms.allow(plan) and every rival in given {
     if terms.allow(rival) { rival == plan or ranks_before(terms, plan, rival) }

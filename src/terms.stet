@@ -129,6 +129,8 @@ pub fn Terms.buyer_limit_holds(self, plan: Plan, defective: Size) -> Bool {
 
 // The supplier's limit holds for every lot with `most` defective parts or fewer, and for no other.
 pub spec fn Terms.protect_supplier_up_to(self, plan: Plan, most: Size) -> Bool {
+  opaque
+
   most <= @lot_size and every defective in 0..=@lot_size {
     @protect_supplier(plan, defective) == (defective <= most)
   }
@@ -136,6 +138,8 @@ pub spec fn Terms.protect_supplier_up_to(self, plan: Plan, most: Size) -> Bool {
 
 // The buyer's holds for every lot with `fewest` or more, and for no other.
 pub spec fn Terms.protect_buyer_from(self, plan: Plan, fewest: Size) -> Bool {
+  opaque
+
   fewest <= @lot_size and every defective in 0..=@lot_size {
     @protect_buyer(plan, defective) == (defective >= fewest)
   }

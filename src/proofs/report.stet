@@ -20,3 +20,10 @@ proof fn states_equal(
     percent.shows_equal(shown, risk, misjudged, all, places)
   }
 }
+
+proof fn judgments_stay(text: [u8], terms: Terms, plans: [Plan]) {
+  require judges_each(text, terms, plans)
+  claim every longer: Text {
+    if longer.bytes.starts_with(text) { judges_each(longer, terms, plans) }
+  }
+}
