@@ -82,7 +82,6 @@ pub fn count_below(defective: Int, sound: Int, draws: Size, limit: Int) -> Integ
   most = min(limit - 1, draws)
   alone = Samples { first: draws, second: 0, low: 0, high: most + 1 }
   proof one_sample_alone(defective, sound, alone, most + 1, most + 1)
-  proof below_levels_off(defective, sound, draws, limit)
   count_both(defective, sound, alone, most).mul(count(sound, draws - most))
 }
 

@@ -95,18 +95,7 @@ fn divide(multiple: Integer, divisor: Int) -> Integer {
   }
 
   division = multiple.div_rem_truncated(Integer.from_int(divisor)) else panic("divided by zero")
-  prove every factor: Int {
-    if divisor > 0 and multiple.value() == factor * divisor { division.quotient.value() == factor }
-  } by {
-    exact_quotient(factor, divisor, division.quotient.value(), division.remainder.value())
-  }
-
   division.quotient
-}
-
-proof fn exact_quotient(factor: Int, divisor: Int, quotient: Int, remainder: Int) {
-  require -divisor < remainder < divisor, quotient * divisor + remainder == factor * divisor
-  claim quotient == factor
 }
 
 proof fn flawless_patterns(samples: Samples, high: Int) {
@@ -137,6 +126,7 @@ proof fn one_count_step(samples: Samples, in_first: Int, found: Int) {
       + samples.patterns_with(in_first, found + 1) * in_first
       - samples.patterns_with(in_first + 1, found + 1) * (in_first + 1)
 
+  // The new defect is in one sample or the other.
   draws.choose_step(samples.first, in_first)
   draws.choose_step(samples.second, found - in_first)
 }

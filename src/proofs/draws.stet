@@ -235,6 +235,7 @@ proof fn findings_join(defective: Int, sound: Int, samples: Samples, in_first: I
     == samples.patterns_with(in_first, found) * orders(defective, found)
       * orders(sound, samples.first + samples.second - found)
 
+  // Each sample has its formula, and the second one's factors carry on from the first one's.
   if in_first <= samples.first and 0 <= in_second <= samples.second {
     finding_by_formula(defective, sound, samples.first, in_first)
     finding_by_formula(defective - in_first, sound_left, samples.second, in_second)
