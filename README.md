@@ -1,7 +1,8 @@
 # lotplan
 
 Designs one-stage and two-stage sampling plans for an incoming lot, within both the supplier's and
-the buyer's limits on risk, and gives the verdict for what you find. Sampled parts aren't put back.
+the buyer's limits on risk. It also checks the plans that you've been given, and gives the verdict
+for what you find. Sampled parts aren't put back.
 
 Build it with `stet release -o out/lotplan`, and put out/ on your PATH.
 
@@ -51,6 +52,51 @@ longer, and print nothing until they finish. A `--max-sample` of a few hundred k
 - A risk that isn't 0, but is within 10^-280 of 0 or of 100%. That can take minutes or more, even
   in a lot of 10,000.
 
+## Check the plans that you've been given
+
+    $ lotplan check 80:2 128:3 --lot 1000 --good 10 --bad 50 --supplier-risk 5% --buyer-risk 10%
+    A lot of 1,000 parts is good with 10 or fewer defective, and bad with 50 or more.
+
+    One-stage plan 80:2
+      Test 80 parts. Accept with 2 or fewer defective. Reject with 3 or more.
+      Supplier's risk of a good lot being rejected: 3.92% (limit 5%)
+      Buyer's risk of a bad lot being accepted: 21.86% (limit 10%)
+      The supplier's limit holds for lots with 10 or fewer defective.
+      The buyer's limit holds for lots with 64 or more defective.
+      Fails: the buyer's risk is over its limit.
+
+    One-stage plan 128:3
+      Test 128 parts. Accept with 3 or fewer defective. Reject with 4 or more.
+      Supplier's risk of a good lot being rejected: 2.90% (limit 5%)
+      Buyer's risk of a bad lot being accepted: 9.68% (limit 10%)
+      The supplier's limit holds for lots with 11 or fewer defective.
+      The buyer's limit holds for lots with 50 or more defective.
+      Meets your limits.
+
+     Defective           80:2   Average    128:3   Average
+    in the lot        accepts  workload  accepts  workload
+             0           100%      80.0     100%     128.0
+            10  good   96.08%      80.0   97.10%     128.0
+            20         78.92%      80.0   75.31%     128.0
+            30         56.41%      80.0   45.12%     128.0
+            40         36.45%      80.0   22.37%     128.0
+            50  bad    21.86%      80.0    9.68%     128.0
+            60         12.39%      80.0    3.78%     128.0
+            70          6.70%      80.0    1.36%     128.0
+
+    Recommended: 128:3
+    After testing, run: lotplan verdict 128:3 FOUND
+
+- It takes one plan or more, written as for `verdict`, and all of `design`'s options.
+- A plan fails if either risk is over its limit, however slightly, or if it may test more parts than
+  your sample limit or the lot. Each limit holds for the range of lots that's shown, and no others.
+- Of the plans that meet your limits, it recommends the one with the least work.
+- It exits with 0 if a plan meets your limits, 1 if none does, and 2 for a mistake in the command.
+
+A plan of up to 2,500 parts takes about a second at most, in a lot of a billion. A much larger plan
+takes longer, unless its ranges end at few defects. `25000:12000` takes about 10 seconds, and a plan
+with millions of parts may be out of reach.
+
 ## Get a verdict
 
     $ lotplan verdict 58:0/3+77:3 2
@@ -59,7 +105,7 @@ longer, and print nothing until they finish. A `--max-sample` of a few hundred k
     Accept the lot: 3 defective in 135 parts, and the plan accepts 3 or fewer.
 
 Give the plan, and then each sample's own count of defective parts. It exits with 0 to accept, 1 to
-reject, 3 to sample again, and 2 for a mistake in the command. Either command exits with 101 if it
+reject, 3 to sample again, and 2 for a mistake in the command. Each command exits with 101 if it
 can't write its output, and with 0 after `--help`.
 
 A one-stage plan is written `SIZE:ACCEPT`, and a two-stage plan `SIZE:ACCEPT/REJECT+SIZE:ACCEPT`,
@@ -84,6 +130,16 @@ The proofs cover runs that finish. That a run doesn't crash or go on for too lon
 - The report has a paragraph for each plan that was found, headed by its written form. That ends with
   the plan's own two risks, correctly rounded, and your two limits, with no digit lost. A risk shows
   as 0% only if it's impossible.
+- `check` has a paragraph for each plan that you give. That ends with "Meets your limits." just if
+  the plan passes the same test as `design`'s plans, and otherwise names each limit that it's over.
+  Its risks are right in the same way as `design`'s. A plan that exceeds the lot gets only the line
+  that says so.
+- Each limit holds for every lot in the range that `check` prints for it, and for no other. The two
+  lots at a range's edge are checked on every call, and the rest is proved from them.
+- `check` exits with 0 just if a given plan meets your limits. It then recommends the one of those
+  with the least work, and otherwise says that there's none and exits with 1. The order of the plans
+  never changes its choice. No float decides any of this. If it refuses a plan, it prints no report
+  and exits with 2.
 - `verdict` reads a plan's written form as that same plan. Its opening words and its exit code are
   that plan's verdict. If it refuses the plan or the findings, it prints no verdict and exits with 2.
 - Every possible finding gets exactly one of accept, reject or sample again, by the same rule that
@@ -108,8 +164,12 @@ when a limit is 0. It's only tested. Given that, at any size:
 - The search as a whole, including its choice between plans with equal work. It's compared with
   trying every plan, on every arrangement of lots of up to 8 parts, and on larger lots with samples
   of up to 10. At ordinary sizes, with samples of up to about 600, it's compared with a second search
-  that tries each plan in turn. Larger searches have only a few fixed answers. No test has a tie
-  that the accept numbers decide.
+  that tries each plan in turn. Larger searches have only a few fixed answers. No test has a search
+  with a tie that the accept numbers decide.
+- Which of the given plans `check` prefers if their work is equal. Each rule for ties has examples,
+  and random choices are compared with every arrangement of lots of up to 6 parts.
+- The order of `check`'s paragraphs, that a repeated plan counts once, its table, and its time for
+  plans of 2,500 parts. These have fixed examples.
 - The search's time and memory, for low accept numbers and for limits from 0 to nearly 100%.
 - The rest of what's printed. The table and the workloads are compared with every arrangement of a
   lot of 9, and the instructions with the verdicts of every plan of up to 6 parts. The first line
