@@ -1,7 +1,12 @@
 # Notes
 
 ## Open questions
-None.
+The ticket on percentages doesn't say what happens when one isn't a whole number of parts. For
+`--good`, `--bad` and `--max-sample`, the contract's words settle it (rule 12). That leaves these:
+- Which row should `--at` add? For now it's the nearest count, and a half goes up, so `--at 1%` of
+  1,050 parts is 11.
+- Is `--good 5% --bad 5%` a mistake in a lot of 1,010, where it would round to 50 and 51? For now it's
+  refused, as it is in a lot of 1,000: good has to be below bad before either is rounded.
 
 ## Rules that must always hold
 1. A recommended plan never rejects a good lot, or accepts a bad one, more often than I allowed, not
@@ -19,6 +24,10 @@ None.
    that `design` offers passes `check` on the same options, with the same risks.
 9. Each limit holds for every lot in the range that `check` gives for it, and for no lot outside it.
 10. The order in which I give the plans never changes which is recommended.
+11. A percentage of the lot gives the same report and exit code as the count that it equals.
+12. A lot is good just if it's at or below my `--good` percentage, and bad just if it's at or above my
+    `--bad` one. A plan is within my `--max-sample` percentage just if it can't test more than that.
+    So `--good` and `--max-sample` round down to whole parts, and `--bad` rounds up.
 
 ## Other rules
 - Work weighs a good and a bad lot equally.
@@ -29,8 +38,10 @@ None.
 - `design` shows a two-stage plan only if it needs strictly less work than every one-stage plan.
 - Between plans with equal work, a one-stage plan wins, then the smaller total, the smaller first
   sample, and the lower accept and reject numbers in their written order.
-- A sample limit above the lot's size means the whole lot. With a limit of 0 there's no plan.
-- A count may be at most 2^56, and a risk may have at most 5,000 digits.
+- A sample limit above the lot's size, or above 100%, means the whole lot. With a limit of less than
+  one part there's no plan.
+- `--bad` or `--at` above 100% is refused, however slightly it's over.
+- A count may be at most 2^56, and a risk or a percentage may have at most 5,000 digits.
 - Chances are rounded to the nearest, with two decimals, or one more than the longer limit has. Only
   the impossible shows as 0%, and only the certain as 100%.
 - The table has a flawless lot, and steps of a quarter of the gap between good and bad (at least one
