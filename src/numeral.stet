@@ -1,4 +1,4 @@
-// What a written number means to its reader, and how to write one.
+// What a written number means to its reader, and how to read and write one.
 import big { Integer }
 
 // The number `units / 10^places`.
@@ -35,6 +35,21 @@ pub spec fn chance_in(text: [u8]) -> Numeral? {
   if not text.ends_with("%") { return number_in(text) }
   percent = number_in(text[..text.size - 1]) else return none
   Numeral { units: percent.units, places: percent.places + 2 }
+}
+
+// Reads a percentage such as 2.5%, or a decimal such as 0.025, as a Numeral's units and places.
+pub fn parse(text: Str) -> (big.Nat, Size)? {
+  claim if result is some((units, places)) {
+    chance_in(text) == some(Numeral { units: units.value(), places })
+  }
+
+  claim if chance_in(text) is not none and text.size <= 5000 { result is not none }
+
+  (whole, after_point) = text.trim_suffix("%").cut('.')
+  decimals = after_point else ""
+  proof digits_join(whole, decimals)
+  digits = try big.Nat.parse_decimal("{whole}{decimals}")
+  (digits, decimals.size + if text.ends_with("%") { 2 } else { 0 })
 }
 
 pub fn write(units: Integer, places: Size) -> Text {

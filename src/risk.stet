@@ -1,5 +1,4 @@
 // The tolerable chance of misjudging a lot, kept exactly as it was typed.
-import big
 import ./fraction { Fraction }
 import ./numeral { Numeral, chance_in }
 
@@ -51,13 +50,8 @@ pub fn RiskLimit.parse(text: Str) -> RiskLimit? {
     result is not none
   }
 
-  (whole, after_point) = text.trim_suffix("%").cut('.')
-  decimals = after_point else ""
-  proof numeral.digits_join(whole, decimals)
-  digits = try big.Nat.parse_decimal("{whole}{decimals}")
-  scale = decimals.size + if text.ends_with("%") { 2 } else { 0 }
-  prove chance_in(text) is some(typed) and typed.units == digits.value() and typed.places == scale
-  chance = Fraction(digits.to_integer(), fraction.power_of_ten(scale))
+  (units, scale) = try numeral.parse(text)
+  chance = Fraction(units.to_integer(), fraction.power_of_ten(scale))
   if chance.compare(Fraction.of(1, 1)) >= 0 { return none }
   RiskLimit { chance, places: max(scale - 2, 0) }
 }
