@@ -25,6 +25,27 @@ pub Amount is FromText {
   }
 }
 
+// The amount is exactly `top / bottom` parts.
+spec fn Amount.top(self, lot_size: Size) -> Int {
+  match self {
+    :count(count) => count
+    :percentage(units, _) => units.value() * lot_size
+  }
+}
+
+spec fn Amount.bottom(self) -> Int {
+  claim result > 0
+
+  match self {
+    :count(_) => 1
+    :percentage(_, places) => Int(10).power(places + 2)
+  }
+}
+
+pub spec fn Amount.rounded_down(self, lot_size: Size) -> Int { @top(lot_size) / @bottom() }
+
+pub spec fn Amount.rounded_up(self, lot_size: Size) -> Int { @top(lot_size).ceil_div(@bottom()) }
+
 // These two compare before rounding, which could put 5% below itself, or 100.01% within the lot.
 pub fn Amount.is_below(self, other: Amount, lot_size: Size) -> Bool {
   @parts(lot_size).compare(other.parts(lot_size)) < 0

@@ -1,6 +1,7 @@
 // The command line of `lotplan`.
 import cli
 import io
+import ./amount { Amount }
 import ./notation
 import ./plan { Plan, Verdict }
 import ./report
@@ -9,6 +10,7 @@ import ./search
 import ./terms { Terms }
 
 // Designs or checks sampling plans for an incoming lot, and gives the verdict for what you find.
+// --good, --bad, --max-sample and --at each take a count, or a percentage of the lot such as 0.65%.
 type Command =
   // find the plans that meet both risk limits with the least work
   | design(Options)
@@ -20,22 +22,34 @@ type Command =
 type WrittenPlans = List<Text> where it.size > 0
 
 data Options {
-  lot: Size,                 // how many parts the lot has
-  good: Size,                // a lot with this many defective parts or fewer is good
-  bad: Size,                 // a lot with this many or more is bad
-  supplier_risk: RiskLimit,  // the tolerable chance of rejecting a good lot, such as 5% or 0.05
-  buyer_risk: RiskLimit,     // the tolerable chance of accepting a bad lot
-  max_sample: Size?,         // the most parts to test, in both samples together (default: the lot)
-  at: List<Size>,            // also show the chances for a lot with this many defective parts
+  // how many parts the lot has
+  lot: Size,
+  // a lot with this many defective parts or fewer is good; a percentage of the lot rounds down
+  good: Amount,
+  // a lot with this many or more is bad; a percentage rounds up
+  bad: Amount,
+  // the tolerable chance of rejecting a good lot, such as 5% or 0.05
+  supplier_risk: RiskLimit,
+  // the tolerable chance of accepting a bad lot
+  buyer_risk: RiskLimit,
+  // the most parts to test, in both samples together; a percentage rounds down (default: the lot)
+  max_sample: Amount?,
+  // also show the chances for a lot with this many defective; a percentage rounds to the nearest
+  at: List<Amount>,
 }
-  where good < bad, "--good has to be below --bad",
-    bad <= lot, "--bad can't be above --lot",
-    at.all(count => count <= lot), "--at can't be above --lot"
+  where good.is_below(bad, lot), "--good has to be below --bad",
+    bad.fits(lot), "--bad can't be above --lot",
+    at.all(defective => defective.fits(lot)), "--at can't be above --lot"
 
 Command is cli.Cli
 
 Options is cli.Cli {
-  supplier_risk as "--supplier-risk CHANCE", buyer_risk as "--buyer-risk CHANCE"
+  good as "--good N|P%",
+  bad as "--bad N|P%",
+  supplier_risk as "--supplier-risk CHANCE",
+  buyer_risk as "--buyer-risk CHANCE",
+  max_sample as "--max-sample N|P%",
+  at as "--at N|P%"
 }
 
 const no_plan: u8 = 1
@@ -52,11 +66,11 @@ table exit_code(verdict: Verdict) -> u8 {
 spec fn Options.typed(self) -> Terms {
   Terms {
     lot_size: @lot,
-    good: @good,
-    bad: @bad,
+    good: @good.rounded_down(@lot),
+    bad: @bad.rounded_up(@lot),
     supplier_limit: @supplier_risk,
     buyer_limit: @buyer_risk,
-    max_sample: @max_sample else @lot,
+    max_sample: if @max_sample is some(most) { min(most.rounded_down(@lot), @lot) } else { @lot },
   }
 }
 
@@ -65,12 +79,20 @@ fn Options.terms(self) -> Terms {
 
   Terms {
     lot_size: @lot,
-    good: @good,
-    bad: @bad,
+    good: @good.to_count(@lot, :floor),
+    bad: @bad.to_count(@lot, :ceiling),
     supplier_limit: @supplier_risk,
     buyer_limit: @buyer_risk,
-    max_sample: @max_sample else @lot,
+    max_sample: if @max_sample is some(most) and most.fits(@lot) {
+      most.to_count(@lot, :floor)
+    } else {
+      @lot
+    },
   }
+}
+
+fn Options.extra_rows(self) -> List<Size> {
+  @at.map(defective => defective.to_count(@lot, :half_up))
 }
 
 fn design(options: Options) -> u8 {
@@ -78,7 +100,7 @@ fn design(options: Options) -> u8 {
 
   // It prints the report on the best plans for the terms that were typed, and nothing else.
   spec best = search.best_plans(typed)
-  claim io.printed() == "{report.design(typed, best, options.at)}\n"
+  claim io.printed() == "{report.design(typed, best, options.extra_rows())}\n"
   claim result == if best.recommended() is none { 1 } else { 0 }
 
   // With exit code 0, what it printed recommends a plan that meets those terms, and shows its
@@ -94,7 +116,7 @@ fn design(options: Options) -> u8 {
 
   asked = options.terms()
   plans = search.best_plans(asked)
-  Console.print(report.design(asked, plans, options.at))
+  Console.print(report.design(asked, plans, options.extra_rows()))
   if plans.recommended() is none { no_plan } else { 0 }
 }
 
@@ -127,7 +149,7 @@ fn check(written_plans: [Text], options: Options) -> u8 {
   // It checks the plans against the terms that were typed, or refuses one and prints nothing.
   claim if read_plans(written_plans) returns plans {
     best = search.best_of(options.typed(), plans)
-    text = report.check(options.typed(), plans, best, options.at)
+    text = report.check(options.typed(), plans, best, options.extra_rows())
     io.printed() == text + "\n" and is_check_of(text, result, options.typed(), plans)
   } else {
     result == 2 and io.printed() == ""
@@ -136,7 +158,7 @@ fn check(written_plans: [Text], options: Options) -> u8 {
   given = read_plans(written_plans) catch mistake { return refuse(mistake.message) }
   asked = options.terms()
   chosen = search.best_of(asked, given)
-  findings = report.check(asked, given, chosen, options.at)
+  findings = report.check(asked, given, chosen, options.extra_rows())
   code = if chosen is none { no_plan } else { 0 }
   proof outcome_is_check(findings, code, asked, given, chosen)
   Console.print(findings)

@@ -67,6 +67,18 @@ done
 expect_exit 0 check 683772234:0/2+316227766:1 --good 1 --bad 2
 expect_text out "The supplier's limit holds for lots with 1 or fewer defective."
 
+# The longest percentages, of the largest lot.
+zeros=$(printf '%04998d' 0)
+expect_exit 0 design --lot 72057594037927936 --good "1.${zeros}1%" --bad "5.${zeros}1%" \
+  --max-sample "10${zeros}%" --at "50.${zeros}%"
+mv out from_percentages
+expect_exit 0 design --lot 72057594037927936 --good 720575940379279 --bad 3602879701896397 \
+  --at 36028797018963968
+cmp out from_percentages
+
 expect_exit 0 "$PROGRAM" --help
 expect_text out usage
 expect_text out 'check PLAN...'
+expect_text out 'percentage of the lot'
+expect_exit 0 "$PROGRAM" design --help
+expect_text out 'percentage of the lot'
