@@ -77,6 +77,15 @@ spec fn Options.typed(self) -> Terms {
 fn Options.terms(self) -> Terms {
   claim identical(result, @typed())
 
+  // Rounding puts no lot on the wrong side of good or bad, and no sample on the wrong side of its
+  // limit.
+  claim every count in 0..=@lot {
+    (count <= result.good) == (count * @good.bottom() <= @good.top(@lot))
+      and (count >= result.bad) == (count * @bad.bottom() >= @bad.top(@lot))
+      and (count > result.max_sample)
+        == (@max_sample is some(most) and count * most.bottom() > most.top(@lot))
+  }
+
   Terms {
     lot_size: @lot,
     good: @good.to_count(@lot, :floor),
@@ -92,6 +101,9 @@ fn Options.terms(self) -> Terms {
 }
 
 fn Options.extra_rows(self) -> List<Size> {
+  claim result.size == @at.size
+  claim every row, defective in @at { result[row] == defective.nearest(@lot) }
+
   @at.map(defective => defective.to_count(@lot, :half_up))
 }
 
