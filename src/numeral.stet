@@ -92,6 +92,7 @@ proof fn point_reads_back(digits: [u8], point: Int) {
   claim number_in(digits[..point] + ['.'] + digits[point..])
     == some(Numeral { units, places: digits.size - point })
 
+  // The digits on the two sides of the point make up the whole number.
   digits_join(digits[..point], digits[point..])
 }
 

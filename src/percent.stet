@@ -44,10 +44,14 @@ pub proof fn shows_equal(text: [u8], chance: Fraction, top: Int, bottom: Int, pl
   require chance.equals(top, bottom), shows(text, chance.top.value(), chance.bottom.value(), places)
   claim shows(text, top, bottom, places)
 
-  // These are the three numbers that `shows` compares with the chance.
+  // `shows` compares the chance with three numbers. The first is 0%.
   nothing = Numeral { units: 0, places: places + 2 }
   same_nearest(nothing, chance, top, bottom)
+
+  // The second is 100%.
   same_nearest(Numeral { ..nothing, units: nothing.scale() }, chance, top, bottom)
+
+  // The third is the number that's shown.
   if chance_in(text) is some(shown) { same_nearest(shown, chance, top, bottom) }
 }
 

@@ -226,8 +226,10 @@ fn two_stage(terms: Terms, single: Plan?) -> Plan? {
 
   // Branch and bound: keep splitting the most promising family, until none could match the best.
   while next_lead(edit leads) is some(lead) {
-    // What's been found so far meets the terms, and saves work.
+    // What's been found so far meets the terms.
     invariant if found is some(plan) { terms.allow(plan) and plan.second is not none }
+
+    // It also saves work.
     invariant if found is some(plan) and single is some(simple) and simple.second is none {
       work(terms, plan) < work(terms, simple)
     }

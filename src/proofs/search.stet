@@ -34,6 +34,8 @@ proof fn allowed_is_open(terms: Terms, plan: Plan, good: Outlook, bad: Outlook) 
   // The plan is within both limits, and each side's opening only suits that side better.
   allowed_by_rule(terms, plan)
   rule.risks_spread(rule_of(plan), good.opening.with_ending(ending), good.lot, good.exact_limit)
+
+  // The buyer's side is the mirror image of the supplier's.
   rule.risks_spread(bad.opening.with_ending(ending), rule_of(plan), bad.lot, bad.exact_limit)
 }
 
