@@ -52,6 +52,24 @@ longer, and print nothing until they finish. A `--max-sample` of a few hundred k
 - A risk that isn't 0, but is within 10^-280 of 0 or of 100%. That can take minutes or more, even
   in a lot of 10,000.
 
+## Give percentages of the lot
+
+In `design` and `check`, each of `--good`, `--bad`, `--max-sample` and `--at` takes a count or a
+percentage of the lot, so you can type what the contract says. The report still speaks in counts.
+
+    $ lotplan design --lot 1050 --good 1% --bad 5% --max-sample 20% --supplier-risk 5% --buyer-risk 10%
+    A lot of 1,050 parts is good with 10 or fewer defective, and bad with 53 or more.
+    ...
+
+- A percentage has its `%` sign, as in `4%` or `0.65%`. A number without one is a count, so
+  `--good 0.01` is refused. You can mix the two, but `--lot` is always a count.
+- If a percentage isn't a whole number of parts, `--good` and `--max-sample` round down, and `--bad`
+  rounds up. Above, 11 defective would be more than 1%, and 52 would be less than 5%. `--at` takes
+  the nearest count, and a half goes up.
+- Good has to be below bad before either is rounded, so `--good 5% --bad 5%` is always refused.
+- `0%` and `100%` are allowed. Above 100%, `--bad` and `--at` are refused, and `--max-sample` means
+  the whole lot.
+
 ## Check the plans that you've been given
 
     $ lotplan check 80:2 128:3 --lot 1000 --good 10 --bad 50 --supplier-risk 5% --buyer-risk 10%
@@ -119,7 +137,13 @@ The proofs cover runs that finish. That a run doesn't crash or go on for too lon
 **Proved**
 - The acceptance chance and the average workload are exactly those of drawing parts one at a time
   without putting any back, with the second sample coming from what the first one left.
-- A risk limit is exactly the number that you typed.
+- A risk limit is exactly the number that you typed. So is the count or percentage that's read for
+  `--good`, `--bad`, `--max-sample` or `--at`.
+- A lot counts as good just if it's at or below your `--good` percentage, and as bad just if it's at
+  or above your `--bad` one. A sample from the lot is over your sample limit just if it's over that
+  percentage. `--at` becomes the nearest count.
+- A percentage that's a whole number of parts becomes just that count, and the report and the exit
+  code are worked out from the counts.
 - The test of a plan against your limits is exact. It passes just those plans that fit the sample
   limit and the lot, and whose risks at the good and bad counts are at most their limits.
 - No plan accepts a worse lot more often than a better one. So the limits hold for every lot with
@@ -174,4 +198,5 @@ when a limit is 0. It's only tested. Given that, at any size:
 - The rest of what's printed. The table and the workloads are compared with every arrangement of a
   lot of 9, and the instructions with the verdicts of every plan of up to 6 parts. The first line
   and the rest of a verdict's sentence have fixed examples.
-- Splitting the command line into options, reading its counts, and refusing a malformed plan.
+- Splitting the command line into options, reading `--lot` and `verdict`'s counts, and refusing a
+  malformed plan or options that don't fit together.
