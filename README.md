@@ -140,20 +140,21 @@ The proofs cover runs that finish. That a run doesn't crash or go on for too lon
 - A risk limit is exactly the number that you typed. So is the count or percentage that's read for
   `--good`, `--bad`, `--max-sample` or `--at`.
 - A lot counts as good just if it's at or below your `--good` percentage, and as bad just if it's at
-  or above your `--bad` one. A sample from the lot is over your sample limit just if it's over that
-  percentage. `--at` becomes the nearest count.
+  or above your `--bad` one. A sample that fits the lot is too large just if it's over your
+  `--max-sample` percentage. `--at` becomes the nearest count.
 - A percentage that's a whole number of parts becomes just that count, and the report and the exit
   code are worked out from the counts.
 - The test of a plan against your limits is exact. It passes just those plans that fit the sample
   limit and the lot, and whose risks at the good and bad counts are at most their limits.
 - No plan accepts a worse lot more often than a better one. So the limits hold for every lot with
   the good count or fewer, and for every lot with the bad count or more.
-- Each plan that `design` finds has passed that test, which is run on every call. It exits with 0
-  just when it has found one, and then the report ends by recommending such a plan. Otherwise the
-  report ends by saying that there's none. A two-stage plan needs less work than the one-stage plan.
-- The report has a paragraph for each plan that was found, headed by its written form. That ends with
-  the plan's own two risks, correctly rounded, and your two limits, with no digit lost. A risk shows
-  as 0% only if it's impossible.
+- Each plan that `design` offers meets your limits, which is checked on every call by that exact
+  test. If it offers two plans, the two-stage one needs less work.
+- If `design` finds a plan, it recommends one that it found and exits with 0. Otherwise it says that
+  there's none and exits with 1. That it misses no plan depends on the floats, as told below.
+- `design` prints a paragraph for each plan that it offers. It gives the plan's own two risks,
+  correctly rounded, and your two limits, with no digit lost. A risk shows as 0% only if it's
+  impossible.
 - `check` has a paragraph for each plan that you give. That ends with "Meets your limits." just if
   the plan passes the same test as `design`'s plans, and otherwise names each limit that it's over.
   Its risks are right in the same way as `design`'s. A plan that exceeds the lot gets only the line
@@ -164,8 +165,9 @@ The proofs cover runs that finish. That a run doesn't crash or go on for too lon
   with the least work, and otherwise says that there's none and exits with 1. The order of the plans
   never changes its choice. No float decides any of this. If it refuses a plan, it prints no report
   and exits with 2.
-- `verdict` reads a plan's written form as that same plan. Its opening words and its exit code are
-  that plan's verdict. If it refuses the plan or the findings, it prints no verdict and exits with 2.
+- `check` and `verdict` read a plan correctly if it's spelled as `design` would print it.
+- `verdict`'s opening words and its exit code are the plan's verdict on your findings. If it refuses
+  the plan or the findings, it prints no verdict and exits with 2.
 - Every possible finding gets exactly one of accept, reject or sample again, by the same rule that
   the chances count. Impossible findings are refused, and there's never a third sample.
 - More defective parts in a sample never get a better verdict.
@@ -194,9 +196,12 @@ when a limit is 0. It's only tested. Given that, at any size:
   and random choices are compared with every arrangement of lots of up to 6 parts.
 - The order of `check`'s paragraphs, that a repeated plan counts once, its table, and its time for
   plans of 2,500 parts. These have fixed examples.
-- The search's time and memory, for low accept numbers and for limits from 0 to nearly 100%.
+- The search's time and memory, with risk limits from 0 to nearly 100%, but only where a good lot has
+  a few dozen defective parts at most. With thousands, a limit of 0 can take many minutes.
 - The rest of what's printed. The table and the workloads are compared with every arrangement of a
   lot of 9, and the instructions with the verdicts of every plan of up to 6 parts. The first line
   and the rest of a verdict's sentence have fixed examples.
-- Splitting the command line into options, reading `--lot` and `verdict`'s counts, and refusing a
-  malformed plan or options that don't fit together.
+- Splitting the command line into options, and reading `--lot`, `verdict`'s counts and other spellings
+  of a plan, such as `080:2`.
+- Refusing a malformed plan, or options that don't fit together, such as a `--good` that isn't below
+  `--bad`.
