@@ -53,3 +53,43 @@ No wrong answer and no panic was found. There are two bugs, and both are about t
 - About 11,000 designs for time and panics, with lots of up to 2^56 and risks from 0 to nearly 100%.
   Times are for `stet build`'s program, mostly with four running at once on four cores. The first
   command above took as long alone.
+
+## 2027-01-07, second review, at 737ef3c
+
+No new bug was found: no wrong answer, and no panic. The code is the same as at c2d6868, so the two
+bugs above are still open. This review looked where that one didn't.
+
+### For the owner to decide
+These are about time, and use `--supplier-risk 5% --buyer-risk 10%`. They aren't counted as bugs, since
+README.md warns of each in part, and few users would have such terms.
+- Bug 2 doesn't need `--at`, so try `check` too when fixing it. `check 5000000:0 --lot 1000000000
+  --good 1% --bad 5%` takes 2 minutes, and `1000000:0` takes 17 seconds. With `--good 10 --bad 50` both
+  are instant. README.md suggests that a large plan is quick if "its ranges end at few defects", and
+  the first plan's end at 10 and 460.
+- A long search can also take a lot of memory, which README.md doesn't say. `design --lot 100000 --good
+  99.99% --bad 100%` had 450 MB after 150 seconds, and 1 GB when it was stopped after 240. Its mirror
+  image, `--good 0 --bad 0.01%` with the two risks swapped, is instant. That answer, mirrored, is
+  `9746:9745/9747+16140:25885`, which `check` passes.
+- Low accept numbers don't always mean a quick search. `design --lot 1000000000 --good 0.01% --bad
+  0.02%` takes 16 seconds to find `64377:7/12+92473:23`. In a lot of ten million it takes 0.3.
+
+### What was tried
+- 20,000 designs in lots of 10 to 60, most with no sample limit, against a separate program that tries
+  every plan in exact integers. The recommended plan, the one-stage plan and the exit code always
+  matched. None had a tie that the accept numbers decide, so that rule is still untried in `design`.
+- The floats, which are only tested, with limits built from a known plan: its own two risks, rounded up
+  at the 30th digit. About 4,750 had samples of up to about 900, any share of defects, and lots of up
+  to 2^56. `design` always did as well as that plan, and needed exactly the same work with sound and
+  defective parts swapped. With the limits just above its own answer's risks it kept that answer, and
+  with the supplier's just below it dropped it. Another 43 were stopped after 8 seconds, unchecked.
+- About 1,300 more known plans, sampling much of a lot of up to a billion with at most 20 defective.
+  `design` always did as well. Another 21 were stopped after 5 seconds, unchecked.
+- About 12,600 `check` commands in lots of 300 to 2^56, against exact fractions: both edges of each
+  range, every cell of the table, the workloads, repeats, the choice of plan and the exit code.
+- 990 contract-like terms in lots of 500 to 150,000, with risks from 0 to 50%, passing each recommended
+  plan to `check`. All passed. Only those with a risk of 0 took over 5 seconds, which is bug 1, and five
+  of them were stopped after 10.
+- Risks of 10^-300 and of 4,990 digits, 5,000 plans in one `check`, 1,001 `--at` rows, `verdict` with
+  samples of 2^56, odd and non-UTF-8 findings, misplaced operands, and closed output streams.
+
+Times are for `stet build`'s program, mostly with four running at once on four cores.
