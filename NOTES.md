@@ -1,12 +1,7 @@
 # Notes
 
 ## Open questions
-The ticket on percentages doesn't say what happens when one isn't a whole number of parts. For
-`--good`, `--bad` and `--max-sample`, the contract's words settle it (rule 12). That leaves these:
-- Which row should `--at` add? For now it's the nearest count, and a half goes up, so `--at 1%` of
-  1,050 parts is 11.
-- Is `--good 5% --bad 5%` a mistake in a lot of 1,010, where it would round to 50 and 51? For now it's
-  refused, as it is in a lot of 1,000: good has to be below bad before either is rounded.
+None.
 
 ## Rules that must always hold
 1. A recommended plan never rejects a good lot, or accepts a bad one, more often than I allowed, not
@@ -28,6 +23,8 @@ The ticket on percentages doesn't say what happens when one isn't a whole number
 12. A lot is good just if it's at or below my `--good` percentage, and bad just if it's at or above my
     `--bad` one. A plan is within my `--max-sample` percentage just if it can't test more than that.
     So `--good` and `--max-sample` round down to whole parts, and `--bad` rounds up.
+13. Every chance and workload that's printed is the true one, correctly rounded, however large the
+    plan. Only the impossible shows as 0%, and only the certain as 100%.
 
 ## Other rules
 - Work weighs a good and a bad lot equally.
@@ -42,8 +39,7 @@ The ticket on percentages doesn't say what happens when one isn't a whole number
   one part there's no plan.
 - `--bad` or `--at` above 100% is refused, however slightly it's over.
 - A count may be at most 2^56, and a risk or a percentage may have at most 5,000 digits.
-- Chances are rounded to the nearest, with two decimals, or one more than the longer limit has. Only
-  the impossible shows as 0%, and only the certain as 100%.
+- Chances are rounded to the nearest, with two decimals, or one more than the longer limit has.
 - The table has a flawless lot, and steps of a quarter of the gap between good and bad (at least one
   part), from two steps below good to six above it.
 - `verdict` refuses a second count if the first sample has already settled the lot.
