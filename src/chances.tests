@@ -1,4 +1,5 @@
 import random
+import tasks
 import ./model
 import ./plan { Stage }
 
@@ -74,4 +75,21 @@ test "a plan that leaves many counts open agrees with adding up each finding" (s
   }
 
   expect acceptance(plan, lot).compare(Fraction(accepting, draws.count(lot_size, size + more))) == 0
+}
+
+// Each sample, and the rest of the lot, is anything from a few parts to 2^54.
+test "any plan is quick to judge if the lot has few sound parts" (seed: u64) {
+  var rng = random.new(seed)
+  size = 50 + rng.below(1 << rng.below(55))
+  more = 1 + rng.below(1 << rng.below(55))
+  lot_size = size + more + rng.below(1 << rng.below(55))
+  reject = size + 1 - rng.below(20)
+  first = Stage { size, accept: reject - 2 - rng.below(20), reject }
+  last_accept = max(size + more - 1 - rng.below(40), reject - 1)
+  plan = Plan { first, second: Stage.final(more, last_accept) }
+  lot = Lot { size: lot_size, defective: lot_size - rng.below(41) }
+  tasks.isolated(limits: tasks.Limits { cpu: :total(1s), memory: 1 << 20 }, () => {
+    expect acceptance(plan, lot).compare(Fraction.of(1, 1)) <= 0
+    expect workload(plan, lot).compare(Fraction.of(size + more, 1)) <= 0
+  })
 }

@@ -358,3 +358,24 @@ test "a search for low accept numbers is quick, whatever the limits" {
   // With no one-stage plan to beat, only the risks can rule families out.
   expect quick_plans(Terms { ..terms, max_sample: single.first.size * 9 / 10 }).one_stage is none
 }
+
+// Swapping sound with defective, and the supplier with the buyer, changes nothing but the words.
+test "a search for few sound parts is as quick, and as good, as one for few defects" (seed: u64) {
+  var rng = random.new(seed)
+  lot_size = 1000 + rng.below(1000 << rng.below(8))
+  few = rng.below(6)
+  more = 3 * few + 1 + rng.below(30)
+  one = kinds_of_limit[rng.below(4)]
+  other = kinds_of_limit[rng.below(4)]
+  max_sample = lot_size - rng.below(lot_size / 2)
+  usual = terms_of(lot_size, few, more, one, other, max_sample)
+  swapped = terms_of(lot_size, lot_size - more, lot_size - few, other, one, max_sample)
+  expected = quick_plans(usual)
+  found = quick_plans(swapped)
+  expect found.one_stage?.first.size == expected.one_stage?.first.size
+  expect (found.two_stage is none) == (expected.two_stage is none)
+  if (found.two_stage, expected.two_stage) is (some(plan), some(image)) {
+    expect plan.total_size() == image.total_size()
+    expect work_of(swapped, plan).compare(work_of(usual, image)) == 0
+  }
+}
