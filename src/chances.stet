@@ -4,6 +4,7 @@ part proofs/chances
 import big { Integer }
 import ./draws { orders, orders_below, orders_finding, orders_of_both }
 import ./fraction { Fraction }
+import ./mirror
 import ./patterns { Samples }
 import ./plan { Plan, Stage }
 
@@ -44,6 +45,34 @@ pub spec fn unsure_orders(plan: Plan, lot: Lot) -> Int {
 
 // The chance that the plan accepts the lot.
 pub fn acceptance(plan: Plan, lot: Lot) -> Fraction {
+  require plan.total_size() <= lot.size
+  claim result.equals(accepting_orders(plan, lot), orders(lot.size, plan.total_size()))
+  claim 0 <= result.top.value() <= result.bottom.value()
+
+  if not is_quicker_mirrored(lot, plan.second else plan.first) {
+    return count_acceptance(plan, lot)
+  }
+
+  image = mirror.of_plan(plan)
+  rejection = count_acceptance(image, mirror.of_lot(lot))
+  proof mirror.chances_swap(plan, lot)
+  proof same_value(
+    rejection.complement(),
+    orders(lot.size, image.total_size()) - accepting_orders(image, mirror.of_lot(lot)),
+    orders(lot.size, image.total_size()),
+    accepting_orders(plan, lot),
+    orders(lot.size, plan.total_size()),
+  )
+  rejection.complement()
+}
+
+// A sum has a term for each count that the stage doesn't reject, and a mirrored one has at most one
+// for each sound part.
+fn is_quicker_mirrored(lot: Lot, stage: Stage) -> Bool {
+  lot.sound() < min(stage.reject - 1, lot.defective)
+}
+
+fn count_acceptance(plan: Plan, lot: Lot) -> Fraction {
   require plan.total_size() <= lot.size
   claim result.equals(accepting_orders(plan, lot), orders(lot.size, plan.total_size()))
   claim 0 <= result.top.value() <= result.bottom.value()
@@ -125,16 +154,40 @@ pub fn workload(plan: Plan, lot: Lot) -> Fraction {
     openings,
   )
 
-  // The sample's size and the number of defects can trade places, so draw the smaller.
   first = plan.first
-  drawn = min(first.size, lot.defective)
-  marked = max(first.size, lot.defective)
-  all = draws.count(lot.size, drawn)
-  unsure = draws.count_below(marked, lot.size - marked, drawn, first.reject)
-    .sub(draws.count_below(marked, lot.size - marked, drawn, first.accept + 1))
-  proof sum_between(lot, first.size, first.accept + 1, first.reject)
-  proof draws.below_swaps(lot.size, lot.defective, first.size, first.reject)
-  proof draws.below_swaps(lot.size, lot.defective, first.size, first.accept + 1)
-  prove unsure.value() * openings == unsure_orders(plan, lot) * all.value()
-  Fraction(all.mul_int(first.size).add(unsure.mul_int(plan.second_size())), all)
+  low = first.accept + 1
+  proof sum_between(lot, first.size, low, first.reject)
+  proof draws.below_mirrors(lot.defective, lot.sound(), first.size, low)
+  proof draws.below_mirrors(lot.defective, lot.sound(), first.size, first.reject)
+  unsure = if is_quicker_mirrored(lot, first) {
+    end = first.size + 1
+    chance_between(mirror.of_lot(lot), first.size, end - first.reject, end - low)
+  } else {
+    chance_between(lot, first.size, low, first.reject)
+  }
+
+  prove unsure.equals(unsure_orders(plan, lot), openings)
+  Fraction(
+    unsure.bottom.mul_int(first.size).add(unsure.top.mul_int(plan.second_size())),
+    unsure.bottom,
+  )
+}
+
+// The chance that a sample has at least `low` defective parts, and fewer than `high`.
+fn chance_between(lot: Lot, size: Size, low: Int, high: Int) -> Fraction {
+  require size <= lot.size
+  claim result.equals(
+    orders_below(lot.defective, lot.sound(), size, high)
+      - orders_below(lot.defective, lot.sound(), size, low),
+    orders(lot.size, size),
+  )
+
+  // The sample's size and the number of defects can trade places, so draw the smaller.
+  drawn = min(size, lot.defective)
+  marked = max(size, lot.defective)
+  between = draws.count_below(marked, lot.size - marked, drawn, high)
+    .sub(draws.count_below(marked, lot.size - marked, drawn, low))
+  proof draws.below_swaps(lot.size, lot.defective, size, high)
+  proof draws.below_swaps(lot.size, lot.defective, size, low)
+  Fraction(between, draws.count(lot.size, drawn))
 }

@@ -295,3 +295,32 @@ pub proof fn both_level_off(defective: Int, sound: Int, samples: Samples, limit:
     orders_split(defective, defective, limit - 1 - defective)
   }
 }
+
+proof fn finding_mirrors(defective: Int, sound: Int, draws: Int, found: Int) {
+  require draws >= 0
+  decreases draws
+  claim orders_finding(defective, sound, draws, found)
+    == orders_finding(sound, defective, draws, draws - found)
+
+  if draws > 0 {
+    finding_mirrors(defective - 1, sound, draws - 1, found - 1)
+    finding_mirrors(defective, sound - 1, draws - 1, found)
+  }
+}
+
+// An order has either fewer than `limit` defective parts, or no more sound ones than that leaves.
+pub proof fn below_mirrors(defective: Int, sound: Int, draws: Int, limit: Int) {
+  require draws >= 0
+  decreases limit
+  claim orders_below(defective, sound, draws, limit)
+      + orders_below(sound, defective, draws, draws + 1 - limit)
+    == orders(defective + sound, draws)
+
+  if limit > 0 {
+    below_mirrors(defective, sound, draws, limit - 1)
+    finding_mirrors(defective, sound, draws, limit - 1)
+  } else {
+    below_levels_off(sound, defective, draws, draws + 1 - limit)
+    every_order_counts(sound, defective, draws)
+  }
+}

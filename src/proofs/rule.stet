@@ -187,3 +187,40 @@ pub proof fn decided_at_once(rule: Rule, defective: Int, sound: Int) {
     decided_at_once(rule.after_sound(), defective, sound - 1)
   }
 }
+
+// The rule that counts sound parts, and rejects where this one accepts.
+pub spec fn Rule.mirrored(self) -> Rule {
+  Rule {
+    ..self,
+    accept: @first - @reject,
+    reject: @first - @accept,
+    last_accept: @total - @last_accept - 1,
+  }
+}
+
+pub proof fn mirror_accepts_the_rest(rule: Rule, defective: Int, sound: Int) {
+  require 0 <= rule.first <= rule.total <= defective + sound, rule.accept < rule.reject
+  decreases defective + sound
+  claim rule.accepted(defective, sound) + rule.mirrored().accepted(sound, defective)
+    == orders(defective + sound, defective + sound)
+
+  if defective + sound > 0 {
+    mirror_accepts_the_rest(rule.after_defective(), defective - 1, sound)
+    mirror_accepts_the_rest(rule.after_sound(), defective, sound - 1)
+    prove rule.after_defective().mirrored() == rule.mirrored().after_sound()
+    prove rule.after_sound().mirrored() == rule.mirrored().after_defective()
+  }
+}
+
+// A first reject number makes no difference while it's too many for the last stage.
+pub proof fn reject_is_too_late(rule: Rule, reject: Int, defective: Int, sound: Int) {
+  require rule.last_accept < reject <= rule.reject, rule.first <= rule.total
+  decreases defective + sound
+  claim Rule { ..rule, reject }.accepted(defective, sound) == rule.accepted(defective, sound)
+
+  if defective + sound > 0 {
+    left = if rule.first > 0 { reject - 1 } else { reject }
+    reject_is_too_late(rule.after_defective(), left, defective - 1, sound)
+    reject_is_too_late(rule.after_sound(), reject, defective, sound - 1)
+  }
+}

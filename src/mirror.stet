@@ -1,0 +1,76 @@
+// The *mirror image* of a lot has its sound and defective parts swapped. That of a plan counts the
+// sound parts, and rejects where the plan accepts. So any question about a lot that's nearly all
+// defective is the same as one about a lot that's nearly all sound.
+import ./chances { Lot, accepting_orders }
+import ./draws { orders }
+import ./plan { Plan, Stage }
+import ./rule { Rule, rule_of }
+
+pub fn of_lot(lot: Lot) -> Lot { Lot { size: lot.size, defective: lot.sound() } }
+
+// Where the plan takes a second sample that's sure to accept, its mirror image rejects at once.
+pub fn of_plan(plan: Plan) -> Plan {
+  require plan.total_size() <= 1 << 56
+
+  Stage { size, accept, reject } = plan.first
+  if plan.second is some(last) and last.accept < reject - 1 + last.size {
+    second = Stage.final(last.size, size + last.size - last.reject)
+    first = Stage { size, accept: size - reject, reject: min(size - accept, second.reject) }
+    return Plan { first, second }
+  }
+
+  Plan { first: Stage.final(size, size - reject) }
+}
+
+// Every order of the whole lot is accepted either by the plan or, mirrored, by its image.
+pub proof fn verdicts_swap(plan: Plan, lot: Lot) {
+  require plan.total_size() <= lot.size
+  claim rule_of(plan).accepted(lot.defective, lot.sound())
+      + rule_of(of_plan(plan)).accepted(lot.sound(), lot.defective)
+    == orders(lot.size, lot.size)
+
+  image = rule_of(plan).mirrored()
+  rule.mirror_accepts_the_rest(rule_of(plan), lot.defective, lot.sound())
+  if plan.second is not none {
+    reject = min(image.reject, max(image.last_accept, image.accept) + 1)
+    if reject < image.reject {
+      rule.reject_is_too_late(image, reject, lot.sound(), lot.defective)
+    }
+
+    if reject == image.accept + 1 {
+      rule.decided_at_once(Rule { ..image, reject }, lot.sound(), lot.defective)
+    }
+  }
+}
+
+pub proof fn chances_swap(plan: Plan, lot: Lot) {
+  require plan.total_size() <= lot.size
+
+  spec all = orders(lot.size, plan.total_size())
+  spec all_images = orders(lot.size, of_plan(plan).total_size())
+  claim accepting_orders(plan, lot) * all_images
+    == (all_images - accepting_orders(of_plan(plan), of_lot(lot))) * all
+
+  image = of_plan(plan)
+  unsampled = lot.size - plan.total_size()
+  verdicts_swap(plan, lot)
+  rule.rule_matches_plan(plan, lot)
+  rule.rule_matches_plan(image, of_lot(lot))
+  draws.orders_split(lot.size, plan.total_size(), unsampled)
+  draws.orders_split(lot.size, image.total_size(), lot.size - image.total_size())
+  shares_add_up(
+    accepting_orders(plan, lot),
+    all,
+    orders(unsampled, unsampled),
+    accepting_orders(image, of_lot(lot)),
+    all_images,
+    orders(lot.size - image.total_size(), lot.size - image.total_size()),
+  )
+}
+
+proof fn shares_add_up(a: Int, all_a: Int, rest_a: Int, b: Int, all_b: Int, rest_b: Int) {
+  require rest_a > 0, all_a * rest_a == all_b * rest_b, a * rest_a + b * rest_b == all_a * rest_a
+  claim a * all_b == (all_b - b) * all_a
+
+  prove a * all_b * rest_a == (all_b - b) * all_a * rest_a
+}
