@@ -1,9 +1,10 @@
 // The *mirror image* of a lot has its sound and defective parts swapped. That of a plan counts the
 // sound parts, and rejects where the plan accepts. So any question about a lot that's nearly all
 // defective is the same as one about a lot that's nearly all sound.
-import ./chances { Lot, accepting_orders }
+import ./chances { Lot, accepting_orders, unsure_orders }
 import ./draws { orders }
 import ./plan { Plan, Stage }
+import ./risk { RiskLimit }
 import ./rule { Rule, rule_of }
 
 pub fn of_lot(lot: Lot) -> Lot { Lot { size: lot.size, defective: lot.sound() } }
@@ -43,6 +44,16 @@ pub proof fn verdicts_swap(plan: Plan, lot: Lot) {
   }
 }
 
+pub proof fn risks_swap(plan: Plan, lot: Lot, limit: RiskLimit) {
+  require plan.total_size() <= lot.size
+
+  spec image = rule_of(of_plan(plan))
+  claim image.accepts_too_often(of_lot(lot), limit) == rule_of(plan).rejects_too_often(lot, limit)
+  claim image.rejects_too_often(of_lot(lot), limit) == rule_of(plan).accepts_too_often(lot, limit)
+
+  verdicts_swap(plan, lot)
+}
+
 pub proof fn chances_swap(plan: Plan, lot: Lot) {
   require plan.total_size() <= lot.size
 
@@ -73,4 +84,18 @@ proof fn shares_add_up(a: Int, all_a: Int, rest_a: Int, b: Int, all_b: Int, rest
   claim a * all_b == (all_b - b) * all_a
 
   prove a * all_b * rest_a == (all_b - b) * all_a * rest_a
+}
+
+pub proof fn image_is_unsure_no_more(plan: Plan, lot: Lot) {
+  require plan.total_size() <= lot.size
+  claim 0 <= unsure_orders(of_plan(plan), of_lot(lot)) <= unsure_orders(plan, lot)
+
+  Stage { size, accept, reject } = plan.first
+  image = of_plan(plan).first
+  chances.sum_between(lot, size, accept + 1, reject)
+  chances.sum_between(of_lot(lot), size, image.accept + 1, image.reject)
+  draws.below_mirrors(lot.defective, lot.sound(), size, accept + 1)
+  draws.below_mirrors(lot.defective, lot.sound(), size, reject)
+  draws.below_grows(lot.sound(), lot.defective, size, image.accept + 1, image.reject)
+  draws.below_grows(lot.sound(), lot.defective, size, image.reject, size - accept)
 }

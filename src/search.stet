@@ -9,9 +9,10 @@ import ./draws { orders }
 import ./estimate { Ending, Opening, Outlook, margin }
 import ./family { Family }
 import ./fraction { Fraction }
+import ./mirror
 import ./plan { Plan, Stage }
 import ./rule { Rule, rule_of }
-import ./terms { Terms, allowed_by_rule }
+import ./terms { Terms, allowed_by_rule, image_is_allowed }
 import ./work { is_work_of, work }
 
 // The best plan of each kind. There's a two-stage one only if it needs less work than any other.
@@ -50,12 +51,52 @@ pub fn best_plans(terms: Terms) -> Plans {
 
   // If any plan meets the terms, then one is recommended, and it needs no more work.
   claim every rival: Plan {
-    if floats_are_safe(terms) and terms.allow(rival) {
+    if floats_are_safe(as_searched(terms)) and terms.allow(rival) {
       result.recommended() is some(plan) and work(terms, plan) <= work(terms, rival)
     }
   }
 
   // The same goes for the one-stage plan, among those of its kind.
+  claim every rival: Plan {
+    if floats_are_safe(as_searched(terms)) and terms.allow(rival) and rival.second is none {
+      result.one_stage is some(plan) and plan.first.size <= rival.first.size
+    }
+  }
+
+  if not is_mostly_defective(terms) { return search(terms) }
+  found = search(terms.mirrored())
+  single = found.one_stage.map(plan => mirror.of_plan(plan))
+  double = found.two_stage.map(plan => mirror.of_plan(plan))
+  if double is some(plan) and plan.second is none {
+    panic("the search found a plan whose second sample can't reject")
+  }
+
+  proof images_match(terms)
+  proof images_match(terms.mirrored())
+  Plans { one_stage: single, two_stage: double }
+}
+
+// The search rules plans out by their numbers of defects. Where one more part all but surely means
+// one more defect, that rules out very few at a time, so it searches the mirror image instead.
+fn is_mostly_defective(terms: Terms) -> Bool { terms.good + terms.bad > terms.lot_size }
+
+spec fn as_searched(terms: Terms) -> Terms {
+  if is_mostly_defective(terms) { terms.mirrored() } else { terms }
+}
+
+fn search(terms: Terms) -> Plans {
+  claim if result.one_stage is some(plan) { terms.allow(plan) and plan.second is none }
+  claim if result.two_stage is some(plan) { terms.allow(plan) and plan.second is not none }
+  claim if result.one_stage is some(simple) and result.two_stage is some(plan) {
+    work(terms, plan) < work(terms, simple)
+  }
+
+  claim every rival: Plan {
+    if floats_are_safe(terms) and terms.allow(rival) {
+      result.recommended() is some(plan) and work(terms, plan) <= work(terms, rival)
+    }
+  }
+
   claim every rival: Plan {
     if floats_are_safe(terms) and terms.allow(rival) and rival.second is none {
       result.one_stage is some(plan) and plan.first.size <= rival.first.size
@@ -85,7 +126,7 @@ pub fn best_of(terms: Terms, given: [Plan]) -> Plan? {
 
     if terms.objection(plan) is not none { continue }
     challenger = Best(terms, plan)
-    if best is some(holder) and not challenger.beats(holder) { continue }
+    if best is some(holder) and not challenger.beats(holder, terms) { continue }
     best = challenger
   }
 
@@ -103,7 +144,8 @@ pub spec fn is_best_of(best: Plan?, terms: Terms, given: [Plan]) -> Bool {
 
 spec fn ranks_before(terms: Terms, plan: Plan, rival: Plan) -> Bool {
   work(terms, plan) < work(terms, rival)
-    or (work(terms, plan) == work(terms, rival) and tie_break(plan) < tie_break(rival))
+    or (work(terms, plan) == work(terms, rival)
+      and tie_break(terms, plan) < tie_break(terms, rival))
 }
 
 // Neither the order of the given plans nor any repeat changes which is best.
@@ -169,36 +211,28 @@ fn Best.new(terms: Terms, take plan: Plan) -> Best {
 
 fn with_margin(average: Fraction) -> F64 { average.to_float() * (1.0 + margin) }
 
-fn Best.beats(self, other: Best) -> Bool {
-  claim every terms: Terms {
-    if is_work_of(@average, terms, @plan) and is_work_of(other.average, terms, other.plan) {
-      saving = work(terms, other.plan) - work(terms, @plan)
-      if saving == 0 {
-        result == (tie_break(@plan) < tie_break(other.plan))
-      } else {
-        result == (saving > 0)
-      }
-    }
-  } by {
-    // The averages are in the same order as the totals.
-    work.averages_compare(terms, @average, @plan, other.average, other.plan)
-  }
+fn Best.beats(self, other: Best, terms: Terms) -> Bool {
+  proved require is_right(terms, self), is_right(terms, other)
+  claim result == ranks_before(terms, @plan, other.plan)
 
+  // The averages are in the same order as the totals.
+  proof work.averages_compare(terms, @average, @plan, other.average, other.plan)
   order = @average.compare(other.average)
-  order < 0 or (order == 0 and tie_break(@plan) < tie_break(other.plan))
+  order < 0 or (order == 0 and tie_break(terms, @plan) < tie_break(terms, other.plan))
 }
 
 // No two plans have the same key, since a final stage's reject number follows from its accept
-// number.
-fn tie_break(plan: Plan) -> (Bool, Int, Int, Int, Int, Int) {
-  (
-    plan.second is not none,
-    plan.total_size(),
-    plan.first.size,
-    plan.first.accept,
-    plan.first.reject,
-    (plan.second else plan.first).accept,
-  )
+// number. Plans for mirrored terms come in the order that their own mirror images would.
+fn tie_break(terms: Terms, plan: Plan) -> (Bool, Int, Int, (Int, Int, Int)) {
+  Stage { size, accept, reject } = plan.first
+  last_accept = (plan.second else plan.first).accept
+  numbers = if terms.is_mirrored {
+    (-reject, -accept, -last_accept)
+  } else {
+    (accept, reject, last_accept)
+  }
+
+  (plan.second is not none, plan.total_size(), size, numbers)
 }
 
 // The two-stage plan with the least work. Returns none if no such plan meets the terms with less
@@ -248,7 +282,7 @@ fn two_stage(terms: Terms, single: Plan?) -> Plan? {
     if lead.family.only_member() is some(opening) {
       plan = best_of_one(terms, lead, opening, max_work(best)) else continue
       challenger = Best(terms, plan)
-      if best is some(holder) and not challenger.beats(holder) { continue }
+      if best is some(holder) and not challenger.beats(holder, terms) { continue }
       (best, found) = (challenger, plan)
     } else {
       [low, high] = lead.family.split(terms.bad_lot(), max_accept(terms, lead.family))

@@ -61,6 +61,7 @@ test "on small lots, the search agrees with trying every plan on every arrangeme
         best = allowed.min_by(trial => trial.rank())
         double = if best?.plan.second is none { none } else { best?.plan }
         expect written(two_stage(terms, single?.plan)) == written(double)
+        expect best_plans(terms) == Plans { one_stage: single?.plan, two_stage: double }
       }
     }
   }
@@ -112,6 +113,13 @@ test "between given plans with equal work, each rule for ties applies in its tur
   loser = notation.read(equal_work[later])
   expect work.average(terms, winner).compare(work.average(terms, loser)) == 0
   expect best_of(terms, [winner, loser]) == winner and best_of(terms, [loser, winner]) == winner
+}
+
+test "ties in a mirrored search are broken as they would be without the mirror" {
+  terms = terms_of(10, 7, 9, "5%", "10%", 10)
+  plans = model.all_plans(5).filter(plan => mirror.of_plan(mirror.of_plan(plan)) == plan)
+  expect plans.sorted_by(plan => tie_break(terms.mirrored(), mirror.of_plan(plan)))
+    == plans.sorted_by(plan => tie_break(terms, plan))
 }
 
 test "a difference that no float can show changes the plan" {
@@ -243,6 +251,7 @@ const ordinary: List<(Size, Size, Size, Text, Text, Size)> = [
   // Most of the lot is sampled, or much of it is defective.
   (100, 5, 12, "5%", "5%", 65),
   (300, 100, 150, "10%", "10%", 49),
+  (100, 88, 95, "5%", "5%", 65),
   // A limit is zero, or far out in a tail.
   (500, 0, 5, "0", "5%", 225),
   (200, 3, 10, "0", "10%", 110),

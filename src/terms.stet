@@ -3,6 +3,7 @@ import ./bisect { first_where }
 import ./chances { Lot, accepting_orders }
 import ./draws { orders }
 import ./fraction { Fraction }
+import ./mirror
 import ./plan { Plan }
 import ./risk { RiskLimit, is_within }
 import ./rule { rule_of }
@@ -14,6 +15,7 @@ pub data Terms {
   supplier_limit: RiskLimit,  // for the chance of rejecting a good lot
   buyer_limit: RiskLimit,     // for the chance of accepting a bad lot
   max_sample: Size,           // for both samples together
+  is_mirrored: Bool = false,  // These are the mirror image of the terms that were asked for.
 } where good < bad <= lot_size
 
 pub fn Terms.good_lot(self) -> Lot { Lot { size: @lot_size, defective: @good } }
@@ -21,6 +23,18 @@ pub fn Terms.good_lot(self) -> Lot { Lot { size: @lot_size, defective: @good } }
 pub fn Terms.bad_lot(self) -> Lot { Lot { size: @lot_size, defective: @bad } }
 
 pub fn Terms.sample_limit(self) -> Size { min(@max_sample, @lot_size) }
+
+// The same terms for a lot whose sound and defective parts are swapped.
+pub fn Terms.mirrored(self) -> Terms {
+  Terms {
+    ..self,
+    good: @lot_size - @bad,
+    bad: @lot_size - @good,
+    supplier_limit: @buyer_limit,
+    buyer_limit: @supplier_limit,
+    is_mirrored: not @is_mirrored,
+  }
+}
 
 // All that a recommended plan has to do. It names the terms' own fields, and not the helpers above,
 // so that a slip in one of those can't change it too.
@@ -72,6 +86,16 @@ pub proof fn allowed_by_rule(terms: Terms, plan: Plan) {
     rule.risks_match_plan(plan, terms.good_lot(), terms.supplier_limit)
     rule.risks_match_plan(plan, terms.bad_lot(), terms.buyer_limit)
   }
+}
+
+pub proof fn image_is_allowed(terms: Terms, plan: Plan) {
+  require terms.allow(plan)
+  claim terms.mirrored().allow(mirror.of_plan(plan))
+
+  allowed_by_rule(terms, plan)
+  allowed_by_rule(terms.mirrored(), mirror.of_plan(plan))
+  mirror.risks_swap(plan, terms.good_lot(), terms.supplier_limit)
+  mirror.risks_swap(plan, terms.bad_lot(), terms.buyer_limit)
 }
 
 pub type Objection = too_large | too_lenient | too_strict

@@ -2,6 +2,7 @@
 import ./chances { Lot, unsure_orders }
 import ./draws { orders }
 import ./fraction { Fraction }
+import ./mirror
 import ./plan { Plan, Stage }
 import ./terms { Terms }
 
@@ -114,4 +115,22 @@ proof fn tests_no_more(plan: Plan, other: Plan, lot: Lot) {
     prove plan.second_size() * unsure_orders(plan, lot)
       <= other.second_size() * unsure_orders(other, lot)
   }
+}
+
+pub proof fn image_is_no_more_work(terms: Terms, plan: Plan) {
+  require plan.total_size() <= terms.lot_size
+  claim work(terms.mirrored(), mirror.of_plan(plan)) <= work(terms, plan)
+
+  image_tests_no_more(plan, terms.good_lot())
+  image_tests_no_more(plan, terms.bad_lot())
+}
+
+proof fn image_tests_no_more(plan: Plan, lot: Lot) {
+  require plan.total_size() <= lot.size
+  claim tested(mirror.of_plan(plan), mirror.of_lot(lot)) <= tested(plan, lot)
+
+  image = mirror.of_plan(plan)
+  mirror.image_is_unsure_no_more(plan, lot)
+  prove image.second_size() * unsure_orders(image, mirror.of_lot(lot))
+    <= plan.second_size() * unsure_orders(plan, lot)
 }
