@@ -44,3 +44,95 @@ in the lot          accepts  workload    accepts  workload
 Recommended: 4750:4749/4751+4750:9499
 After testing, run: lotplan verdict 4750:4749/4751+4750:9499 FOUND [FOUND-IN-SECOND]
 END
+
+# A large plan on a lot with many defects.
+expect_report 0 design --lot 10000000 --good 0 --bad 5 --supplier-risk 5% --buyer-risk 10% \
+  --at 50% --at 6309574 --at 6309575 <<'END'
+A lot of 10,000,000 parts is good with 0 defective, and bad with 5 or more.
+
+One-stage plan 3690426:0
+  Test 3,690,426 parts. Accept with 0 defective. Reject with 1 or more.
+  Supplier's risk of a good lot being rejected: 0% (limit 5%)
+  Buyer's risk of a bad lot being accepted: 10.00% (limit 10%)
+
+Two-stage plan 1519597:-/1+2170829:0
+  Test 1,519,597 parts. Don't accept yet. Reject with 1 or more defective.
+  Otherwise test 2,170,829 more. Accept with 0 defective in all. Reject with 1 or more.
+  Average workload: 3,690,426.0 parts for a good lot, 2,471,752.7 for a bad one
+  Supplier's risk of a good lot being rejected: 0% (limit 5%)
+  Buyer's risk of a bad lot being accepted: 10.00% (limit 10%)
+
+ Defective        One-stage      Average  Two-stage      Average
+in the lot          accepts     workload    accepts     workload
+         0  good       100%  3,690,426.0       100%  3,690,426.0
+         1           63.10%  3,690,426.0     63.10%  3,360,547.5
+         2           39.81%  3,690,426.0     39.81%  3,080,797.2
+         3           25.12%  3,690,426.0     25.12%  2,843,557.6
+         5  bad      10.00%  3,690,426.0     10.00%  2,471,752.7
+         6            6.31%  3,690,426.0      6.31%  2,327,063.4
+         7            3.98%  3,690,426.0      3.98%  2,204,360.9
+ 5,000,000           <0.01%  3,690,426.0     <0.01%  1,519,597.0
+ 6,309,574           <0.01%  3,690,426.0     <0.01%  1,519,597.0
+ 6,309,575               0%  3,690,426.0         0%  1,519,597.0
+
+Recommended: 1519597:-/1+2170829:0
+After testing, run: lotplan verdict 1519597:-/1+2170829:0 FOUND [FOUND-IN-SECOND]
+END
+
+expect_report 0 design --lot 1000000000 --good 1 --bad 2 --supplier-risk 5% --buyer-risk 10% \
+  --at 1% <<'END'
+A lot of 1,000,000,000 parts is good with 1 or fewer defective, and bad with 2 or more.
+
+One-stage plan 948683299:1
+  Test 948,683,299 parts. Accept with 1 or fewer defective. Reject with 2 or more.
+  Supplier's risk of a good lot being rejected: 0% (limit 5%)
+  Buyer's risk of a bad lot being accepted: 10.00% (limit 10%)
+
+Two-stage plan 683772234:0/2+316227766:1
+  Test 683,772,234 parts. Accept with 0 defective. Reject with 2 or more.
+  Otherwise test 316,227,766 more. Accept with 1 or fewer defective in all. Reject with 2 or more.
+  Average workload: 900,000,000.0 parts for a good lot, 820,526,680.9 for a bad one
+  Supplier's risk of a good lot being rejected: 0% (limit 5%)
+  Buyer's risk of a bad lot being accepted: 10.00% (limit 10%)
+
+ Defective        One-stage        Average  Two-stage        Average
+in the lot          accepts       workload    accepts       workload
+         0             100%  948,683,299.0       100%  683,772,234.0
+         1  good       100%  948,683,299.0       100%  900,000,000.0
+         2  bad      10.00%  948,683,299.0     10.00%  820,526,680.9
+         3            0.76%  948,683,299.0      3.16%  748,640,563.8
+         4            0.05%  948,683,299.0      1.00%  711,123,123.3
+         5           <0.01%  948,683,299.0      0.32%  694,583,622.2
+         6           <0.01%  948,683,299.0      0.10%  687,874,867.3
+         7           <0.01%  948,683,299.0      0.03%  685,285,828.3
+10,000,000           <0.01%  948,683,299.0     <0.01%  683,772,234.0
+
+Recommended: 683772234:0/2+316227766:1
+After testing, run: lotplan verdict 683772234:0/2+316227766:1 FOUND [FOUND-IN-SECOND]
+END
+
+expect_report 1 check 5000000:0 --lot 1000000000 --good 1% --bad 5% --supplier-risk 5% \
+  --buyer-risk 10% <<'END'
+A lot of 1,000,000,000 parts is good with 10,000,000 or fewer defective, and bad with 50,000,000 or more.
+
+One-stage plan 5000000:0
+  Test 5,000,000 parts. Accept with 0 defective. Reject with 1 or more.
+  Supplier's risk of a good lot being rejected: >99.99% (limit 5%)
+  Buyer's risk of a bad lot being accepted: <0.01% (limit 10%)
+  The supplier's limit holds for lots with 10 or fewer defective.
+  The buyer's limit holds for lots with 460 or more defective.
+  Fails: the supplier's risk is over its limit.
+
+ Defective        5000000:0      Average
+in the lot          accepts     workload
+         0             100%  5,000,000.0
+10,000,000  good     <0.01%  5,000,000.0
+20,000,000           <0.01%  5,000,000.0
+30,000,000           <0.01%  5,000,000.0
+40,000,000           <0.01%  5,000,000.0
+50,000,000  bad      <0.01%  5,000,000.0
+60,000,000           <0.01%  5,000,000.0
+70,000,000           <0.01%  5,000,000.0
+
+No plan that you gave meets your limits. Try lotplan design.
+END
