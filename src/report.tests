@@ -1,3 +1,5 @@
+import random
+import tasks
 import ./model
 import ./search
 import ./risk { RiskLimit }
@@ -175,4 +177,69 @@ test "the plans that design offers pass check, with the same paragraphs and reco
 fn paragraph_on(plan: Plan, text: Str) -> Text {
   text.split_text("\n\n").first_where(paragraph => paragraph.starts_with("{title(plan)}\n"))
     else panic("no such paragraph")
+}
+
+// The verdict in the end, where `found` gives the defective parts among the first so many.
+fn last_verdict(plan: Plan, found: fn(Int) -> Int) -> Verdict {
+  early = plan.first.verdict(found(plan.first.size))
+  if early is not :sample_again { return early }
+  (plan.second else plan.first).verdict(found(plan.total_size()))
+}
+
+// The cells for a lot whose samples are all but sure to be judged as average ones would be.
+fn plain_cells(plan: Plan, lot: Lot) -> (Text, Text) {
+  best = last_verdict(plan, tested => max(tested - lot.sound(), 0))
+  worst = last_verdict(plan, tested => min(tested, lot.defective))
+  usual = last_verdict(plan, tested => Int(i128(tested) * lot.defective / lot.size))
+  chance = if usual is :accept {
+    if worst is :accept { "100%" } else { ">99.99%" }
+  } else {
+    if best is :accept { "<0.01%" } else { "0%" }
+  }
+
+  early = plan.first.verdict(Int(i128(plan.first.size) * lot.defective / lot.size))
+  tested = if early is :sample_again { plan.total_size() } else { plan.first.size }
+  (chance, "{tested.with_commas()}.0")
+}
+
+// The samples have from 100,000 parts to 2^54. The lots are 10%, 20% and so on defective, and the
+// plan's numbers are 5%, 15% and so on of its samples, so each chance is all but 0 or 100%.
+test "a plain chance is quick to tell, for any large plan on any lot" (seed: u64) {
+  var rng = random.new(seed)
+  size = 100 * (1000 + rng.below(1 << rng.below(48)))
+  more = 100 * (1000 + rng.below(1 << rng.below(48)))
+  lot_size = size + more + 100 * rng.below(1 << rng.below(48))
+  shares = List.filled_by(2, _ => 5 + 10 * rng.below(10)).sorted()
+  first = Stage { size, accept: size / 100 * shares[0], reject: size / 100 * shares[1] + 1 }
+  in_all = (size + more) / 100 * (5 + 10 * rng.below(10))
+  second =
+    Stage.final(more, if in_all >= first.reject { in_all } else { (size + more) / 100 * shares[1] })
+  plan = if first.is_final() { Plan { first } } else { Plan { first, second } }
+
+  limit = RiskLimit.parse("5%") else panic("not a limit")
+  terms = Terms {
+    lot_size,
+    good: lot_size / 10 * 3,
+    bad: lot_size / 10 * 7,
+    supplier_limit: limit,
+    buyer_limit: limit,
+    max_sample: lot_size,
+  }
+
+  text = tasks.isolated(limits: tasks.Limits { cpu: :total(1s), memory: 1 << 20 }, () => {
+    "{describe(terms, plan)}{conclusion(terms, plan)}\n{curve(terms, [plan], [lot_size], kind)}"
+  })
+
+  rows = text.lines().map(line => line.words().filter(word => word != "good" and word != "bad"))
+  for tenths in 0..=10 {
+    defective = lot_size / 10 * tenths
+    (chance, tested) = plain_cells(plan, Lot { size: lot_size, defective })
+    expect rows.any(row => row.join(" ") == "{defective.with_commas()} {chance} {tested}")
+  }
+
+  for_good = plain_cells(plan, terms.good_lot()).0
+  for_bad = plain_cells(plan, terms.bad_lot()).0
+  expect text.contains("being accepted: {for_bad} (limit 5%)")
+  expect text.contains("Meets your limits.")
+    == (for_good is "100%" | ">99.99%" and for_bad is "0%" | "<0.01%")
 }
