@@ -7,6 +7,7 @@ import ./fraction { Fraction }
 import ./mirror
 import ./patterns { Samples }
 import ./plan { Plan, Stage }
+import ./rule { rule_of }
 
 pub data Lot { size: Size, defective: Size } where defective <= size
 
@@ -43,12 +44,36 @@ pub spec fn unsure_orders(plan: Plan, lot: Lot) -> Int {
     .sum(found => orders_finding(lot.defective, lot.sound(), plan.first.size, found))
 }
 
+// The order that's likeliest to be accepted has all of the sound parts first.
+pub fn can_accept(plan: Plan, lot: Lot) -> Bool {
+  require plan.total_size() <= lot.size
+  claim if result { accepting_orders(plan, lot) > 0 } else { accepting_orders(plan, lot) == 0 }
+
+  proof rule.best_order_decides(rule_of(plan), lot.defective, lot.sound())
+  proof rule.rule_matches_plan(plan, lot)
+  in_first = max(plan.first.size - lot.sound(), 0)
+  in_first <= plan.first.accept
+    or (in_first < plan.first.reject
+      and plan.total_size() - lot.sound() <= (plan.second else plan.first).accept)
+}
+
+pub fn can_reject(plan: Plan, lot: Lot) -> Bool {
+  require plan.total_size() <= lot.size
+  spec all = orders(lot.size, plan.total_size())
+  claim if result { accepting_orders(plan, lot) < all } else { accepting_orders(plan, lot) == all }
+
+  proof mirror.chances_swap(plan, lot)
+  can_accept(mirror.of_plan(plan), mirror.of_lot(lot))
+}
+
 // The chance that the plan accepts the lot.
 pub fn acceptance(plan: Plan, lot: Lot) -> Fraction {
   require plan.total_size() <= lot.size
   claim result.equals(accepting_orders(plan, lot), orders(lot.size, plan.total_size()))
   claim 0 <= result.top.value() <= result.bottom.value()
 
+  if not can_accept(plan, lot) { return Fraction.of(0, 1) }
+  if not can_reject(plan, lot) { return Fraction.of(1, 1) }
   if not is_quicker_mirrored(lot, plan.second else plan.first) {
     return count_acceptance(plan, lot)
   }

@@ -11,6 +11,8 @@ test "every plan on every small lot agrees with inspecting each arrangement" {
       tally = model.inspect_every_row(plan, size, defective)
       expect acceptance(plan, lot).compare(Fraction.of(tally.accepted, tally.rows)) == 0
       expect workload(plan, lot).compare(Fraction.of(tally.tested, tally.rows)) == 0
+      expect can_accept(plan, lot) == (tally.accepted > 0)
+      expect can_reject(plan, lot) == (tally.accepted < tally.rows)
     }
   }
 }
@@ -31,6 +33,14 @@ test "testing the whole lot leaves nothing to chance" {
   plan = Plan { first: Stage { size: 300, accept: -1, reject: 8 }, second: Stage.final(700, 7) }
   expect acceptance(plan, Lot { size: 1000, defective: 7 }).complement().top.is_zero()
   expect acceptance(plan, Lot { size: 1000, defective: 8 }).top.is_zero()
+}
+
+test "what's impossible or certain needs no sums, however large the plan" {
+  plan = Plan { first: Stage.final(600_000_000, 200_000_000) }
+  expect acceptance(plan, Lot { size: 1_000_000_000, defective: 200_000_000 })
+    .complement().top
+    .is_zero()
+  expect acceptance(plan, Lot { size: 1_000_000_000, defective: 600_000_001 }).top.is_zero()
 }
 
 test "a huge sample is quick to judge if the lot has few defects" {

@@ -224,3 +224,22 @@ pub proof fn reject_is_too_late(rule: Rule, reject: Int, defective: Int, sound: 
     reject_is_too_late(rule.after_sound(), reject, defective, sound - 1)
   }
 }
+
+// Whether the rule accepts an order that has all of the sound parts first.
+pub spec fn Rule.accepts_best_order(self, sound: Int) -> Bool {
+  in_first = max(@first - sound, 0)
+  in_first <= @accept or (in_first < @reject and max(@total - sound, 0) <= @last_accept)
+}
+
+pub proof fn best_order_decides(rule: Rule, defective: Int, sound: Int) {
+  require 0 <= rule.first <= rule.total <= defective + sound, defective >= 0, sound >= 0
+  decreases defective + sound
+  claim rule.accepted(defective, sound) >= 0
+  claim (rule.accepted(defective, sound) > 0) == rule.accepts_best_order(sound)
+
+  if defective > 0 {
+    best_order_decides(rule.after_defective(), defective - 1, sound)
+  }
+
+  if sound > 0 { best_order_decides(rule.after_sound(), defective, sound - 1) }
+}
