@@ -44,7 +44,7 @@ pub proof fn finding_by_formula(defective: Int, sound: Int, draws: Int, found: I
   }
 }
 
-proof fn term_step(defective: Int, draws: Int, found: Int) {
+pub proof fn term_step(defective: Int, draws: Int, found: Int) {
   require draws >= 0, found >= 0
   claim choose(draws, found) * orders(defective, found) * (draws - found) * (defective - found)
     == choose(draws, found + 1) * orders(defective, found + 1) * (found + 1)
@@ -296,7 +296,7 @@ pub proof fn both_level_off(defective: Int, sound: Int, samples: Samples, limit:
   }
 }
 
-proof fn finding_mirrors(defective: Int, sound: Int, draws: Int, found: Int) {
+pub proof fn finding_mirrors(defective: Int, sound: Int, draws: Int, found: Int) {
   require draws >= 0
   decreases draws
   claim orders_finding(defective, sound, draws, found)
