@@ -1,6 +1,8 @@
 // Two whole numbers that a quotient is sure to lie between. They stay short, however long the
 // quotient's own top and bottom are, since each operation rounds them outward.
 import big { Integer }
+import ./fraction { Fraction }
+import ./numeral { Numeral }
 
 pub data Bounds { low: Integer, high: Integer }
 
@@ -15,6 +17,22 @@ pub fn Bounds.zero() -> Bounds { Bounds.exactly(Integer.from_int(0)) }
 
 pub fn Bounds.add(self, other: Bounds) -> Bounds {
   Bounds { low: @low.add(other.low), high: @high.add(other.high) }
+}
+
+pub fn Bounds.sub(self, other: Bounds) -> Bounds {
+  Bounds { low: @low.sub(other.high), high: @high.sub(other.low) }
+}
+
+pub fn Bounds.mul_int(self, factor: Size) -> Bounds {
+  Bounds { low: @low.mul_int(factor), high: @high.mul_int(factor) }
+}
+
+// The closer of each bound, where both are for the same quotient.
+pub fn Bounds.within(self, other: Bounds) -> Bounds {
+  Bounds {
+    low: if @low.compare(other.low) >= 0 { @low } else { other.low },
+    high: if @high.compare(other.high) <= 0 { @high } else { other.high },
+  }
 }
 
 // The product of two quotients that aren't negative, divided by `divisor`.
@@ -36,4 +54,41 @@ pub spec fn Bounds.is_product(self, a: Bounds, b: Bounds, divisor: Int) -> Bool 
 
 pub fn divide(top: Integer, bottom: Integer, rounding: Round) -> Integer {
   top.div_rounded(bottom, rounding) else panic("divided by zero")
+}
+
+// Like `Fraction.rounded`, for a number that isn't negative, and where `one` stands for 1. Returns
+// none if the two bounds round differently.
+pub fn Bounds.rounded(self, one: Integer, places: Size) -> Integer? {
+  require one.sign() > 0
+  claim if result is some(units) {
+    @round_to(Numeral { units: units.value(), places }, one.value())
+  }
+
+  least = if @low.sign() < 0 { Integer.from_int(0) } else { @low }
+  units = Fraction(least, one).rounded(places)
+  if units.compare(Fraction(@high, one).rounded(places)) == 0 { units } else { none }
+}
+
+pub spec fn Bounds.round_to(self, shown: Numeral, one: Int) -> Bool {
+  shown.is_nearest_to(max(@low.value(), 0), one) and shown.is_nearest_to(@high.value(), one)
+}
+
+// Whatever is between the bounds rounds as they do.
+pub proof fn rounds_alike(near: Bounds, one: Int, shown: Numeral, top: Int, bottom: Int) {
+  require one > 0, shown.places >= 0, near.round_to(shown, one)
+  require top >= 0, bottom > 0, near.hold(top * one, bottom)
+  claim shown.is_nearest_to(top, bottom)
+
+  least = max(near.low.value(), 0)
+  gap = 2 * (shown.units * bottom - top * shown.scale())
+  prove least * bottom <= top * one
+  prove gap * one <= 2 * (shown.units * one - least * shown.scale()) * bottom <= one * bottom
+  prove gap * one
+    >= 2 * (shown.units * one - near.high.value() * shown.scale()) * bottom
+    > -one * bottom
+}
+
+pub proof fn hold_scaled(near: Bounds, top: Int, bottom: Int, factor: Int) {
+  require near.hold(top, bottom), factor >= 0
+  claim near.hold(top * factor, bottom * factor)
 }

@@ -27,16 +27,44 @@ pub fn write(chance: Fraction, places: Size) -> Text {
   if chance.top.is_zero() { return "0%" }
   if chance.complement().top.is_zero() { return "100%" }
   units = chance.rounded(places + 2)
+  text = write_rounded(units, places)
+  proof shows_nearest(text, units.value(), places, chance.top.value(), chance.bottom.value())
+  text
+}
+
+// Writes a chance that's neither impossible nor certain, given the `units` that it rounds to.
+pub fn write_rounded(units: Integer, places: Size) -> Text {
+  claim shows_rounded(result, Numeral { units: units.value(), places: places + 2 })
+
   all = fraction.power_of_ten(places + 2)
-  spec nearest = Numeral { units: units.value(), places: places + 2 }
-  proof numeral.one_is_nearest(nearest, 0, chance.top.value(), chance.bottom.value())
-  proof numeral.one_is_nearest(nearest, all.value(), chance.top.value(), chance.bottom.value())
   if units.is_zero() {
     return "<{numeral.write_percent(Integer.from_int(1), places)}"
   }
 
   if units.compare(all) == 0 { return ">{numeral.write_percent(all.sub_int(1), places)}" }
   numeral.write_percent(units, places)
+}
+
+pub spec fn shows_rounded(text: [u8], nearest: Numeral) -> Bool {
+  if nearest.units == 0 {
+    text.starts_with("<") and chance_in(text[1..]) == some(Numeral { ..nearest, units: 1 })
+  } else if nearest.units == nearest.scale() {
+    text.starts_with(">")
+      and chance_in(text[1..]) == some(Numeral { ..nearest, units: nearest.units - 1 })
+  } else {
+    chance_in(text) == some(nearest)
+  }
+}
+
+pub proof fn shows_nearest(text: [u8], units: Int, places: Int, top: Int, bottom: Int) {
+  spec nearest = Numeral { units, places: places + 2 }
+
+  require shows_rounded(text, nearest), nearest.is_nearest_to(top, bottom), top != 0, top != bottom
+
+  claim shows(text, top, bottom, places)
+
+  numeral.one_is_nearest(nearest, 0, top, bottom)
+  numeral.one_is_nearest(nearest, nearest.scale(), top, bottom)
 }
 
 // It doesn't matter how the chance is put as a fraction.
@@ -55,7 +83,7 @@ pub proof fn shows_equal(text: [u8], chance: Fraction, top: Int, bottom: Int, pl
   if chance_in(text) is some(shown) { same_nearest(shown, chance, top, bottom) }
 }
 
-proof fn same_nearest(shown: Numeral, chance: Fraction, top: Int, bottom: Int) {
+pub proof fn same_nearest(shown: Numeral, chance: Fraction, top: Int, bottom: Int) {
   require chance.equals(top, bottom)
   claim shown.is_nearest_to(top, bottom)
     == shown.is_nearest_to(chance.top.value(), chance.bottom.value())

@@ -4,8 +4,8 @@ part proofs/report
 import unicode
 import ./chances { Lot, accepting_orders }
 import ./draws { orders }
-import ./fraction { Fraction }
 import ./notation { written }
+import ./odds
 import ./percent
 import ./plan { Plan, Stage, Verdict }
 import ./risk { RiskLimit }
@@ -250,20 +250,13 @@ fn describe(terms: Terms, plan: Plan) -> Text {
   claim describes(result, terms, plan)
 
   places = chance_places(terms)
-  supplier = state_risk(terms.supplier_risk(plan), terms.supplier_limit, places)
-  buyer = state_risk(terms.buyer_risk(plan), terms.buyer_limit, places)
   spec all = orders(terms.lot_size, plan.total_size())
   spec good_rejected = all - accepting_orders(plan, terms.good_lot())
   spec bad_accepted = accepting_orders(plan, terms.bad_lot())
-  proof states_equal(
-    supplier,
-    terms.supplier_risk(plan),
-    good_rejected,
-    all,
-    terms.supplier_limit,
-    places,
-  )
-  proof states_equal(buyer, terms.buyer_risk(plan), bad_accepted, all, terms.buyer_limit, places)
+  supplier = with_limit(odds.write_rejection(plan, terms.good_lot(), places), terms.supplier_limit)
+  buyer = with_limit(odds.write_acceptance(plan, terms.bad_lot(), places), terms.buyer_limit)
+  prove states_risk(supplier, good_rejected, all, terms.supplier_limit, places)
+  prove states_risk(buyer, bad_accepted, all, terms.buyer_limit, places)
   risks = "\n  Supplier's risk of a good lot being rejected: {supplier}"
     + "\n  Buyer's risk of a bad lot being accepted: {buyer}"
   "{title(plan)}\n  {instructions(terms, plan)}{risks}"
@@ -281,10 +274,14 @@ fn instructions(terms: Terms, plan: Plan) -> Text {
     + "\n  Average workload: {good} parts for a good lot, {bad} for a bad one"
 }
 
-fn state_risk(risk: Fraction, limit: RiskLimit, places: Size) -> Text {
-  claim states_risk(result, risk.top.value(), risk.bottom.value(), limit, places)
+fn with_limit(risk: Str, limit: RiskLimit) -> Text {
+  claim every misjudged: Int, all: Int, places: Int {
+    if percent.shows(risk, misjudged, all, places) {
+      states_risk(result, misjudged, all, limit, places)
+    }
+  }
 
-  "{percent.write(risk, places)} (limit {limit})"
+  "{risk} (limit {limit})"
 }
 
 fn kind(plan: Plan) -> Text {
@@ -325,10 +322,7 @@ fn curve(terms: Terms, plans: [Plan], extra_rows: [Size], name: fn(Plan) -> Text
 
     var row: List<Text> = [defective.with_commas(), label]
     for plan in plans {
-      row.extend([
-        percent.write(chances.acceptance(plan, lot), chance_places(terms)),
-        workload(plan, lot),
-      ])
+      row.extend([odds.write_acceptance(plan, lot, chance_places(terms)), workload(plan, lot)])
     }
 
     rows.push(row)
@@ -353,7 +347,7 @@ fn defect_counts(terms: Terms, extra_rows: [Size]) -> List<Size> {
   counts
 }
 
-fn workload(plan: Plan, lot: Lot) -> Text { chances.workload(plan, lot).to_fixed(1).with_commas() }
+fn workload(plan: Plan, lot: Lot) -> Text { odds.write_workload(plan, lot).with_commas() }
 
 // With more decimals than either limit has, rounding can't make a risk look over its limit.
 fn chance_places(terms: Terms) -> Size {

@@ -2,8 +2,8 @@
 import ./bisect { first_where }
 import ./chances { Lot, accepting_orders }
 import ./draws { orders }
-import ./fraction { Fraction }
 import ./mirror
+import ./odds
 import ./plan { Plan }
 import ./risk { RiskLimit, is_within }
 import ./rule { rule_of }
@@ -60,20 +60,6 @@ pub proof fn limits_cover_every_lot(terms: Terms, plan: Plan, lot: Lot) {
 
   if lot.defective <= terms.good { rule.worse_lot_is_accepted_less(plan, lot, terms.good_lot()) }
   if lot.defective >= terms.bad { rule.worse_lot_is_accepted_less(plan, terms.bad_lot(), lot) }
-}
-
-pub fn Terms.supplier_risk(self, plan: Plan) -> Fraction {
-  spec all = orders(@lot_size, plan.total_size())
-  claim result.equals(all - accepting_orders(plan, Lot { size: @lot_size, defective: @good }), all)
-
-  chances.acceptance(plan, @good_lot()).complement()
-}
-
-pub fn Terms.buyer_risk(self, plan: Plan) -> Fraction {
-  spec all = orders(@lot_size, plan.total_size())
-  claim result.equals(accepting_orders(plan, Lot { size: @lot_size, defective: @bad }), all)
-
-  chances.acceptance(plan, @bad_lot())
 }
 
 pub proof fn allowed_by_rule(terms: Terms, plan: Plan) {
@@ -141,14 +127,15 @@ pub spec fn Terms.protect_buyer(self, plan: Plan, defective: Size) -> Bool {
 pub fn Terms.supplier_limit_holds(self, plan: Plan, defective: Size) -> Bool {
   claim result == @protect_supplier(plan, defective)
 
-  rejection = chances.acceptance(plan, Lot { size: @lot_size, defective }).complement()
-  rejection.compare(@supplier_limit.chance) <= 0
+  lot = Lot { size: @lot_size, defective }
+  odds.compare(plan, lot, @supplier_limit.chance.complement(), @supplier_limit.places) >= 0
 }
 
 pub fn Terms.buyer_limit_holds(self, plan: Plan, defective: Size) -> Bool {
   claim result == @protect_buyer(plan, defective)
 
-  chances.acceptance(plan, Lot { size: @lot_size, defective }).compare(@buyer_limit.chance) <= 0
+  lot = Lot { size: @lot_size, defective }
+  odds.compare(plan, lot, @buyer_limit.chance, @buyer_limit.places) <= 0
 }
 
 // The supplier's limit holds for every lot with `most` defective parts or fewer, and for no other.

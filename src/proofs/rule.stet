@@ -169,13 +169,7 @@ pub proof fn reject_is_out_of_reach(rule: Rule, reject: Int, defective: Int, sou
 
 // A first stage that leaves no count open is a one-stage plan.
 pub proof fn decided_at_once(rule: Rule, defective: Int, sound: Int) {
-  spec single = Rule {
-    first: 0,
-    accept: -1,
-    reject: 1,
-    total: rule.first,
-    last_accept: rule.accept,
-  }
+  spec single = one_stage(rule.first, rule.accept)
 
   require rule.reject == rule.accept + 1
   decreases defective + sound
@@ -242,4 +236,37 @@ pub proof fn best_order_decides(rule: Rule, defective: Int, sound: Int) {
   }
 
   if sound > 0 { best_order_decides(rule.after_sound(), defective, sound - 1) }
+}
+
+pub spec fn one_stage(size: Int, accept: Int) -> Rule {
+  Rule { first: 0, accept: -1, reject: 1, total: size, last_accept: accept }
+}
+
+pub proof fn one_stage_accepts(size: Int, accept: Int, lot: Lot) {
+  require 0 <= size <= lot.size
+  claim one_stage(size, accept).accepted(lot.defective, lot.sound())
+    == orders_below(lot.defective, lot.sound(), size, accept + 1)
+      * orders(lot.size - size, lot.size - size)
+
+  last_stage(one_stage(size, accept), lot.defective, lot.sound())
+}
+
+// Each of a rule's three numbers makes a one-stage rule by itself, and those bound what it accepts.
+pub proof fn stages_bound_rule(rule: Rule, defective: Int, sound: Int) {
+  require rule.accept < rule.reject, defective >= 0, sound >= 0
+  decreases defective + sound
+
+  spec all = orders(defective + sound, defective + sound)
+  spec accepted = rule.accepted(defective, sound)
+  spec at_once = one_stage(rule.first, rule.accept).accepted(defective, sound)
+  spec not_rejected = one_stage(rule.first, rule.reject - 1).accepted(defective, sound)
+  spec few_in_all = one_stage(rule.total, rule.last_accept).accepted(defective, sound)
+  claim at_once <= accepted <= not_rejected
+  claim not_rejected + few_in_all - all <= accepted <= at_once + few_in_all
+
+  if defective > 0 {
+    stages_bound_rule(rule.after_defective(), defective - 1, sound)
+  }
+
+  if sound > 0 { stages_bound_rule(rule.after_sound(), defective, sound - 1) }
 }

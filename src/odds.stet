@@ -1,0 +1,214 @@
+// Compares and writes a plan's figures, always with the result that their exact values would give.
+//
+// For a large plan on a lot with many defects, those values have millions of digits. So these try
+// close bounds first, and only work a value out in full if its two bounds would give different
+// results.
+part proofs/odds
+
+import big { Integer }
+import ./bounds { Bounds }
+import ./chances { Lot, accepting_orders, unsure_orders }
+import ./draws { orders, orders_below }
+import ./fraction { Fraction }
+import ./numeral { Numeral, number_in }
+import ./percent
+import ./plan { Plan, Stage }
+import ./rule { rule_of }
+import ./tails { chance_below }
+
+// This only affects how seldom bounds are too wide to use, and never a result.
+const spare_digits = 10
+
+// The number that stands for 100%, in bounds that have to settle `places` decimals. One part more
+// or less moves a chance least in a large lot, so that gets more digits.
+pub fn scale(lot_size: Size, places: Size) -> Integer {
+  claim result.value() > 0
+
+  fraction.power_of_ten(places + spare_digits).mul_int(lot_size + 1)
+}
+
+// Returns -1, 0 or 1, as the plan accepts the lot less often than `chance`, as often or more often.
+// As a percentage, `chance` should have about `places` decimals.
+pub fn compare(plan: Plan, lot: Lot, chance: Fraction, places: Size) -> Int {
+  require plan.total_size() <= lot.size
+  spec all = orders(lot.size, plan.total_size())
+  claim result
+    == (accepting_orders(plan, lot) * chance.bottom.value() - chance.top.value() * all).sign()
+
+  if is_worth_bounding(plan, lot, places) {
+    if chance.top.is_zero() { return 1 }
+    if chance.complement().top.is_zero() { return -1 }
+    one = scale(lot.size, places)
+    near = bound_acceptance(plan, lot, one)
+    proof order_is_kept(Fraction(near.low, one), chance, accepting_orders(plan, lot), all)
+    proof order_is_kept(Fraction(near.high, one), chance, accepting_orders(plan, lot), all)
+    if Fraction(near.low, one).compare(chance) > 0 { return 1 }
+    if Fraction(near.high, one).compare(chance) < 0 { return -1 }
+  }
+
+  exact = chances.acceptance(plan, lot)
+  proof order_is_kept(exact, chance, accepting_orders(plan, lot), all)
+  exact.compare(chance)
+}
+
+// The chance that the plan accepts the lot, as a percentage with `places` decimals.
+pub fn write_acceptance(plan: Plan, lot: Lot, places: Size) -> Text {
+  require plan.total_size() <= lot.size
+  spec all = orders(lot.size, plan.total_size())
+  claim percent.shows(result, accepting_orders(plan, lot), all, places)
+
+  write_chance(plan, lot, places, of_accepting: true)
+}
+
+// The same for the chance that it rejects the lot.
+pub fn write_rejection(plan: Plan, lot: Lot, places: Size) -> Text {
+  require plan.total_size() <= lot.size
+  spec all = orders(lot.size, plan.total_size())
+  claim percent.shows(result, all - accepting_orders(plan, lot), all, places)
+
+  write_chance(plan, lot, places, of_accepting: false)
+}
+
+fn write_chance(plan: Plan, lot: Lot, places: Size, of_accepting: Bool) -> Text {
+  require plan.total_size() <= lot.size
+  spec all = orders(lot.size, plan.total_size())
+  spec count = if of_accepting {
+    accepting_orders(plan, lot)
+  } else {
+    all - accepting_orders(plan, lot)
+  }
+
+  claim percent.shows(result, count, all, places)
+
+  if is_worth_bounding(plan, lot, places) {
+    one = scale(lot.size, places)
+    accepted = bound_acceptance(plan, lot, one)
+    near = if of_accepting { accepted } else { Bounds.exactly(one).sub(accepted) }
+    if near.rounded(one, places + 2) is some(units) {
+      text = percent.write_rounded(units, places)
+      proof bounds.rounds_alike(
+        near,
+        one.value(),
+        Numeral { units: units.value(), places: places + 2 },
+        count,
+        all,
+      )
+      proof percent.shows_nearest(text, units.value(), places, count, all)
+      return text
+    }
+  }
+
+  accepted = chances.acceptance(plan, lot)
+  exact = if of_accepting { accepted } else { accepted.complement() }
+  text = percent.write(exact, places)
+  proof percent.shows_equal(text, exact, count, all, places)
+  text
+}
+
+// The average number of parts tested, with one decimal.
+pub fn write_workload(plan: Plan, lot: Lot) -> Text {
+  require plan.total_size() <= lot.size
+  spec openings = orders(lot.size, plan.first.size)
+  spec tested = plan.first.size * openings + plan.second_size() * unsure_orders(plan, lot)
+  claim number_in(result) is some(shown)
+    and shown.places == 1
+    and shown.is_nearest_to(tested, openings)
+
+  one = scale(lot.size, 1)
+  near = bound_workload(plan, lot, one)
+  if near.rounded(one, 1) is some(units) {
+    proof unsure_is_a_count(plan, lot)
+    proof bounds.rounds_alike(
+      near,
+      one.value(),
+      Numeral { units: units.value(), places: 1 },
+      tested,
+      openings,
+    )
+    return numeral.write(units, 1)
+  }
+
+  exact = chances.workload(plan, lot)
+  text = exact.to_fixed(1)
+  proof percent.same_nearest(
+    number_in(text) else Numeral { units: 0, places: 0 },
+    exact,
+    tested,
+    openings,
+  )
+  text
+}
+
+// The exact chance is quicker if it's 0 or 100%, or if it has only a few thousand factors.
+fn is_worth_bounding(plan: Plan, lot: Lot, places: Size) -> Bool {
+  require plan.total_size() <= lot.size
+  claim if result {
+    0 < accepting_orders(plan, lot) < orders(lot.size, plan.total_size())
+  }
+
+  min(plan.total_size(), lot.defective) > 500 * (places + spare_digits)
+    and chances.can_accept(plan, lot)
+    and chances.can_reject(plan, lot)
+}
+
+// A plan accepts if its first sample does, or if that goes on and both together have few enough
+// defects. So if one of those is plainly impossible or certain, the others give its chance.
+fn bound_acceptance(plan: Plan, lot: Lot, one: Integer) -> Bounds {
+  require plan.total_size() <= lot.size, one.sign() > 0
+  claim result.hold(accepting_orders(plan, lot) * one.value(), orders(lot.size, plan.total_size()))
+
+  Stage { size, accept, reject } = plan.first
+  at_once = first_below(plan, lot, accept + 1, one)
+  proof chances.accepted_at_once(plan, lot, accept + 1)
+  proof chances.rejected_at_once(plan, lot, size + 1)
+  last = plan.second else return at_once
+  not_rejected = first_below(plan, lot, reject, one)
+  few_in_all = chance_below(lot, plan.total_size(), last.reject, one)
+  proof stages_bound_plan(plan, lot, last, one.value())
+  Bounds { low: at_once.low, high: not_rejected.high }.within(Bounds {
+    low: not_rejected.low.add(few_in_all.low).sub(one),
+    high: at_once.high.add(few_in_all.high),
+  })
+}
+
+// The orders of both samples whose first has fewer than `limit` defective parts.
+spec fn first_orders_below(plan: Plan, lot: Lot, limit: Int) -> Int {
+  orders_below(lot.defective, lot.sound(), plan.first.size, limit)
+    * orders(lot.size - plan.first.size, plan.second_size())
+}
+
+fn first_below(plan: Plan, lot: Lot, limit: Int, one: Integer) -> Bounds {
+  require plan.total_size() <= lot.size, one.sign() > 0
+  claim result.hold(
+    first_orders_below(plan, lot, limit) * one.value(),
+    orders(lot.size, plan.total_size()),
+  )
+
+  near = chance_below(lot, plan.first.size, limit, one)
+  proof draws.orders_split(lot.size, plan.first.size, plan.second_size())
+  proof bounds.hold_scaled(
+    near,
+    orders_below(lot.defective, lot.sound(), plan.first.size, limit) * one.value(),
+    orders(lot.size, plan.first.size),
+    orders(lot.size - plan.first.size, plan.second_size()),
+  )
+  near
+}
+
+// The average number of parts tested, where `one` stands for one part.
+pub fn bound_workload(plan: Plan, lot: Lot, one: Integer) -> Bounds {
+  require plan.total_size() <= lot.size, one.sign() > 0
+  spec openings = orders(lot.size, plan.first.size)
+  claim result.hold(
+    (plan.first.size * openings + plan.second_size() * unsure_orders(plan, lot)) * one.value(),
+    openings,
+  )
+
+  Stage { size, accept, reject } = plan.first
+  first = Bounds.exactly(one.mul_int(size))
+  last = plan.second else return first
+  unsure = chance_below(lot, size, reject, one).sub(chance_below(lot, size, accept + 1, one))
+  proof chances.sum_between(lot, size, accept + 1, reject)
+  proof bounds.hold_scaled(unsure, unsure_orders(plan, lot) * one.value(), openings, last.size)
+  first.add(unsure.mul_int(last.size))
+}
