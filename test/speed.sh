@@ -136,3 +136,134 @@ in the lot          accepts     workload
 
 No plan that you gave meets your limits. Try lotplan design.
 END
+
+# A risk of 0.
+expect_report 0 design --lot 500000 --good 1% --bad 5% --supplier-risk 0 --buyer-risk 10% <<'END'
+A lot of 500,000 parts is good with 5,000 or fewer defective, and bad with 25,000 or more.
+
+One-stage plan 101599:5000
+  Test 101,599 parts. Accept with 5,000 or fewer defective. Reject with 5,001 or more.
+  Supplier's risk of a good lot being rejected: 0% (limit 0%)
+  Buyer's risk of a bad lot being accepted: 9.99% (limit 10%)
+
+Two-stage plan 307:10/308+103005:5000
+  Test 307 parts. Accept with 10 or fewer defective. Don't reject yet.
+  Otherwise test 103,005 more. Accept with 5,000 or fewer defective in all. Reject with 5,001 or more.
+  Average workload: 340.0 parts for a good lot, 93,370.7 for a bad one
+  Supplier's risk of a good lot being rejected: 0% (limit 0%)
+  Buyer's risk of a bad lot being accepted: 10.00% (limit 10%)
+
+ Defective        One-stage    Average  Two-stage    Average
+in the lot          accepts   workload    accepts   workload
+         0             100%  101,599.0       100%      307.0
+     5,000  good       100%  101,599.0       100%      340.0
+    10,000          >99.99%  101,599.0    >99.99%    5,134.7
+    15,000          >99.99%  101,599.0    >99.99%   33,029.2
+    20,000          >99.99%  101,599.0    >99.99%   70,984.1
+    25,000  bad       9.99%  101,599.0     10.00%   93,370.7
+    30,000           <0.01%  101,599.0      2.15%  101,095.3
+    35,000           <0.01%  101,599.0      0.37%  102,928.8
+
+Recommended: 307:10/308+103005:5000
+After testing, run: lotplan verdict 307:10/308+103005:5000 FOUND [FOUND-IN-SECOND]
+END
+
+expect_report 0 design --lot 35000 --good 90% --bad 100% --supplier-risk 0 --buyer-risk 1% <<'END'
+A lot of 35,000 parts is good with 31,500 or fewer defective, and bad with 35,000 or more.
+
+One-stage plan 31501:31500
+  Test 31,501 parts. Accept with 31,500 or fewer defective. Reject with 31,501 or more.
+  Supplier's risk of a good lot being rejected: 0% (limit 0%)
+  Buyer's risk of a bad lot being accepted: 0% (limit 1%)
+
+Two-stage plan 77:76/78+31424:31500
+  Test 77 parts. Accept with 76 or fewer defective. Don't reject yet.
+  Otherwise test 31,424 more. Accept with 31,500 or fewer defective in all. Reject with 31,501 or more.
+  Average workload: 86.3 parts for a good lot, 31,501.0 for a bad one
+  Supplier's risk of a good lot being rejected: 0% (limit 0%)
+  Buyer's risk of a bad lot being accepted: 0% (limit 1%)
+
+ Defective        One-stage   Average  Two-stage   Average
+in the lot          accepts  workload    accepts  workload
+         0             100%  31,501.0       100%      77.0
+    29,750             100%  31,501.0       100%      77.1
+    30,625             100%  31,501.0       100%      78.1
+    31,500  good       100%  31,501.0       100%      86.3
+    32,375          >99.99%  31,501.0    >99.99%     154.1
+    33,250          >99.99%  31,501.0    >99.99%     679.7
+    34,125          >99.99%  31,501.0    >99.99%   4,540.6
+    35,000  bad          0%  31,501.0         0%  31,501.0
+
+Recommended: 77:76/78+31424:31500
+After testing, run: lotplan verdict 77:76/78+31424:31500 FOUND [FOUND-IN-SECOND]
+END
+
+expect_report 0 design --lot 1000000 --good 1% --bad 5% --supplier-risk 5% --buyer-risk 0 <<'END'
+A lot of 1,000,000 parts is good with 10,000 or fewer defective, and bad with 50,000 or more.
+
+One-stage plan 959629:9628
+  Test 959,629 parts. Accept with 9,628 or fewer defective. Reject with 9,629 or more.
+  Supplier's risk of a good lot being rejected: 4.86% (limit 5%)
+  Buyer's risk of a bad lot being accepted: 0% (limit 0%)
+
+Two-stage plan 471:-/9+959196:9666
+  Test 471 parts. Don't accept yet. Reject with 9 or more defective.
+  Otherwise test 959,196 more. Accept with 9,666 or fewer defective in all. Reject with 9,667 or more.
+  Average workload: 911,840.8 parts for a good lot, 619.8 for a bad one
+  Supplier's risk of a good lot being rejected: 5.00% (limit 5%)
+  Buyer's risk of a bad lot being accepted: 0% (limit 0%)
+
+ Defective        One-stage    Average  Two-stage    Average
+in the lot          accepts   workload    accepts   workload
+         0             100%  959,629.0       100%  959,667.0
+    10,000  good     95.14%  959,629.0     95.00%  911,840.8
+    20,000           <0.01%  959,629.0     <0.01%  384,058.0
+    30,000           <0.01%  959,629.0     <0.01%   53,724.0
+    40,000           <0.01%  959,629.0     <0.01%    4,040.5
+    50,000  bad          0%  959,629.0         0%      619.8
+    60,000               0%  959,629.0         0%      475.4
+    70,000               0%  959,629.0         0%      471.1
+
+Recommended: 471:-/9+959196:9666
+After testing, run: lotplan verdict 471:-/9+959196:9666 FOUND [FOUND-IN-SECOND]
+END
+
+expect_report 0 design --lot 200000 --good 10% --bad 50% --supplier-risk 0 --buyer-risk 0 <<'END'
+A lot of 200,000 parts is good with 20,000 or fewer defective, and bad with 100,000 or more.
+
+One-stage plan 120001:20000
+  Test 120,001 parts. Accept with 20,000 or fewer defective. Reject with 20,001 or more.
+  Supplier's risk of a good lot being rejected: 0% (limit 0%)
+  Buyer's risk of a bad lot being accepted: 0% (limit 0%)
+
+Two-stage plan 40579:-/20001+79422:20000
+  Test 40,579 parts. Don't accept yet. Reject with 20,001 or more defective.
+  Otherwise test 79,422 more. Accept with 20,000 or fewer defective in all. Reject with 20,001 or more.
+  Average workload: 120,001.0 parts for a good lot, 40,631.0 for a bad one
+  Supplier's risk of a good lot being rejected: 0% (limit 0%)
+  Buyer's risk of a bad lot being accepted: 0% (limit 0%)
+
+ Defective        One-stage    Average  Two-stage    Average
+in the lot          accepts   workload    accepts   workload
+         0             100%  120,001.0       100%  120,001.0
+    20,000  good       100%  120,001.0       100%  120,001.0
+    40,000           <0.01%  120,001.0     <0.01%  120,001.0
+    60,000           <0.01%  120,001.0     <0.01%  120,001.0
+    80,000           <0.01%  120,001.0     <0.01%  120,001.0
+   100,000  bad          0%  120,001.0         0%   40,631.0
+   120,000               0%  120,001.0         0%   40,579.0
+   140,000               0%  120,001.0         0%   40,579.0
+
+Recommended: 40579:-/20001+79422:20000
+After testing, run: lotplan verdict 40579:-/20001+79422:20000 FOUND [FOUND-IN-SECOND]
+END
+
+# The same in larger lots, where only the choice of plan is compared.
+expect_plan() {
+  expected_plan=$1
+  shift
+  timeout 10 "$PROGRAM" design "$@" > out || { echo "$*: failed, or took too long"; exit 1; }
+  grep -qxF "Recommended: $expected_plan" out || { echo "$*: $(cat out)"; exit 1; }
+}
+
+expect_plan 377:13/378+608416:30000 --lot 3000000 --good 1% --bad 5% --supplier-risk 0 --buyer-risk 10%
