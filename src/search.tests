@@ -388,3 +388,29 @@ test "a search for few sound parts is as quick, and as good, as one for few defe
     expect work_of(swapped, plan).compare(work_of(usual, image)) == 0
   }
 }
+
+// Any share of a lot may be defective, and the bad lot has at least a tenth of the lot more.
+fn terms_with_a_zero(edit rng: random.Rng, twentieth: Size) -> Terms {
+  good = rng.below(19)
+  bad = good + 2 + rng.below(19 - good)
+  other = ["1%", "5%", "10%", "50%"][rng.below(4)]
+  (supplier, buyer) = [("0", other), (other, "0"), ("0", "0")][rng.below(3)]
+  terms_of(20 * twentieth, good * twentieth, bad * twentieth, supplier, buyer, 20 * twentieth)
+}
+
+test "with a limit of 0, the search agrees with sweeping every plan" (seed: u64) {
+  set_time_limit(120s)
+  var rng = random.new(seed)
+  twentieth = 1 + rng.below(2)
+  terms = terms_with_a_zero(edit rng, twentieth)
+  expect_sweep_agrees(terms)
+  expect_sweep_agrees(Terms { ..terms, max_sample: rng.below(terms.lot_size) })
+}
+
+test "with a limit of 0, the search is quick even if its accept numbers are high" (seed: u64) {
+  set_time_limit(120s)
+  var rng = random.new(seed)
+  twentieth = 1000 + rng.below(2000)
+  terms = terms_with_a_zero(edit rng, twentieth)
+  expect quick_plans(terms).recommended() is some(plan) and terms.objection(plan) is none
+}
