@@ -98,11 +98,16 @@ pub fn Family.split(self, lot: Lot, max_accept: Int?) -> [Family?; 2] {
   }
 }
 
-// Every member takes a second sample from `lot` at least this often.
-pub fn Family.least_unsure(self, lot: Lot) -> F64 {
-  if @reject.low <= @accept.high + 1 { return 0.0 }
+// A member takes a second sample from `lot` at least this often, if its first one accepts that lot
+// at most `max_accepted` of the time, and rejects it at most `max_rejected`.
+pub fn Family.least_unsure(
+  self,
+  lot: Lot,
+  max_accepted: F64 = 1.0,
+  max_rejected: F64 = 1.0,
+) -> F64 {
   negligible = margin / 1000.0
   accepted = distribution.of_sample(lot, @size.low, negligible).at_most(@accept.high)
   rejected = distribution.of_sample(lot, @size.high, negligible).at_least(@reject.low)
-  max(1.0 - accepted - rejected - margin, 0.0)
+  max(1.0 - min(accepted, max_accepted) - min(rejected, max_rejected) - margin, 0.0)
 }

@@ -389,8 +389,11 @@ fn assess(terms: Terms, family: Family, from: Ending, most: F64) -> Lead? {
   Lead { ..lead, ending: try least_ending(good, bad, start, lead.max_total(terms, most)) }
 }
 
+// For the members that meet the terms. Their first samples can't misjudge a lot more often than the
+// whole plan may, however much the family's extremes do.
 fn least_unsure(terms: Terms, family: Family) -> F64 {
-  family.least_unsure(terms.good_lot()) + family.least_unsure(terms.bad_lot())
+  family.least_unsure(terms.good_lot(), max_rejected: terms.supplier_limit.chance.to_float())
+    + family.least_unsure(terms.bad_lot(), max_accepted: terms.buyer_limit.chance.to_float())
 }
 
 // The smallest plan that begins with `opening` and meets the terms with at most `max_total` parts.

@@ -1,7 +1,10 @@
 import random
 import tasks
+import ./bounds
+import ./fraction
 import ./model
 import ./notation
+import ./numeral
 import ./risk { RiskLimit }
 import ./sweep
 import ./chances
@@ -287,8 +290,14 @@ test "on random terms, the search agrees with sweeping every plan" (seed: u64) {
 }
 
 // This tries the part of `floats_are_safe` that's about work, for each family on the way to the
-// plan.
-fn expect_never_priced_out(terms: Terms, plan: Plan) {
+// plan. That's about plans that meet the terms, so the limits are the lowest that this one does.
+fn expect_never_priced_out(lots: Terms, plan: Plan) {
+  terms = Terms {
+    ..lots,
+    supplier_limit: limit_at(chances.acceptance(plan, lots.good_lot()).complement()),
+    buyer_limit: limit_at(chances.acceptance(plan, lots.bad_lot())),
+  }
+
   Stage { size, accept, reject } = plan.first
   most = with_margin(work_of(terms, plan))
   var family = Family.all(terms.lot_size - 1, terms.lot_size) else panic("no first stages")
@@ -303,6 +312,15 @@ fn expect_never_priced_out(terms: Terms, plan: Plan) {
         and half.reject.low <= reject <= half.reject.high
     }) else panic("the plan is in neither half")
   }
+}
+
+// The risk, rounded up at its 20th decimal. No limit allows 100%, but floats can't tell the highest
+// from that.
+fn limit_at(risk: Fraction) -> RiskLimit {
+  units = bounds.divide(risk.top.mul(fraction.power_of_ten(20)), risk.bottom, :ceiling)
+  RiskLimit.parse(numeral.write(units, 20))
+    else RiskLimit.parse("0.{"9".repeat(20)}")
+    else panic("not a limit")
 }
 
 test "on a small lot, the floats put no plan's work too high" {
