@@ -53,7 +53,7 @@ pub fn Outlook.new(lot: Lot, opening: Opening, limit: RiskLimit) -> Outlook {
 
   wrong = limit.chance.to_float()
   right = limit.chance.complement().to_float()
-  is_zero = limit.chance.top.is_zero()
+  is_zero = limit.is_zero()
 
   // Dropping tails moves an estimate by a few times this at most, which is far inside the margin.
   negligible = if is_zero { 1e-12 } else { max(min(wrong, right), tiny) * 1e-12 }

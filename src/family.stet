@@ -68,9 +68,10 @@ pub fn Family.only_member(self) -> Opening? {
   if @most_lenient() == @strictest() { @strictest() } else { none }
 }
 
-// Sets apart the accept numbers above `max_accept`, so that they can be ruled out together. If
-// there's nothing to set apart, it halves the range that most affects the verdict for `lot`.
-pub fn Family.split(self, lot: Lot, max_accept: Int?) -> [Family?; 2] {
+// Sets apart the accept numbers above `max_accept`, or the reject numbers below `min_reject`, so
+// that they can be ruled out together. If there's nothing to set apart, it halves the range that
+// most affects the verdict for `lot`.
+pub fn Family.split(self, lot: Lot, max_accept: Int?, min_reject: Int?) -> [Family?; 2] {
   // No member is lost.
   claim every size: Int, accept: Int, reject: Int {
     @has(size, accept, reject)
@@ -84,12 +85,23 @@ pub fn Family.split(self, lot: Lot, max_accept: Int?) -> [Family?; 2] {
     ]
   }
 
+  if min_reject is some(least) and @reject.low < least <= @reject.high {
+    return [
+      Family { ..self, reject: Span { low: @reject.low, high: least - 1 } }.trimmed(),
+      Family { ..self, reject: Span { low: least, high: @reject.high } }.trimmed(),
+    ]
+  }
+
+  // A number that has such a bound follows the size, so its range narrows as that one does.
+  accepts = if max_accept is none or @size.width() == 0 { @accept.width() } else { 0 }
+  rejects = if min_reject is none or @size.width() == 0 { @reject.width() } else { 0 }
+
   // A range of sizes counts for the defects that so many parts would hold.
-  widest = max(@accept.width(), @reject.width())
+  widest = max(accepts, rejects)
   if i128(@size.width()) * lot.defective >= i128(widest) * lot.size {
     [low, high] = @size.halves()
     [Family { ..self, size: low }.trimmed(), Family { ..self, size: high }.trimmed()]
-  } else if @accept.width() == widest {
+  } else if accepts == widest {
     [low, high] = @accept.halves()
     [Family { ..self, accept: low }.trimmed(), Family { ..self, accept: high }.trimmed()]
   } else {

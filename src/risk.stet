@@ -32,6 +32,8 @@ pub RiskLimit is FromText {
   }
 }
 
+pub fn RiskLimit.is_zero(self) -> Bool { @chance.top.is_zero() }
+
 pub spec fn is_within(misjudged: Int, all: Int, limit: RiskLimit) -> Bool {
   misjudged * limit.chance.bottom.value() <= limit.chance.top.value() * all
 }

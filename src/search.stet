@@ -167,7 +167,7 @@ fn one_stage(terms: Terms) -> Plan? {
   }
 
   nothing = Opening { size: 0, accept: -1, reject: 1 }
-  complete(terms, nothing, Ending { total: 1, accept: 0 }, terms.sample_limit())
+  complete(terms, nothing, lowest_ending(terms), terms.sample_limit())
 }
 
 // A family that hasn't been ruled out, and what its plans need at the least to meet the terms.
@@ -256,7 +256,7 @@ fn two_stage(terms: Terms, single: Plan?) -> Plan? {
   var best = single.map(plan => Best(terms, plan)), found: Plan? = none
   var leads = Heap<Lead>()
   proof pruning_is_safe(terms, best)
-  follow(terms, everything, Ending { total: 1, accept: 0 }, max_work(best), edit leads)
+  follow(terms, everything, lowest_ending(terms), max_work(best), edit leads)
 
   // Branch and bound: keep splitting the most promising family, until none could match the best.
   while next_lead(edit leads) is some(lead) {
@@ -285,7 +285,7 @@ fn two_stage(terms: Terms, single: Plan?) -> Plan? {
       if best is some(holder) and not challenger.beats(holder, terms) { continue }
       (best, found) = (challenger, plan)
     } else {
-      [low, high] = lead.family.split(terms.bad_lot(), max_accept(terms, lead.family))
+      [low, high] = split(terms, lead.family)
       if low is some(family) {
         follow(terms, family, lead.ending, max_work(best), edit leads)
       }
@@ -301,11 +301,30 @@ fn two_stage(terms: Terms, single: Plan?) -> Plan? {
 
 fn max_work(best: Best?) -> F64 { best?.max_work else F64.infinity() }
 
-// If the buyer allows no risk, a first sample may only accept counts that a bad lot can't give. The
-// plans are then long, and have far too many other accept numbers to rule out a few at a time.
-fn max_accept(terms: Terms, family: Family) -> Int? {
-  if not terms.buyer_limit.chance.top.is_zero() { return none }
-  max(family.size.high - terms.bad_lot().sound(), 0) - 1
+// If the buyer allows no risk, a first sample may only accept counts that a bad lot can't give. If
+// the supplier allows none, it may only reject those that a good lot can't. The plans are then
+// long, and have far too many other numbers to rule out a few at a time.
+fn split(terms: Terms, family: Family) -> [Family?; 2] {
+  fewest_if_bad = max(family.size.high - terms.bad_lot().sound(), 0)
+  most_if_good = min(family.size.low, terms.good)
+  family.split(
+    terms.bad_lot(),
+    max_accept: if terms.buyer_limit.is_zero() { fewest_if_bad - 1 } else { none },
+    min_reject: if terms.supplier_limit.is_zero() { most_if_good + 1 } else { none },
+  )
+}
+
+// If the supplier allows no risk, a plan has to accept every defect that a good lot has.
+// `least_ending` would only get there a defect at a time.
+fn lowest_ending(terms: Terms) -> Ending {
+  claim result.total == 1
+  claim every rival: Plan {
+    if terms.allow(rival) { result.is_at_most(ending_of(rival)) }
+  } by {
+    if terms.allow(rival) and terms.supplier_limit.is_zero() { accepts_every_defect(terms, rival) }
+  }
+
+  Ending { total: 1, accept: if terms.supplier_limit.is_zero() { terms.good } else { 0 } }
 }
 
 fn next_lead(edit leads: Heap<Lead>) -> Lead? {

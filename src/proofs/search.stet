@@ -39,6 +39,18 @@ proof fn allowed_is_open(terms: Terms, plan: Plan, good: Outlook, bad: Outlook) 
   rule.risks_spread(bad.opening.with_ending(ending), rule_of(plan), bad.lot, bad.exact_limit)
 }
 
+// It even accepts a good lot whose defective parts all come first.
+proof fn accepts_every_defect(terms: Terms, plan: Plan) {
+  require terms.allow(plan), terms.supplier_limit.is_zero()
+  claim (plan.second else plan.first).accept >= terms.good
+
+  good = terms.good_lot()
+  allowed_by_rule(terms, plan)
+  rule.mirror_accepts_the_rest(rule_of(plan), good.defective, good.sound())
+  rule.best_order_decides(rule_of(plan).mirrored(), good.sound(), good.defective)
+  prove rule_of(plan).mirrored().accepted(good.sound(), good.defective) <= 0
+}
+
 // The two-stage plans that the search looks at.
 spec fn is_candidate(terms: Terms, single: Plan?, plan: Plan) -> Bool {
   terms.allow(plan)
