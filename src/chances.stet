@@ -102,7 +102,7 @@ fn count_acceptance(plan: Plan, lot: Lot) -> Fraction {
   claim result.equals(accepting_orders(plan, lot), orders(lot.size, plan.total_size()))
   claim 0 <= result.top.value() <= result.bottom.value()
 
-  proof accepting_is_a_share(plan, lot, plan.first.size + 1)
+  proof accepting_is_a_share(plan, lot, 0, plan.first.size + 1)
   proof draws.every_order_counts(lot.defective, lot.sound(), plan.first.size)
   proof draws.orders_split(lot.size, plan.first.size, plan.second_size())
 

@@ -7,8 +7,8 @@ part proofs/odds
 
 import big { Integer }
 import ./bounds { Bounds }
-import ./chances { Lot, accepting_orders, unsure_orders }
-import ./draws { orders, orders_below }
+import ./chances { Lot, accepting_below, accepting_orders, unsure_orders }
+import ./draws { orders, orders_below, orders_finding }
 import ./fraction { Fraction }
 import ./numeral { Numeral, number_in }
 import ./percent
@@ -16,8 +16,9 @@ import ./plan { Plan, Stage }
 import ./rule { rule_of }
 import ./tails { chance_below }
 
-// This only affects how seldom bounds are too wide to use, and never a result.
+// These two affect how seldom bounds are too wide to use, and never a result.
 const spare_digits = 10
+const close_enough = 100  // in the last of those digits
 
 // The number that stands for 100%, in bounds that have to settle `places` decimals. One part more
 // or less moves a chance least in a large lot, so that gets more digits.
@@ -151,24 +152,39 @@ fn is_worth_bounding(plan: Plan, lot: Lot, places: Size) -> Bool {
     and chances.can_reject(plan, lot)
 }
 
-// A plan accepts if its first sample does, or if that goes on and both together have few enough
-// defects. So if one of those is plainly impossible or certain, the others give its chance.
+// The chance that the plan accepts the lot, where `one` stands for 100%.
 fn bound_acceptance(plan: Plan, lot: Lot, one: Integer) -> Bounds {
   require plan.total_size() <= lot.size, one.sign() > 0
   claim result.hold(accepting_orders(plan, lot) * one.value(), orders(lot.size, plan.total_size()))
 
   Stage { size, accept, reject } = plan.first
-  at_once = first_below(plan, lot, accept + 1, one)
+  at_once = cut(plan, lot, accept + 1, one)
   proof chances.accepted_at_once(plan, lot, accept + 1)
   proof chances.rejected_at_once(plan, lot, size + 1)
-  last = plan.second else return at_once
-  not_rejected = first_below(plan, lot, reject, one)
+  last = plan.second else return at_once.below
+  not_rejected = cut(plan, lot, reject, one)
+
+  // A plan accepts if its first sample does, or if that goes on and both together have few enough
+  // defects. So if one of those is plainly impossible or certain, the others give its chance.
   few_in_all = chance_below(lot, plan.total_size(), last.reject, one)
   proof stages_bound_plan(plan, lot, last, one.value())
-  Bounds { low: at_once.low, high: not_rejected.high }.within(Bounds {
-    low: not_rejected.low.add(few_in_all.low).sub(one),
-    high: at_once.high.add(few_in_all.high),
+  rough = Bounds { low: at_once.below.low, high: not_rejected.below.high }.within(Bounds {
+    low: not_rejected.below.low.add(few_in_all.low).sub(one),
+    high: at_once.below.high.add(few_in_all.high),
   })
+
+  if rough.high.compare(rough.low.add_int(close_enough)) <= 0 { return rough }
+  at_once.below.add(bound_later(plan, lot, last, at_once, not_rejected, one))
+}
+
+// A count, and the chance that the first sample has fewer defective parts than that.
+data Cut { count: Int, below: Bounds }
+
+spec fn Cut.is_right(self, plan: Plan, lot: Lot, one: Int) -> Bool {
+  @below.hold(
+    orders_below(lot.defective, lot.sound(), plan.first.size, @count) * one,
+    orders(lot.size, plan.first.size),
+  )
 }
 
 // The orders of both samples whose first has fewer than `limit` defective parts.
@@ -177,22 +193,53 @@ spec fn first_orders_below(plan: Plan, lot: Lot, limit: Int) -> Int {
     * orders(lot.size - plan.first.size, plan.second_size())
 }
 
-fn first_below(plan: Plan, lot: Lot, limit: Int, one: Integer) -> Bounds {
+fn cut(plan: Plan, lot: Lot, count: Int, one: Integer) -> Cut {
   require plan.total_size() <= lot.size, one.sign() > 0
-  claim result.hold(
-    first_orders_below(plan, lot, limit) * one.value(),
+  claim result.count == count and result.is_right(plan, lot, one.value())
+  claim result.below.hold(
+    first_orders_below(plan, lot, count) * one.value(),
     orders(lot.size, plan.total_size()),
   )
 
-  near = chance_below(lot, plan.first.size, limit, one)
-  proof draws.orders_split(lot.size, plan.first.size, plan.second_size())
-  proof bounds.hold_scaled(
-    near,
-    orders_below(lot.defective, lot.sound(), plan.first.size, limit) * one.value(),
-    orders(lot.size, plan.first.size),
-    orders(lot.size - plan.first.size, plan.second_size()),
+  below = chance_below(lot, plan.first.size, count, one)
+  proof over_both_samples(
+    below,
+    orders_below(lot.defective, lot.sound(), plan.first.size, count) * one.value(),
+    plan,
+    lot,
   )
-  near
+  Cut { count, below }
+}
+
+// The chance that the first sample's count is between the cuts, and the second sample then accepts.
+// It halves that range, so as to skip the counts that all but never happen.
+fn bound_later(plan: Plan, lot: Lot, last: Stage, from: Cut, to: Cut, one: Integer) -> Bounds {
+  require plan.total_size() <= lot.size, one.sign() > 0, plan.second == some(last)
+  require plan.first.accept < from.count < to.count <= plan.first.reject
+  proved require from.is_right(plan, lot, one.value()), to.is_right(plan, lot, one.value())
+  claim result.hold(
+    (accepting_below(plan, lot, to.count) - accepting_below(plan, lot, from.count)) * one.value(),
+    orders(lot.size, plan.total_size()),
+  )
+
+  reached = to.below.sub(from.below)
+  proof cuts_subtract(plan, lot, from, to, reached, one.value())
+  if reached.low.sign() <= 0 {
+    proof later_is_less(plan, lot, from.count, to.count, reached, one.value())
+    return Bounds { low: Integer.from_int(0), high: reached.high }
+  }
+
+  if to.count > from.count + 1 {
+    middle = cut(plan, lot, (from.count + to.count) / 2, one)
+    lower = bound_later(plan, lot, last, from, middle, one)
+    return lower.add(bound_later(plan, lot, last, middle, to, one))
+  }
+
+  rest = Lot { size: lot.size - plan.first.size, defective: lot.defective - from.count }
+  accepted = chance_below(rest, last.size, last.reject - from.count, one)
+  both = reached.product(accepted, one)
+  proof later_is_product(plan, lot, last, from.count, reached, accepted, both, one.value())
+  both
 }
 
 // The average number of parts tested, where `one` stands for one part.

@@ -2,11 +2,12 @@ import random
 import ./model
 
 fn expect_bounded(near: Bounds, one: Integer, exact: Fraction) {
+  expect near.high.compare(near.low.add_int(10_000)) <= 0
   expect Fraction(near.low, one).compare(exact) <= 0
     and exact.compare(Fraction(near.high, one)) <= 0
 }
 
-test "the bounds hold for every plan on a small lot" {
+test "the bounds are close, and hold, for every plan on a small lot" {
   lot = Lot { size: 7, defective: each(0..=7) }
   one = scale(lot.size, 2)
   for plan in model.all_plans(7) {
@@ -31,6 +32,8 @@ test "a large plan's figures are those that the exact values give" (seed: u64) {
   expect is_worth_bounding(plan, lot, 3)
 
   exact = chances.acceptance(plan, lot)
+  one = scale(lot.size, 3)
+  expect_bounded(bound_acceptance(plan, lot, one), one, exact)
   expect write_acceptance(plan, lot, 3) == percent.write(exact, 3)
   expect write_rejection(plan, lot, 3) == percent.write(exact.complement(), 3)
   expect write_workload(plan, lot) == chances.workload(plan, lot).to_fixed(1)

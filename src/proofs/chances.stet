@@ -82,17 +82,19 @@ pub proof fn rejected_at_once(plan: Plan, lot: Lot, limit: Int) {
   }
 }
 
-proof fn accepting_is_a_share(plan: Plan, lot: Lot, limit: Int) {
-  require limit >= 0, plan.total_size() <= lot.size
+pub proof fn accepting_is_a_share(plan: Plan, lot: Lot, from: Int, limit: Int) {
+  require 0 <= from <= limit, plan.total_size() <= lot.size
   decreases limit
   claim 0
-    <= accepting_below(plan, lot, limit)
-    <= orders_below(lot.defective, lot.sound(), plan.first.size, limit)
-      * orders(lot.size - plan.first.size, plan.second_size())
+    <= accepting_below(plan, lot, limit) - accepting_below(plan, lot, from)
+    <= (
+      orders_below(lot.defective, lot.sound(), plan.first.size, limit)
+        - orders_below(lot.defective, lot.sound(), plan.first.size, from)
+    ) * orders(lot.size - plan.first.size, plan.second_size())
 
-  if limit > 0 {
+  if limit > from {
     found = limit - 1
-    accepting_is_a_share(plan, lot, found)
+    accepting_is_a_share(plan, lot, from, found)
     accepted_later(plan, lot, found)
     defective_left = lot.defective - found
     sound_left = lot.sound() - (plan.first.size - found)

@@ -53,3 +53,89 @@ proof fn unsure_is_a_count(plan: Plan, lot: Lot) {
   chances.sum_between(lot, size, accept + 1, reject)
   draws.below_grows(lot.defective, lot.sound(), size, accept + 1, reject)
 }
+
+// A chance for the first sample stays the same if the second one's orders are counted too.
+proof fn over_both_samples(near: Bounds, top: Int, plan: Plan, lot: Lot) {
+  spec endings = orders(lot.size - plan.first.size, plan.second_size())
+
+  require plan.total_size() <= lot.size, near.hold(top, orders(lot.size, plan.first.size))
+
+  claim near.hold(top * endings, orders(lot.size, plan.total_size()))
+
+  draws.orders_split(lot.size, plan.first.size, plan.second_size())
+  bounds.hold_scaled(near, top, orders(lot.size, plan.first.size), endings)
+}
+
+proof fn cuts_subtract(plan: Plan, lot: Lot, from: Cut, to: Cut, reached: Bounds, one: Int) {
+  spec all = orders(lot.size, plan.first.size)
+  spec openings = orders_below(lot.defective, lot.sound(), plan.first.size, to.count)
+    - orders_below(lot.defective, lot.sound(), plan.first.size, from.count)
+
+  require from.count >= 0, from.is_right(plan, lot, one), to.is_right(plan, lot, one)
+  require reached.low.value() == to.below.low.value() - from.below.high.value()
+  require reached.high.value() == to.below.high.value() - from.below.low.value()
+
+  claim reached.hold(openings * one, all)
+  claim if to.count == from.count + 1 {
+    reached.hold(orders_finding(lot.defective, lot.sound(), plan.first.size, from.count) * one, all)
+  }
+}
+
+proof fn later_is_less(plan: Plan, lot: Lot, low: Int, high: Int, reached: Bounds, one: Int) {
+  spec openings = orders_below(lot.defective, lot.sound(), plan.first.size, high)
+    - orders_below(lot.defective, lot.sound(), plan.first.size, low)
+  spec later = accepting_below(plan, lot, high) - accepting_below(plan, lot, low)
+
+  require plan.total_size() <= lot.size, 0 <= low <= high, one > 0
+  require reached.hold(openings * one, orders(lot.size, plan.first.size))
+
+  claim 0 <= later * one <= reached.high.value() * orders(lot.size, plan.total_size())
+
+  chances.accepting_is_a_share(plan, lot, low, high)
+  over_both_samples(reached, openings * one, plan, lot)
+  same_order(later, openings * orders(lot.size - plan.first.size, plan.second_size()), 1, one)
+}
+
+proof fn later_is_product(
+  plan: Plan,
+  lot: Lot,
+  last: Stage,
+  found: Int,
+  reached: Bounds,
+  accepted: Bounds,
+  both: Bounds,
+  one: Int,
+) {
+  spec left = lot.size - plan.first.size
+  spec openings = orders_finding(lot.defective, lot.sound(), plan.first.size, found)
+  spec endings = orders_below(
+    lot.defective - found,
+    left - (lot.defective - found),
+    last.size,
+    last.reject - found,
+  )
+
+  require plan.total_size() <= lot.size, plan.second == some(last), one > 0
+  require plan.first.accept < found < plan.first.reject
+  require reached.hold(openings * one, orders(lot.size, plan.first.size)), reached.low.value() >= 0
+  require accepted.hold(endings * one, orders(left, last.size)), accepted.low.value() >= 0
+  require both.is_product(reached, accepted, one)
+
+  claim both.hold(
+    (accepting_below(plan, lot, found + 1) - accepting_below(plan, lot, found)) * one,
+    orders(lot.size, plan.total_size()),
+  )
+
+  chances.accepted_later(plan, lot, found)
+  draws.orders_split(lot.size, plan.first.size, last.size)
+  bounds.product_holds(
+    both,
+    one,
+    reached,
+    openings,
+    orders(lot.size, plan.first.size),
+    accepted,
+    endings,
+    orders(left, last.size),
+  )
+}
