@@ -13,7 +13,7 @@ import ./mirror
 import ./plan { Plan, Stage }
 import ./rule { Rule, rule_of }
 import ./terms { Terms, allowed_by_rule, image_is_allowed }
-import ./work { is_work_of, work }
+import ./work { work }
 
 // The best plan of each kind. There's a two-stage one only if it needs less work than any other.
 pub data Plans { one_stage: Plan?, two_stage: Plan? }
@@ -200,13 +200,13 @@ fn Lead.max_total(self, terms: Terms, most: F64) -> Size {
 
 fn is_more_promising(a: Lead, b: Lead) -> Bool { a.least_work() < b.least_work() }
 
-data Best { plan: Plan, average: Fraction, max_work: F64 }
+data Best { plan: Plan, work: work.Range, max_work: F64 }
 
 fn Best.new(terms: Terms, take plan: Plan) -> Best {
   claim result.plan == plan and is_right(terms, result)
 
-  average = work.average(terms, plan)
-  Best { plan, average, max_work: with_margin(average) }
+  range = work.range(terms, plan)
+  Best { plan, work: range, max_work: with_margin(range.most) }
 }
 
 fn with_margin(average: Fraction) -> F64 { average.to_float() * (1.0 + margin) }
@@ -215,9 +215,16 @@ fn Best.beats(self, other: Best, terms: Terms) -> Bool {
   proved require is_right(terms, self), is_right(terms, other)
   claim result == ranks_before(terms, @plan, other.plan)
 
+  proof work.ranges_compare(terms, @work, @plan, other.work, other.plan)
+  proof work.ranges_compare(terms, other.work, other.plan, @work, @plan)
+  if @work.most.compare(other.work.least) < 0 { return true }
+  if other.work.most.compare(@work.least) < 0 { return false }
+
   // The averages are in the same order as the totals.
-  proof work.averages_compare(terms, @average, @plan, other.average, other.plan)
-  order = @average.compare(other.average)
+  own = work.average(terms, @plan)
+  others = work.average(terms, other.plan)
+  proof work.averages_compare(terms, own, @plan, others, other.plan)
+  order = own.compare(others)
   order < 0 or (order == 0 and tie_break(terms, @plan) < tie_break(terms, other.plan))
 }
 

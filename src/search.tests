@@ -125,6 +125,15 @@ test "ties in a mirrored search are broken as they would be without the mirror" 
     == plans.sorted_by(plan => tie_break(terms, plan))
 }
 
+// A good lot gives 100 or fewer in the first sample with a chance below 10^-70.
+test "a difference in work that no bounds can show decides between given plans" {
+  terms = terms_of(2000, 400, 1000, "0", "0", 2000)
+  more = notation.read("1300:-/401+101:400")
+  less = notation.read("1300:100/401+101:400")
+  expect work.range(terms, more).least.compare(work.range(terms, less).most) <= 0
+  expect best_of(terms, [more, less]) == less and best_of(terms, [less, more]) == less
+}
+
 test "a difference that no float can show changes the plan" {
   expect written(one_stage(terms_of(20, 1, 18, "5%", "10%", 20))) == "1:0"
   expect written(one_stage(terms_of(20, 1, 18, "4.99999999999999999999%", "10%", 20))) == "3:1"

@@ -1,8 +1,10 @@
 // A plan's *work* is its average workload for a good lot plus that for a bad one.
+import ./bounds { Bounds }
 import ./chances { Lot, unsure_orders }
 import ./draws { orders }
 import ./fraction { Fraction }
 import ./mirror
+import ./odds
 import ./plan { Plan, Stage }
 import ./terms { Terms }
 
@@ -40,6 +42,59 @@ pub fn average(terms: Terms, plan: Plan) -> Fraction {
     orders(terms.lot_size, terms.lot_size),
   )
   good.add(bad)
+}
+
+// Two short fractions that a plan's average is between. They're far quicker to work out.
+pub data Range { least: Fraction, most: Fraction }
+
+pub spec fn Range.holds(self, terms: Terms, plan: Plan) -> Bool {
+  all = orders(terms.lot_size, terms.lot_size)
+  @least.top.value() * all <= work(terms, plan) * @least.bottom.value()
+    and work(terms, plan) * @most.bottom.value() <= @most.top.value() * all
+}
+
+pub fn range(terms: Terms, plan: Plan) -> Range {
+  claim result.holds(terms, plan)
+
+  // With so few factors, the average itself is short, and quicker still.
+  if min(plan.first.size, terms.bad) <= 100 {
+    exact = average(terms, plan)
+    return Range { least: exact, most: exact }
+  }
+
+  one = odds.scale(terms.lot_size, 1)
+  good = odds.bound_workload(plan, terms.good_lot(), one)
+  bad = odds.bound_workload(plan, terms.bad_lot(), one)
+  proof bounds_cover_whole_lot(good, one.value(), plan, terms.good_lot())
+  proof bounds_cover_whole_lot(bad, one.value(), plan, terms.bad_lot())
+  both = good.add(bad)
+  Range { least: Fraction(both.low, one), most: Fraction(both.high, one) }
+}
+
+proof fn bounds_cover_whole_lot(near: Bounds, one: Int, plan: Plan, lot: Lot) {
+  spec openings = orders(lot.size, plan.first.size)
+  spec total = plan.first.size * openings + plan.second_size() * unsure_orders(plan, lot)
+
+  require plan.first.size <= lot.size, near.hold(total * one, openings)
+
+  claim near.hold(tested(plan, lot) * one, orders(lot.size, lot.size))
+
+  rest = lot.size - plan.first.size
+  draws.orders_split(lot.size, plan.first.size, rest)
+  bounds.hold_scaled(near, total * one, openings, orders(rest, rest))
+}
+
+pub proof fn ranges_compare(terms: Terms, a: Range, plan: Plan, b: Range, other: Plan) {
+  require a.holds(terms, plan), b.holds(terms, other)
+
+  spec left = a.most.top.value() * b.least.bottom.value()
+  spec right = b.least.top.value() * a.most.bottom.value()
+  claim if left < right { work(terms, plan) < work(terms, other) }
+
+  all = orders(terms.lot_size, terms.lot_size)
+  factor = a.most.bottom.value() * b.least.bottom.value()
+  prove work(terms, plan) * factor <= left * all
+  prove right * all <= work(terms, other) * factor
 }
 
 proof fn over_whole_lot(average: Fraction, plan: Plan, lot: Lot) {

@@ -90,9 +90,9 @@ spec fn is_priced_out(terms: Terms, plan: Plan, most: F64) -> Bool {
 
 spec fn is_right(terms: Terms, best: Best?) -> Bool {
   if best is some(held) {
-    is_work_of(held.average, terms, held.plan)
-      and with_margin(held.average) returns _
-      and identical(with_margin(held.average), held.max_work)
+    held.work.holds(terms, held.plan)
+      and with_margin(held.work.most) returns _
+      and identical(with_margin(held.work.most), held.max_work)
   } else {
     true
   }
