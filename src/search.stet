@@ -257,9 +257,9 @@ fn two_stage(terms: Terms, single: Plan?) -> Plan? {
   }
 
   // A first sample as large as the one-stage plan's can't save work. Nor is there any point in
-  // sampling again after finding a bad lot's whole count of defects.
+  // sampling again after finding more defects than a good lot has.
   max_first = (single?.first.size else terms.sample_limit()) - 1
-  everything = try Family.all(max_first, terms.bad)
+  everything = try Family.all(max_first, terms.good + 1)
   var best = single.map(plan => Best(terms, plan)), found: Plan? = none
   var leads = Heap<Lead>()
   proof pruning_is_safe(terms, best)
@@ -285,7 +285,7 @@ fn two_stage(terms: Terms, single: Plan?) -> Plan? {
     }
 
     proof pruning_is_safe(terms, best)
-    if lead.least_work() > max_work(best) { continue }
+    if lead.least_work() > max_work(best) or is_needless(terms, lead.family) { continue }
     if lead.family.only_member() is some(opening) {
       plan = best_of_one(terms, lead, opening, max_work(best)) else continue
       challenger = Best(terms, plan)
@@ -307,6 +307,12 @@ fn two_stage(terms: Terms, single: Plan?) -> Plan? {
 }
 
 fn max_work(best: Best?) -> F64 { best?.max_work else F64.infinity() }
+
+// Every member samples again after finding more sound parts than a bad lot has. Accepting at once
+// is no worse, but may save too little work for the floats to rule these out.
+fn is_needless(terms: Terms, family: Family) -> Bool {
+  family.accept.high < family.size.low - terms.bad_lot().sound() - 1
+}
 
 // If the buyer allows no risk, a first sample may only accept counts that a bad lot can't give. If
 // the supplier allows none, it may only reject those that a good lot can't. The plans are then

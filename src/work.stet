@@ -137,7 +137,7 @@ pub proof fn averages_compare(terms: Terms, a: Fraction, plan: Plan, b: Fraction
 pub spec fn is_no_longer(plan: Plan, other: Plan) -> Bool {
   if plan.second is none { return plan.first.size <= other.first.size }
   plan.first.size == other.first.size
-    and plan.first.accept == other.first.accept
+    and plan.first.accept >= other.first.accept
     and plan.first.reject <= other.first.reject
     and plan.second_size() <= other.second_size()
 }
@@ -166,6 +166,7 @@ proof fn tests_no_more(plan: Plan, other: Plan, lot: Lot) {
     other.first.reject,
   )
   if plan.second is not none {
+    draws.below_grows(lot.defective, lot.sound(), size, other.first.accept + 1, accept + 1)
     draws.below_grows(lot.defective, lot.sound(), size, reject, other.first.reject)
     prove plan.second_size() * unsure_orders(plan, lot)
       <= other.second_size() * unsure_orders(other, lot)

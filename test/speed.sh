@@ -267,3 +267,8 @@ expect_plan() {
 }
 
 expect_plan 377:13/378+608416:30000 --lot 3000000 --good 1% --bad 5% --supplier-risk 0 --buyer-risk 10%
+expect_plan 771:-/13+2878146:28916 --lot 3000000 --good 1% --bad 5% --supplier-risk 5% --buyer-risk 0
+expect_plan 201388:-/100001+398613:100000 --lot 1000000 --good 10% --bad 50% --supplier-risk 0 --buyer-risk 0
+
+# Here a thousand lower accept numbers need all but exactly the same work.
+expect_plan 16216:1215/4001+2785:4000 --lot 20000 --good 20% --bad 25% --supplier-risk 0 --buyer-risk 0

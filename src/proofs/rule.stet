@@ -167,6 +167,23 @@ pub proof fn reject_is_out_of_reach(rule: Rule, reject: Int, defective: Int, sou
   }
 }
 
+// Nor does an accept number, while the lot has too few sound parts to give it.
+pub proof fn accept_is_out_of_reach(rule: Rule, accept: Int, defective: Int, sound: Int) {
+  require rule.accept <= accept < rule.first - sound, 0 <= rule.first <= defective + sound
+  require defective >= 0, sound >= 0
+  decreases defective + sound
+  claim Rule { ..rule, accept }.accepted(defective, sound) == rule.accepted(defective, sound)
+
+  left = if rule.first > 0 { accept - 1 } else { accept }
+  if defective > 0 {
+    accept_is_out_of_reach(rule.after_defective(), left, defective - 1, sound)
+  }
+
+  if sound > 0 {
+    accept_is_out_of_reach(rule.after_sound(), accept, defective, sound - 1)
+  }
+}
+
 // A first stage that leaves no count open is a one-stage plan.
 pub proof fn decided_at_once(rule: Rule, defective: Int, sound: Int) {
   spec single = one_stage(rule.first, rule.accept)

@@ -51,11 +51,17 @@ proof fn accepts_every_defect(terms: Terms, plan: Plan) {
   prove rule_of(plan).mirrored().accepted(good.sound(), good.defective) <= 0
 }
 
+// A bad lot can't give the first sample this few defective parts.
+spec fn sure_accept(terms: Terms, plan: Plan) -> Int {
+  plan.first.size - terms.bad_lot().sound() - 1
+}
+
 // The two-stage plans that the search looks at.
 spec fn is_candidate(terms: Terms, single: Plan?, plan: Plan) -> Bool {
   terms.allow(plan)
     and plan.second is not none
-    and plan.first.reject <= terms.bad
+    and plan.first.reject <= terms.good + 1
+    and plan.first.accept >= sure_accept(terms, plan)
     and (if single is some(simple) { plan.first.size < simple.first.size })
 }
 
@@ -109,23 +115,23 @@ proof fn pruning_is_safe(terms: Terms, best: Best?) {
   }
 }
 
-// The plan, but rejecting at once where its first sample shows that the lot is bad.
+// The plan, but rejecting at once where its first sample shows that the lot isn't good.
 spec fn trimmed(terms: Terms, plan: Plan) -> Plan {
   first = plan.first
-  if plan.second is none or first.reject <= terms.bad { return plan }
-  if first.accept + 1 >= terms.bad {
+  if plan.second is none or first.reject <= terms.good + 1 { return plan }
+  if first.accept >= terms.good {
     return Plan { first: Stage { ..first, reject: first.accept + 1 } }
   }
 
-  Plan { ..plan, first: Stage { ..first, reject: terms.bad } }
+  Plan { ..plan, first: Stage { ..first, reject: terms.good + 1 } }
 }
 
 proof fn trimming_is_harmless(terms: Terms, plan: Plan) {
   require terms.allow(plan)
   claim terms.allow(trimmed(terms, plan))
 
-  if plan.second is not none and plan.first.reject > terms.bad {
-    reject = max(terms.bad, plan.first.accept + 1)
+  if plan.second is not none and plan.first.reject > terms.good + 1 {
+    reject = max(terms.good, plan.first.accept) + 1
     stricter = Rule { ..rule_of(plan), reject }
     good = terms.good_lot()
     bad = terms.bad_lot()
@@ -140,9 +146,40 @@ proof fn trimming_is_harmless(terms: Terms, plan: Plan) {
   }
 }
 
+// The plan, but accepting at once where its first sample shows that the lot isn't bad.
+spec fn hastened(terms: Terms, plan: Plan) -> Plan {
+  first = plan.first
+  if plan.second is none or first.accept >= sure_accept(terms, plan) { return plan }
+  if first.reject - 1 <= sure_accept(terms, plan) {
+    return Plan { first: Stage { ..first, accept: first.reject - 1 } }
+  }
+
+  Plan { ..plan, first: Stage { ..first, accept: sure_accept(terms, plan) } }
+}
+
+proof fn hastening_is_harmless(terms: Terms, plan: Plan) {
+  require terms.allow(plan)
+  claim terms.allow(hastened(terms, plan))
+
+  if plan.second is not none and plan.first.accept < sure_accept(terms, plan) {
+    accept = min(sure_accept(terms, plan), plan.first.reject - 1)
+    lenient = Rule { ..rule_of(plan), accept }
+    good = terms.good_lot()
+    bad = terms.bad_lot()
+    allowed_by_rule(terms, plan)
+    allowed_by_rule(terms, hastened(terms, plan))
+    rule.accept_is_out_of_reach(rule_of(plan), accept, bad.defective, bad.sound())
+    rule.risks_spread(rule_of(plan), lenient, good, terms.supplier_limit)
+    if accept == plan.first.reject - 1 {
+      rule.decided_at_once(lenient, good.defective, good.sound())
+      rule.decided_at_once(lenient, bad.defective, bad.sound())
+    }
+  }
+}
+
 // A plan that the search doesn't look at is no better than one that it does, or than `single`.
 proof fn others_are_no_better(terms: Terms, single: Plan?, rival: Plan) {
-  spec stand_in = trimmed(terms, rival)
+  spec stand_in = hastened(terms, trimmed(terms, rival))
 
   require terms.allow(rival)
   require if single is some(simple) { simple.second is none }
@@ -154,6 +191,7 @@ proof fn others_are_no_better(terms: Terms, single: Plan?, rival: Plan) {
     or (is_candidate(terms, single, stand_in) and work(terms, stand_in) <= work(terms, rival))
 
   trimming_is_harmless(terms, rival)
+  hastening_is_harmless(terms, trimmed(terms, rival))
   work.no_longer_is_no_more_work(terms, stand_in, rival)
 
   // A first sample as large as the one-stage plan's can't save work.
