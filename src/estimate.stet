@@ -2,6 +2,8 @@
 // and where a float is too close to call, they leave the plan for exact arithmetic to decide.
 import ./chances { Lot }
 import ./distribution { Distribution }
+import ./fraction { Fraction }
+import ./plan { Plan, Stage }
 import ./risk { RiskLimit }
 import ./rule { Rule }
 
@@ -40,6 +42,10 @@ pub type Outlook {
   found: Distribution,  // in the first sample
   limit: Limit?,        // none if the lot must never be misjudged
   negligible: F64,
+
+  // If the first stage alone is exactly at the limit, the second may never add to its risk.
+  can_accept_no_more: Bool,
+  can_reject_no_more: Bool,
 }
 
 // The most often that a lot may be judged wrongly, and so the least often that it's to be judged
@@ -58,14 +64,31 @@ pub fn Outlook.new(lot: Lot, opening: Opening, limit: RiskLimit) -> Outlook {
   // Dropping tails moves an estimate by a few times this at most, which is far inside the margin.
   negligible = if is_zero { 1e-12 } else { max(min(wrong, right), tiny) * 1e-12 }
   found = distribution.of_sample(lot, opening.size, negligible)
+  (accept, reject) = (opening.accept, opening.reject)
   Outlook {
     lot,
     opening,
     exact_limit: proof_only(limit),
-    found,
     limit: if is_zero { none } else { Limit { wrong, right } },
     negligible,
+    can_accept_no_more: is_near(found.at_most(accept), wrong)
+      and is_near(found.at_least(accept + 1), right)
+      and is_exactly(limit.chance, lot, opening.size, accept),
+    can_reject_no_more: is_near(found.at_least(reject), wrong)
+      and is_near(found.at_most(reject - 1), right)
+      and is_exactly(limit.chance.complement(), lot, opening.size, reject - 1),
+    found,
   }
+}
+
+fn is_near(chance: F64, other: F64) -> Bool { (chance - other).abs() < other * margin }
+
+// Whether it's quick to show that a sample has `most` defective parts or fewer with just this
+// chance.
+fn is_exactly(chance: Fraction, lot: Lot, size: Size, most: Int) -> Bool {
+  0 <= most < size
+    and min(size, lot.defective) <= 5000
+    and chances.acceptance(Plan { first: Stage.final(size, most) }, lot).compare(chance) == 0
 }
 
 pub spec fn Outlook.is_too_lenient(self, ending: Ending) -> Bool {
@@ -117,10 +140,9 @@ pub proof fn endings_spread(outlook: Outlook) {
 pub fn Outlook.surely_too_lenient(self, asked: Ending) -> Bool {
   // A family's strictest opening may be larger than the total. Raising that is stricter still.
   ending = Ending { ..asked, total: max(asked.total, @opening.size) }
-  if @limit is some(limit) { return @split(ending).is_too_lenient(limit) }
-
-  // A float can't tell a tiny chance from none, so try drawing all of the sound parts first.
-  @accepts(max(@opening.size - @lot.sound(), 0), max(ending.total - @lot.sound(), 0), ending)
+  limit = @limit else return @accepts_best_order(0, ending)
+  if @can_accept_no_more { return @accepts_best_order(@opening.accept + 1, ending) }
+  @split(ending).is_too_lenient(limit)
 }
 
 // Whether the first stage alone accepts too often. It doesn't judge a limit of zero.
@@ -129,10 +151,22 @@ pub fn Outlook.surely_too_lenient_at_once(self) -> Bool {
 }
 
 pub fn Outlook.surely_too_strict(self, ending: Ending) -> Bool {
-  if @limit is some(limit) { return @split(ending).is_too_strict(limit) }
+  limit = @limit else return not @accepts_worst_order(@opening.size, ending)
+  if @can_reject_no_more { return not @accepts_worst_order(@opening.reject - 1, ending) }
+  @split(ending).is_too_strict(limit)
+}
 
-  // Here the worst order has all of the defective parts first.
-  not @accepts(min(@opening.size, @lot.defective), min(ending.total, @lot.defective), ending)
+// A float can't tell a tiny chance from none, so this tries drawing the sound parts as early as it
+// can, with at least `fewest` defective ones in the first sample.
+fn Outlook.accepts_best_order(self, fewest: Int, ending: Ending) -> Bool {
+  in_first = max(@opening.size - @lot.sound(), fewest)
+  @accepts(in_first, max(ending.total - @lot.sound(), in_first), ending)
+}
+
+// Here the defective parts come as early as they can, with at most `most` in the first sample.
+fn Outlook.accepts_worst_order(self, most: Int, ending: Ending) -> Bool {
+  in_first = min(most, @lot.defective)
+  @accepts(in_first, min(in_first + ending.total - @opening.size, @lot.defective), ending)
 }
 
 fn Split.is_too_lenient(self, limit: Limit) -> Bool {

@@ -2,11 +2,9 @@ import big { Integer }
 import random
 import tasks
 import ./draws
-import ./fraction { Fraction }
 import ./model
 import ./notation
 import ./numeral
-import ./plan { Plan, Stage }
 
 fn outlook(plan: Plan, lot: Lot, limit: Str) -> Outlook {
   first = plan.first
@@ -64,6 +62,31 @@ test "a risk that's exactly at its limit isn't ruled out" {
   expect not outlook(plan, lot, "{100 - defective}%").surely_too_lenient(ending(plan))
   expect outlook(plan, lot, "{defective - 1}.99%").surely_too_strict(ending(plan))
   expect outlook(plan, lot, "{99 - defective}.99%").surely_too_lenient(ending(plan))
+}
+
+test "a limit that the first stage uses up rules out just the plans that add to its risk" {
+  lot = Lot { size: each(5, 6, 8), defective: each(1..=4) }
+  for plan in model.all_plans(lot.size) {
+    Stage { size, accept, reject } = plan.first
+    if plan.second is none { continue }
+    accepted = chances.acceptance(plan, lot)
+    at_once = exact_acceptance(lot, Opening { size, accept, reject: accept + 1 }, ending(plan))
+    if exact_limit(at_once) is some(limit) {
+      expect Outlook(lot, Opening { size, accept, reject }, limit).surely_too_lenient(ending(plan))
+        == (accepted.compare(at_once) > 0)
+    }
+
+    kept = exact_acceptance(lot, Opening { size, accept: reject - 1, reject }, ending(plan))
+    if exact_limit(kept.complement()) is some(limit) {
+      expect Outlook(lot, Opening { size, accept, reject }, limit).surely_too_strict(ending(plan))
+        == (accepted.compare(kept) < 0)
+    }
+  }
+}
+
+fn exact_limit(risk: Fraction) -> RiskLimit? {
+  limit = try limit_at(risk, 12)
+  if limit.chance.compare(risk) == 0 { limit } else { none }
 }
 
 // The tests below try `Outlook.is_safe`, which the search's proofs suppose. A family's extremes

@@ -272,3 +272,6 @@ expect_plan 201388:-/100001+398613:100000 --lot 1000000 --good 10% --bad 50% --s
 
 # Here a thousand lower accept numbers need all but exactly the same work.
 expect_plan 16216:1215/4001+2785:4000 --lot 20000 --good 20% --bad 25% --supplier-risk 0 --buyer-risk 0
+
+# Here every first sample of an odd size can use up exactly the buyer's whole limit.
+expect_plan 40:19/41+2011:1000 --lot 100000 --good 1% --bad 50% --supplier-risk 0 --buyer-risk 50%
