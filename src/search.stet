@@ -503,6 +503,10 @@ fn least_ending(good: Outlook, bad: Outlook, from: Ending, max_total: Size) -> E
   // No second sample can make up for this, and in a huge lot it would take long to try them all.
   if bad.surely_too_lenient_at_once() { return none }
 
+  // If even the largest total would usually find too few defects, try that before all the others.
+  is_doubtful = i128(max_total) * bad.lot.defective <= i128(from.accept) * bad.lot.size
+  if is_doubtful and bad.surely_too_lenient(Ending { ..from, total: max_total }) { return none }
+
   var ending = from
   loop {
     invariant from.is_at_most(ending)

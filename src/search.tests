@@ -441,3 +441,10 @@ test "with a limit of 0, the search is quick even if its accept numbers are high
   terms = terms_with_a_zero(edit rng, twentieth)
   expect quick_plans(terms).recommended() is some(plan) and terms.objection(plan) is none
 }
+
+test "with a limit of 0, a sample limit that's far too low is quick to rule out in a huge lot" {
+  million = 1_000_000
+  terms = terms_of(100 * million, 60 * million, 65 * million, "5%", "0", 41 * million)
+  plans = tasks.isolated(limits: tasks.Limits { cpu: :total(3s) }, () => best_plans(terms))
+  expect plans.recommended() is none
+}
