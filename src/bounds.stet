@@ -78,14 +78,6 @@ pub proof fn rounds_alike(near: Bounds, one: Int, shown: Numeral, top: Int, bott
   require one > 0, shown.places >= 0, near.round_to(shown, one)
   require top >= 0, bottom > 0, near.hold(top * one, bottom)
   claim shown.is_nearest_to(top, bottom)
-
-  least = max(near.low.value(), 0)
-  gap = 2 * (shown.units * bottom - top * shown.scale())
-  prove least * bottom <= top * one
-  prove gap * one <= 2 * (shown.units * one - least * shown.scale()) * bottom <= one * bottom
-  prove gap * one
-    >= 2 * (shown.units * one - near.high.value() * shown.scale()) * bottom
-    > -one * bottom
 }
 
 pub proof fn hold_scaled(near: Bounds, top: Int, bottom: Int, factor: Int) {
@@ -115,6 +107,8 @@ pub proof fn product_holds(
   prove (top * one) * (part * one) <= (a.high.value() * bottom) * (b.high.value() * whole)
   prove both.low.value() * one * (bottom * whole)
     <= a.low.value() * b.low.value() * (bottom * whole)
+
+  // The upper bound was rounded the other way.
   prove a.high.value() * b.high.value() * (bottom * whole)
     <= both.high.value() * one * (bottom * whole)
 }

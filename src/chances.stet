@@ -182,6 +182,8 @@ pub fn workload(plan: Plan, lot: Lot) -> Fraction {
   first = plan.first
   low = first.accept + 1
   proof sum_between(lot, first.size, low, first.reject)
+
+  // Both ends of the range have their mirror images.
   proof draws.below_mirrors(lot.defective, lot.sound(), first.size, low)
   proof draws.below_mirrors(lot.defective, lot.sound(), first.size, first.reject)
   unsure = if is_quicker_mirrored(lot, first) {

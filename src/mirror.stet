@@ -82,8 +82,6 @@ pub proof fn chances_swap(plan: Plan, lot: Lot) {
 proof fn shares_add_up(a: Int, all_a: Int, rest_a: Int, b: Int, all_b: Int, rest_b: Int) {
   require rest_a > 0, all_a * rest_a == all_b * rest_b, a * rest_a + b * rest_b == all_a * rest_a
   claim a * all_b == (all_b - b) * all_a
-
-  prove a * all_b * rest_a == (all_b - b) * all_a * rest_a
 }
 
 pub proof fn image_is_unsure_no_more(plan: Plan, lot: Lot) {
@@ -96,6 +94,5 @@ pub proof fn image_is_unsure_no_more(plan: Plan, lot: Lot) {
   chances.sum_between(of_lot(lot), size, image.accept + 1, image.reject)
   draws.below_mirrors(lot.defective, lot.sound(), size, accept + 1)
   draws.below_mirrors(lot.defective, lot.sound(), size, reject)
-  draws.below_grows(lot.sound(), lot.defective, size, image.accept + 1, image.reject)
   draws.below_grows(lot.sound(), lot.defective, size, image.reject, size - accept)
 }

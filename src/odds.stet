@@ -41,14 +41,11 @@ pub fn compare(plan: Plan, lot: Lot, chance: Fraction, places: Size) -> Int {
     if chance.complement().top.is_zero() { return -1 }
     one = scale(lot.size, places)
     near = bound_acceptance(plan, lot, one)
-    proof order_is_kept(Fraction(near.low, one), chance, accepting_orders(plan, lot), all)
-    proof order_is_kept(Fraction(near.high, one), chance, accepting_orders(plan, lot), all)
     if Fraction(near.low, one).compare(chance) > 0 { return 1 }
     if Fraction(near.high, one).compare(chance) < 0 { return -1 }
   }
 
   exact = chances.acceptance(plan, lot)
-  proof order_is_kept(exact, chance, accepting_orders(plan, lot), all)
   exact.compare(chance)
 }
 
@@ -118,7 +115,6 @@ pub fn write_workload(plan: Plan, lot: Lot) -> Text {
   one = scale(lot.size, 1)
   near = bound_workload(plan, lot, one)
   if near.rounded(one, 1) is some(units) {
-    proof unsure_is_a_count(plan, lot)
     proof bounds.rounds_alike(
       near,
       one.value(),
@@ -129,15 +125,7 @@ pub fn write_workload(plan: Plan, lot: Lot) -> Text {
     return numeral.write(units, 1)
   }
 
-  exact = chances.workload(plan, lot)
-  text = exact.to_fixed(1)
-  proof percent.same_nearest(
-    number_in(text) else Numeral { units: 0, places: 0 },
-    exact,
-    tested,
-    openings,
-  )
-  text
+  chances.workload(plan, lot).to_fixed(1)
 }
 
 // The exact chance is quicker if it's 0 or 100%, or if it has only a few thousand factors.

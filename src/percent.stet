@@ -62,9 +62,6 @@ pub proof fn shows_nearest(text: [u8], units: Int, places: Int, top: Int, bottom
   require shows_rounded(text, nearest), nearest.is_nearest_to(top, bottom), top != 0, top != bottom
 
   claim shows(text, top, bottom, places)
-
-  numeral.one_is_nearest(nearest, 0, top, bottom)
-  numeral.one_is_nearest(nearest, nearest.scale(), top, bottom)
 }
 
 // It doesn't matter how the chance is put as a fraction.
@@ -83,7 +80,7 @@ pub proof fn shows_equal(text: [u8], chance: Fraction, top: Int, bottom: Int, pl
   if chance_in(text) is some(shown) { same_nearest(shown, chance, top, bottom) }
 }
 
-pub proof fn same_nearest(shown: Numeral, chance: Fraction, top: Int, bottom: Int) {
+proof fn same_nearest(shown: Numeral, chance: Fraction, top: Int, bottom: Int) {
   require chance.equals(top, bottom)
   claim shown.is_nearest_to(top, bottom)
     == shown.is_nearest_to(chance.top.value(), chance.bottom.value())

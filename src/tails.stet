@@ -23,10 +23,7 @@ pub fn chance_below(lot: Lot, size: Size, limit: Int, one: Integer) -> Bounds {
     return Bounds.zero()
   }
 
-  if limit > min(size, lot.defective) {
-    proof none_below(lot.sound(), lot.defective, size, size + 1 - limit)
-    return Bounds.exactly(one)
-  }
+  if limit > min(size, lot.defective) { return Bounds.exactly(one) }
 
   // With this many more digits, the rounding in all of the terms adds up to only a few units.
   unit = one.mul_int(size + 1)
@@ -102,11 +99,12 @@ fn tail(defective: Size, sound: Size, size: Size, from: Size, unit: Integer) -> 
   plenty = unit.mul(unit)
   var sum = Bounds.zero(), term = Bounds.exactly(unit), found: Size = from
   while found > fewest {
-    invariant fewest <= found <= from
     invariant 0 <= term.low.value()
       and 0 <= term.high.value()
       and 0 <= sum.low.value()
       and 0 <= sum.high.value()
+
+    // The term is the chance of `found`, and the sum is that of the counts from there up to `from`.
     invariant term.hold(orders_finding(defective, sound, size, found) * unit.value(), at_start)
     invariant sum.hold(
       (below - orders_below(defective, sound, size, found)) * unit.value(),

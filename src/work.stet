@@ -90,11 +90,6 @@ pub proof fn ranges_compare(terms: Terms, a: Range, plan: Plan, b: Range, other:
   spec left = a.most.top.value() * b.least.bottom.value()
   spec right = b.least.top.value() * a.most.bottom.value()
   claim if left < right { work(terms, plan) < work(terms, other) }
-
-  all = orders(terms.lot_size, terms.lot_size)
-  factor = a.most.bottom.value() * b.least.bottom.value()
-  prove work(terms, plan) * factor <= left * all
-  prove right * all <= work(terms, other) * factor
 }
 
 proof fn over_whole_lot(average: Fraction, plan: Plan, lot: Lot) {
@@ -166,6 +161,7 @@ proof fn tests_no_more(plan: Plan, other: Plan, lot: Lot) {
     other.first.reject,
   )
   if plan.second is not none {
+    // The counts that call for a second sample are no wider at either end.
     draws.below_grows(lot.defective, lot.sound(), size, other.first.accept + 1, accept + 1)
     draws.below_grows(lot.defective, lot.sound(), size, reject, other.first.reject)
     prove plan.second_size() * unsure_orders(plan, lot)
@@ -177,6 +173,7 @@ pub proof fn image_is_no_more_work(terms: Terms, plan: Plan) {
   require plan.total_size() <= terms.lot_size
   claim work(terms.mirrored(), mirror.of_plan(plan)) <= work(terms, plan)
 
+  // It holds for each lot by itself.
   image_tests_no_more(plan, terms.good_lot())
   image_tests_no_more(plan, terms.bad_lot())
 }

@@ -165,6 +165,4 @@ proof fn same_share(top: Int, bottom: Int, part: Int, whole: Int) {
 proof fn same_value(chance: Fraction, top: Int, bottom: Int, part: Int, whole: Int) {
   require chance.equals(top, bottom), whole > 0, part * bottom == top * whole
   claim chance.equals(part, whole)
-
-  prove chance.top.value() * whole * bottom == part * chance.bottom.value() * bottom
 }

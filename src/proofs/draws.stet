@@ -320,7 +320,6 @@ pub proof fn below_mirrors(defective: Int, sound: Int, draws: Int, limit: Int) {
     below_mirrors(defective, sound, draws, limit - 1)
     finding_mirrors(defective, sound, draws, limit - 1)
   } else {
-    below_levels_off(sound, defective, draws, draws + 1 - limit)
     every_order_counts(sound, defective, draws)
   }
 }

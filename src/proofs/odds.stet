@@ -1,19 +1,5 @@
 part of odds
 
-// If `near` is on one side of a chance, and `top / bottom` is no nearer, then that is too.
-proof fn order_is_kept(near: Fraction, chance: Fraction, top: Int, bottom: Int) {
-  require bottom > 0
-
-  spec from_near = top * near.bottom.value() - near.top.value() * bottom
-  spec gap = near.top.value() * chance.bottom.value() - chance.top.value() * near.bottom.value()
-  spec from_chance = top * chance.bottom.value() - chance.top.value() * bottom
-  claim if gap > 0 and from_near >= 0 { from_chance > 0 }
-  claim if gap < 0 and from_near <= 0 { from_chance < 0 }
-  claim if gap == 0 and from_near == 0 { from_chance == 0 }
-
-  prove from_chance * near.bottom.value() == from_near * chance.bottom.value() + gap * bottom
-}
-
 proof fn stages_bound_plan(plan: Plan, lot: Lot, last: Stage, one: Int) {
   require plan.second == some(last), plan.total_size() <= lot.size, one > 0
 
@@ -46,14 +32,6 @@ proof fn same_order(less: Int, more: Int, factor: Int, other: Int) {
   claim less * other <= more * other
 }
 
-proof fn unsure_is_a_count(plan: Plan, lot: Lot) {
-  claim unsure_orders(plan, lot) >= 0
-
-  Stage { size, accept, reject } = plan.first
-  chances.sum_between(lot, size, accept + 1, reject)
-  draws.below_grows(lot.defective, lot.sound(), size, accept + 1, reject)
-}
-
 // A chance for the first sample stays the same if the second one's orders are counted too.
 proof fn over_both_samples(near: Bounds, top: Int, plan: Plan, lot: Lot) {
   spec endings = orders(lot.size - plan.first.size, plan.second_size())
@@ -63,7 +41,6 @@ proof fn over_both_samples(near: Bounds, top: Int, plan: Plan, lot: Lot) {
   claim near.hold(top * endings, orders(lot.size, plan.total_size()))
 
   draws.orders_split(lot.size, plan.first.size, plan.second_size())
-  bounds.hold_scaled(near, top, orders(lot.size, plan.first.size), endings)
 }
 
 proof fn cuts_subtract(plan: Plan, lot: Lot, from: Cut, to: Cut, reached: Bounds, one: Int) {
@@ -93,7 +70,6 @@ proof fn later_is_less(plan: Plan, lot: Lot, low: Int, high: Int, reached: Bound
 
   chances.accepting_is_a_share(plan, lot, low, high)
   over_both_samples(reached, openings * one, plan, lot)
-  same_order(later, openings * orders(lot.size - plan.first.size, plan.second_size()), 1, one)
 }
 
 proof fn later_is_product(

@@ -218,8 +218,6 @@ pub proof fn mirror_accepts_the_rest(rule: Rule, defective: Int, sound: Int) {
   if defective + sound > 0 {
     mirror_accepts_the_rest(rule.after_defective(), defective - 1, sound)
     mirror_accepts_the_rest(rule.after_sound(), defective, sound - 1)
-    prove rule.after_defective().mirrored() == rule.mirrored().after_sound()
-    prove rule.after_sound().mirrored() == rule.mirrored().after_defective()
   }
 }
 

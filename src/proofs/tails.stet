@@ -27,8 +27,6 @@ proof fn finding_step(defective: Int, sound: Int, size: Int, found: Int) {
 proof fn one_more_draw(parts: Int, drawn: Int) {
   require drawn >= 0
   claim orders(parts, drawn + 1) == orders(parts, drawn) * (parts - drawn)
-
-  draws.orders_split(parts, drawn, 1)
 }
 
 proof fn term_follows(
@@ -79,15 +77,11 @@ proof fn rest_is_less(defective: Int, sound: Int, size: Int, found: Int) {
 proof fn falls(before: Int, after: Int, top: Int, bottom: Int, count: Int) {
   require before >= 0, top <= bottom, bottom > 0, after * bottom == before * top, count >= 0
   claim count * after <= count * before
-
-  prove after <= before
 }
 
 proof fn rest_is_bounded(rest: Int, count: Int, last: Int, unit: Int, most: Int, whole: Int) {
   require count >= 0, unit > 0, rest <= count * last, last * unit <= most * whole
   claim rest * unit <= most * count * whole
-
-  prove rest * unit <= count * (last * unit) <= count * (most * whole)
 }
 
 spec fn is_least_share(share: Int, one: Int, part: Tail, other: Tail) -> Bool {
@@ -115,9 +109,6 @@ proof fn share_is_least(
   if share > 0 and other.high is some(high) {
     least = part.low.value()
     most = high.value()
-    prove least * in_other * unit <= least * most * whole <= most * in_part * unit
     prove least * in_other <= most * in_part
-    prove share * (least + most) * (in_part + in_other) <= least * one * (in_part + in_other)
-    prove least * one * (in_part + in_other) <= in_part * one * (least + most)
   }
 }
