@@ -1,5 +1,5 @@
 #!/bin/sh
-# Terms that the built program, $PROGRAM, has to answer within 10 seconds. It runs in an empty folder.
+# Terms that the built program, $PROGRAM, has to answer in 10 seconds. It runs in an empty folder.
 set -eu
 
 # Runs the program with these arguments, and compares what it prints with the standard input.
@@ -266,12 +266,16 @@ expect_plan() {
   grep -qxF "Recommended: $expected_plan" out || { echo "$*: $(cat out)"; exit 1; }
 }
 
-expect_plan 377:13/378+608416:30000 --lot 3000000 --good 1% --bad 5% --supplier-risk 0 --buyer-risk 10%
-expect_plan 771:-/13+2878146:28916 --lot 3000000 --good 1% --bad 5% --supplier-risk 5% --buyer-risk 0
-expect_plan 201388:-/100001+398613:100000 --lot 1000000 --good 10% --bad 50% --supplier-risk 0 --buyer-risk 0
+expect_plan 377:13/378+608416:30000 --lot 3000000 --good 1% --bad 5% \
+  --supplier-risk 0 --buyer-risk 10%
+expect_plan 771:-/13+2878146:28916 --lot 3000000 --good 1% --bad 5% \
+  --supplier-risk 5% --buyer-risk 0
+expect_plan 201388:-/100001+398613:100000 --lot 1000000 --good 10% --bad 50% \
+  --supplier-risk 0 --buyer-risk 0
 
 # Here a thousand lower accept numbers need all but exactly the same work.
-expect_plan 16216:1215/4001+2785:4000 --lot 20000 --good 20% --bad 25% --supplier-risk 0 --buyer-risk 0
+expect_plan 16216:1215/4001+2785:4000 --lot 20000 --good 20% --bad 25% \
+  --supplier-risk 0 --buyer-risk 0
 
 # Here every first sample of an odd size can use up exactly the buyer's whole limit.
 expect_plan 40:19/41+2011:1000 --lot 100000 --good 1% --bad 50% --supplier-risk 0 --buyer-risk 50%
