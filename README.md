@@ -43,14 +43,8 @@ Build it with `stet release -o out/lotplan`, and put out/ on your PATH.
 - The recommended plan has the least workload, averaged over a good lot and a bad one.
 - It exits with 0 if there's a plan, 1 if there's none, and 2 for a mistake in the command.
 
-A search whose accept numbers stay under 50 or so usually takes less than a second. These take
-longer, and print nothing until they finish. A `--max-sample` of a few hundred keeps them short.
-- Very similar lots. Telling 1% from 1.2% defective in a lot of a million takes about 30 seconds, and
-  accept numbers in the thousands can take many minutes.
-- Huge samples. Telling 0 from 1 defective in a lot of a billion takes about 10 seconds, and in a
-  much larger lot it may be out of reach.
-- A risk that isn't 0, but is within 10^-280 of 0 or of 100%. That can take minutes or more, even
-  in a lot of 10,000.
+Most searches take less than a second, but some take far longer, and print nothing until they
+finish. See [How long it takes](#how-long-it-takes).
 
 ## Give percentages of the lot
 
@@ -111,10 +105,6 @@ percentage of the lot, so you can type what the contract says. The report still 
 - Of the plans that meet your limits, it recommends the one with the least work.
 - It exits with 0 if a plan meets your limits, 1 if none does, and 2 for a mistake in the command.
 
-A plan of up to 2,500 parts takes about a second at most, in a lot of a billion. A much larger plan
-takes longer, unless its ranges end at few defects. `25000:12000` takes about 10 seconds, and a plan
-with millions of parts may be out of reach.
-
 ## Get a verdict
 
     $ lotplan verdict 58:0/3+77:3 2
@@ -130,6 +120,58 @@ A one-stage plan is written `SIZE:ACCEPT`, and a two-stage plan `SIZE:ACCEPT/REJ
 where the last number counts both samples. A `-` for the first ACCEPT means that the first sample
 can't accept.
 
+## How long it takes
+
+These times were measured on one core, with risks of 5% and 10% unless a row gives others. "Over"
+means that the command was stopped unfinished. A lot that's nearly all defective takes as long as
+the opposite question about a few defects.
+
+| `design` | Lot | Good | Bad | Time |
+|-|-:|-:|-:|-:|
+| Rare defects | a billion | 0.01% | 0.02% | 0.1 s |
+| A supplier's risk of 0 | a million | 1% | 5% | 0.2 s |
+| | 10 million | 1% | 5% | 2 s |
+| | 100 million | 1% | 5% | 20 s |
+| | a billion | 1% | 5% | over 100 s |
+| A buyer's risk of 0, or both | 10 million | 1% | 5% | 0.3 s |
+| | 100 million | 1% | 5% | 2 to 5 s |
+| A buyer's risk of 0, and about half defective | a million | 40% | 50% | 7 s |
+| | 10 million | 40% | 50% | 70 s |
+| The same, with a supplier's risk of 50% | a million | 40% | 50% | 25 s |
+| Very similar lots | a million | 1% | 1.2% | 17 s |
+| | a million | 1% | 1.1% | over 100 s |
+| | 10,000 | 49% | 50% | over 120 s |
+| The same, with a buyer's risk of 90% and `--max-sample 300` | 10,000 | 61% | 62% | 7 s |
+| | 10,000 | 49% | 50% | 12 s |
+| Huge samples | a billion | 0 | 1 | 6 s |
+| | 10 billion | 0 | 1 | over 100 s |
+| A supplier's risk of 10^-300 | 100,000 | 1% | 5% | over 100 s |
+
+So neither low accept numbers nor a low `--max-sample` ensures a short search. A risk that isn't 0,
+but is within 10^-280 of 0 or of 100%, can be slow in other lots too.
+
+`check`, and each row of a table, is quick at any size where a chance is plainly `<0.01%` or
+`>99.99%`. Other chances take longer as the samples hold more defects, and `check` needs dozens of
+those to find a plan's ranges.
+
+| `check` | Lot | Time |
+|-|-:|-:|
+| `5000000:0` or `5000000:50000` | a billion | under 0.1 s |
+| `5000:4999` or `500000000:250000000` | a billion | 1 s |
+| `10000:4900/5100+10000:10000` | a billion | 4 s |
+| `1000000:9900/10100+1000000:20000` | a billion | 7 s |
+| `1000000:499000/501000+1000000:1000000` | a billion | over 100 s |
+| `1000000000000:10000000000` | 2^56 | 45 s |
+
+A chance that's exactly at a limit or halfway between two printed values, or within a hair of that,
+has to be worked out in full. That's slow if the plan is huge and the lot has many parts of both
+kinds. In a lot of a billion, checking `1:0/2+5000000:1` takes 40 seconds and 190 MB, and
+`5000001:2500000` with a buyer's risk of 50% takes over two minutes.
+
+**A long search can use much memory.** None of the commands in the tables used as much as 20 MB, but
+larger lots do. After two minutes, telling 0 from 1 in a lot of 10^12 had used 170 MB. A supplier's
+risk of 0, for 1% and 5%, had used 140 MB in a lot of 10^13, and 1.7 GB in one of 10^15.
+
 ## How sure it is
 
 The proofs cover runs that finish. That a run doesn't crash or go on for too long is only tested.
@@ -137,6 +179,9 @@ The proofs cover runs that finish. That a run doesn't crash or go on for too lon
 **Proved**
 - The acceptance chance and the average workload are exactly those of drawing parts one at a time
   without putting any back, with the second sample coming from what the first one left.
+- The figure that's written for a chance or a workload is the true one, correctly rounded, even where
+  it comes from bounds and not from the full value. A chance is written as 0% only if it's
+  impossible, and as 100% only if it's certain. Where each goes in the table is only tested.
 - A risk limit is exactly the number that you typed. So is the count or percentage that's read for
   `--good`, `--bad`, `--max-sample` or `--at`.
 - A lot counts as good just if it's at or below your `--good` percentage, and as bad just if it's at
@@ -149,7 +194,8 @@ The proofs cover runs that finish. That a run doesn't crash or go on for too lon
 - No plan accepts a worse lot more often than a better one. So the limits hold for every lot with
   the good count or fewer, and for every lot with the bad count or more.
 - Each plan that `design` offers meets your limits, which is checked on every call by that exact
-  test. If it offers two plans, the two-stage one needs less work.
+  test. For mostly defective lots it checks the plan's mirror image, with sound and defective parts
+  swapped, and the rest is proved from that. If it offers two plans, the two-stage one needs less work.
 - If `design` finds a plan, it recommends one that it found and exits with 0. Otherwise it says that
   there's none and exits with 1. That it misses no plan depends on the floats, as told below.
 - `design` prints a paragraph for each plan that it offers. It gives the plan's own two risks,
@@ -177,7 +223,7 @@ The proofs cover runs that finish. That a run doesn't crash or go on for too lon
 The search uses floats to rule plans out. They're *safe* if they never put a plan's risk over a limit
 that it meets, or its work over an amount that it doesn't exceed (`floats_are_safe` in
 src/search.stet). That includes the formulas that feed them, and the shortcut that stands in for them
-when a limit is 0. It's only tested. Given that, at any size:
+when a limit is 0 or the first sample uses all of it. It's only tested. Given that, at any size:
 - It says that there's no plan only if no one-stage or two-stage plan meets your limits.
 - No plan that meets your limits needs less work than the recommended one.
 - The one-stage plan is the smallest that meets them, and is left out only if there's none.
@@ -191,16 +237,19 @@ when a limit is 0. It's only tested. Given that, at any size:
   trying every plan, on every arrangement of lots of up to 8 parts, and on larger lots with samples
   of up to 10. At ordinary sizes, with samples of up to about 600, it's compared with a second search
   that tries each plan in turn. Larger searches have only a few fixed answers. No test has a search
-  with a tie that the accept numbers decide.
+  with a tie that the accept numbers decide, but the mirror image is tested to rank ties the same way.
 - Which of the given plans `check` prefers if their work is equal. Each rule for ties has examples,
   and random choices are compared with every arrangement of lots of up to 6 parts.
 - The order of `check`'s paragraphs, that a repeated plan counts once, its table, and its time for
   plans of 2,500 parts. These have fixed examples.
-- The search's time and memory, with risk limits from 0 to nearly 100%, but only where a good lot has
-  a few dozen defective parts at most. With thousands, a limit of 0 can take many minutes.
-- The rest of what's printed. The table and the workloads are compared with every arrangement of a
-  lot of 9, and the instructions with the verdicts of every plan of up to 6 parts. The first line
-  and the rest of a verdict's sentence have fixed examples.
+- Time and memory. The search is tried with risk limits from 0 to nearly 100% where a good lot has a
+  few dozen defective parts at most, and with up to 90% where it has that few sound ones. With a
+  limit of 0 it's tried on any share of defects in lots of up to 60,000, and on a few lots of
+  millions. Plain chances are tried for plans of up to about 2^55 parts. The tables above aren't
+  tested.
+- The rest of what's printed. The table and the workloads' line are compared with every arrangement
+  of a lot of 9, and the instructions with the verdicts of every plan of up to 6 parts. The first
+  line and the rest of a verdict's sentence have fixed examples.
 - Splitting the command line into options, and reading `--lot`, `verdict`'s counts and other spellings
   of a plan, such as `080:2`.
 - Refusing a malformed plan, or options that don't fit together, such as a `--good` that isn't below
