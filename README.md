@@ -150,9 +150,9 @@ the opposite question about a few defects.
 So neither low accept numbers nor a low `--max-sample` ensures a short search. A risk that isn't 0,
 but is within 10^-280 of 0 or of 100%, can be slow in other lots too.
 
-`check`, and each row of a table, is quick at any size where a chance is plainly `<0.01%` or
-`>99.99%`. Other chances take longer as the samples hold more defects, and `check` needs dozens of
-those to find a plan's ranges.
+A chance that's plainly `<0.01%` or `>99.99%` is quick to tell at any size, in a table or in `check`.
+Others take longer as the samples hold more defects, and `check` needs dozens of those to find a
+plan's ranges.
 
 | `check` | Lot | Time |
 |-|-:|-:|
