@@ -37,7 +37,7 @@ Build it with `stet release -o out/lotplan`, and put out/ on your PATH.
     Recommended: 58:0/3+77:3
     After testing, run: lotplan verdict 58:0/3+77:3 FOUND [FOUND-IN-SECOND]
 
-- A risk is a percentage or a decimal, such as `5%` or `0.05`. It may be 0.
+- A risk is a percentage or a decimal, such as `5%` or `0.05`. It may be 0, but not 100%.
 - `--max-sample N` limits both samples together. Without it, a plan may test the whole lot.
 - `--at N` adds a row to the table, for a lot with N defective parts. It can be repeated.
 - The recommended plan has the least workload, averaged over a good lot and a bad one.
