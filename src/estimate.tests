@@ -1,10 +1,9 @@
-import big { Integer }
 import random
 import tasks
 import ./draws
+import ./helpers { limit_at, limit_of }
 import ./model
 import ./notation
-import ./numeral
 
 fn outlook(plan: Plan, lot: Lot, limit: Str) -> Outlook {
   first = plan.first
@@ -14,7 +13,7 @@ fn outlook(plan: Plan, lot: Lot, limit: Str) -> Outlook {
     Opening { size: first.size, accept: first.accept, reject: first.reject }
   }
 
-  Outlook(lot, opening, RiskLimit.parse(limit) else panic("not a limit"))
+  Outlook(lot, opening, limit_of(limit))
 }
 
 fn ending(plan: Plan) -> Ending {
@@ -23,7 +22,7 @@ fn ending(plan: Plan) -> Ending {
 
 // The error has to be far inside the margin, even for a very small chance.
 fn is_close(estimate: F64, exact: Fraction) -> Bool {
-  chance = exact.top.divide_to_float(exact.bottom) else panic("not a chance")
+  chance = exact.to_float()
   (estimate - chance).abs() <= chance * 1e-11 + 1e-60
 }
 
@@ -105,12 +104,6 @@ fn exact_acceptance(lot: Lot, opening: Opening, ending: Ending) -> Fraction {
   }
 
   Fraction(accepting, draws.count(lot.size, size + more))
-}
-
-// The lowest limit with this many decimals that allows the risk, if there is one.
-fn limit_at(risk: Fraction, places: Size) -> RiskLimit? {
-  units = try risk.top.mul(Integer.from_int(10).pow(places)).div_rounded(risk.bottom, :ceiling)
-  RiskLimit.parse(numeral.write(units, places))
 }
 
 fn expect_safe(lot: Lot, opening: Opening, ending: Ending) {

@@ -11,6 +11,8 @@ fn refused(message: Str) -> CommandResult {
   CommandResult { exit_code: 2, stderr: "lotplan: {message}\n" }
 }
 
+const risks = "--supplier-risk 5% --buyer-risk 10%"
+
 test "each verdict has its own words and exit code" with scenarios {
   with_tool(() => {
     expect run_command("verdict 128:3 3")
@@ -41,11 +43,10 @@ test "impossible findings and plans get no verdict" with scenarios {
   })
 }
 
-const usual = "design --lot 1000 --good 10 --bad 50 --supplier-risk 5% --buyer-risk 0.1"
-
 test "design prints both plans, their risks and their chances" with scenarios {
   with_tool(() => {
-    expect run_command("{usual} --at 200 --at 5 --at 10") == printed(0, """
+    options = "--lot 1000 --good 10 --bad 50 --supplier-risk 5% --buyer-risk 0.1"
+    expect run_command("design {options} --at 200 --at 5 --at 10") == printed(0, """
       A lot of 1,000 parts is good with 10 or fewer defective, and bad with 50 or more.
 
       One-stage plan 128:3
@@ -81,17 +82,18 @@ test "design prints both plans, their risks and their chances" with scenarios {
 
 test "design says so when no plan is within the sample limit" with scenarios {
   with_tool(() => {
-    expect run_command("{usual} --max-sample 121") == printed(1, """
-      A lot of 1,000 parts is good with 10 or fewer defective, and bad with 50 or more.
+    expect run_command("design --lot 1000 --good 10 --bad 50 {risks} --max-sample 121")
+      == printed(1, """
+        A lot of 1,000 parts is good with 10 or fewer defective, and bad with 50 or more.
 
-      No one-stage or two-stage plan meets both risk limits within 121 parts.
-      """)
+        No one-stage or two-stage plan meets both risk limits within 121 parts.
+        """)
   })
 }
 
 test "design says which kind of plan it couldn't find" with scenarios {
   with_tool(() => {
-    tight = run_command("{usual} --max-sample 122")
+    tight = run_command("design --lot 1000 --good 10 --bad 50 {risks} --max-sample 122")
     expect tight.exit_code == 0
     expect tight.stdout.contains("No one-stage plan meets both risk limits within 122 parts.")
     expect tight.stdout.contains("Recommended: 81:0/3+41:3\n")
@@ -114,21 +116,22 @@ test "a risk is shown with more decimals than its limit" with scenarios {
 
 test "design refuses terms that make no sense" with scenarios {
   with_tool(() => {
-    risks = "--supplier-risk 5% --buyer-risk 10%"
     expect run_command("design --lot 100 --good 5 --bad 5 {risks}")
       == refused("--good has to be below --bad (see --help)")
     expect run_command("design --lot 100 --good 5 --bad 101 {risks}")
       == refused("--bad can't be above --lot (see --help)")
     expect run_command("design --lot 100 --good 1 --bad 5 --supplier-risk 5 --buyer-risk 10%")
       == refused("--supplier-risk must be a chance below 100%, such as 5% or 0.05 (see --help)")
-    expect run_command("{usual} --at 1001") == refused("--at can't be above --lot (see --help)")
-    expect run_command("{usual} --lot 5") == refused("--lot was given twice (see --help)")
+    expect run_command("design --lot 1000 --good 10 --bad 50 {risks} --at 1001")
+      == refused("--at can't be above --lot (see --help)")
+    expect run_command("design --lot 1000 --good 10 --bad 50 {risks} --lot 5")
+      == refused("--lot was given twice (see --help)")
   })
 }
 
 test "check says what a failing plan does protect against" with scenarios {
   with_tool(() => {
-    options = "--lot 1000 --good 10 --bad 50 --supplier-risk 5% --buyer-risk 10%"
+    options = "--lot 1000 --good 10 --bad 50 {risks}"
     expect run_command("check 80:2 {options}") == printed(1, """
       A lot of 1,000 parts is good with 10 or fewer defective, and bad with 50 or more.
 
@@ -159,8 +162,7 @@ test "check says what a failing plan does protect against" with scenarios {
 test "check counts a repeated plan once, and recommends the passing one with the least work"
     with scenarios {
   with_tool(() => {
-    options = "--lot 1000 --good 10 --bad 50 --supplier-risk 5% --buyer-risk 10% --max-sample 135 "
-      + "--at 25"
+    options = "--lot 1000 --good 10 --bad 50 {risks} --max-sample 135 --at 25"
     expect run_command("check 128:3 50:0/3+50:3 128:3 58:0/3+77:3 {options}") == printed(0, """
       A lot of 1,000 parts is good with 10 or fewer defective, and bad with 50 or more.
 
@@ -213,7 +215,7 @@ test "check counts a repeated plan once, and recommends the passing one with the
 test "check lists each failure, and gives no chances for a plan that exceeds the lot"
     with scenarios {
   with_tool(() => {
-    options = "--lot 100 --good 3 --bad 5 --supplier-risk 5% --buyer-risk 10% --max-sample 40"
+    options = "--lot 100 --good 3 --bad 5 {risks} --max-sample 40"
     expect run_command("check 80:1/4+80:4 50:1 100:3 {options}") == printed(1, """
       A lot of 100 parts is good with 3 or fewer defective, and bad with 5 or more.
 
@@ -258,8 +260,7 @@ test "check lists each failure, and gives no chances for a plan that exceeds the
 
 test "check has no table if no plan fits the lot" with scenarios {
   with_tool(() => {
-    options =
-      "--lot 1200 --good 0 --bad 30 --supplier-risk 0.05 --buyer-risk 2.5% " + "--max-sample 500"
+    options = "--lot 1200 --good 0 --bad 30 --supplier-risk 0.05 --buyer-risk 2.5% --max-sample 500"
     expect run_command("check 1250:3 {options}") == printed(1, """
       A lot of 1,200 parts is good with 0 defective, and bad with 30 or more.
 
@@ -273,7 +274,7 @@ test "check has no table if no plan fits the lot" with scenarios {
 
 test "check fails a risk that's just over its limit, though it prints as equal" with scenarios {
   with_tool(() => {
-    options = "--lot 700 --good 7 --bad 44 --supplier-risk 5% --buyer-risk 10%"
+    options = "--lot 700 --good 7 --bad 44 {risks}"
     expect run_command("check 80:2 45:0 {options}") == printed(1, """
       A lot of 700 parts is good with 7 or fewer defective, and bad with 44 or more.
 
@@ -358,8 +359,7 @@ test "check passes a risk that's at its limit, and breaks ties in work" with sce
 
 test "check takes thousands of parts from a lot of a billion" with scenarios {
   with_tool(() => {
-    options =
-      "--lot 1000000000 --good 6500000 --bad 15000000 --supplier-risk 2.5% " + "--buyer-risk 10%"
+    options = "--lot 1000000000 --good 6500000 --bad 15000000 --supplier-risk 2.5% --buyer-risk 10%"
     expect run_command("check 2000:21 1250:11/16+1250:26 {options}") == printed(0, """
       A lot of 1,000,000,000 parts is good with 6,500,000 or fewer defective, and bad with 15,000,000 or more.
 
@@ -402,7 +402,7 @@ test "check takes thousands of parts from a lot of a billion" with scenarios {
 
 test "check prints only the error if it has no plan, or one that verdict refuses" with scenarios {
   with_tool(() => {
-    options = usual.trim_prefix("design ")
+    options = "--lot 1000 --good 10 --bad 50 {risks}"
     expect run_command("check {options}")
       == refused("too few arguments for PLAN...: expected at least 1 (see --help)")
     expect run_command("check 128:3 5:5 {options}")
@@ -433,7 +433,7 @@ test "check refuses the options that design does" with scenarios {
 
 test "check counts a plan once however it's spelled" with scenarios {
   with_tool(() => {
-    options = usual.trim_prefix("design ")
+    options = "--lot 1000 --good 10 --bad 50 {risks}"
     expect run_command("check 080:2 128:3 {options} 80:02")
       == run_command("check 80:2 128:3 {options}")
   })
@@ -450,11 +450,9 @@ test "check writes one part in the singular, and its counts with commas" with sc
   })
 }
 
-const usual_risks = "--supplier-risk 5% --buyer-risk 10%"
-
 test "design takes good and bad as percentages of the lot" with scenarios {
   with_tool(() => {
-    options = "--lot 500 --good 1% --bad 10% {usual_risks}"
+    options = "--lot 500 --good 1% --bad 10% {risks}"
     expect run_command("design {options}") == printed(0, """
       A lot of 500 parts is good with 5 or fewer defective, and bad with 50 or more.
 
@@ -489,8 +487,8 @@ test "design takes good and bad as percentages of the lot" with scenarios {
 
 test "check takes percentages for all four options, mixed with counts" with scenarios {
   with_tool(() => {
-    options = "--lot 2000 --good 0.65% --bad 4.5% {usual_risks} --max-sample 7.5% "
-      + "--at 2.5% --at 7 --at 50"
+    options =
+      "--lot 2000 --good 0.65% --bad 4.5% {risks} --max-sample 7.5% " + "--at 2.5% --at 7 --at 50"
     expect run_command("check 125:2 80:0/3+80:3 {options}") == printed(0, """
       A lot of 2,000 parts is good with 13 or fewer defective, and bad with 90 or more.
 
@@ -533,7 +531,7 @@ test "check takes percentages for all four options, mixed with counts" with scen
 
 test "a good lot can be 0% defective" with scenarios {
   with_tool(() => {
-    options = "--lot 200 --good 0% --bad 20 {usual_risks} --max-sample 25%"
+    options = "--lot 200 --good 0% --bad 20 {risks} --max-sample 25%"
     expect run_command("design {options}") == printed(0, """
       A lot of 200 parts is good with 0 defective, and bad with 20 or more.
 
@@ -567,7 +565,7 @@ test "a good lot can be 0% defective" with scenarios {
 
 test "design gives a percentage sample limit in parts when it has no plan" with scenarios {
   with_tool(() => {
-    options = "--lot 400 --good 4 --bad 5% {usual_risks} --max-sample 10%"
+    options = "--lot 400 --good 4 --bad 5% {risks} --max-sample 10%"
     expect run_command("design {options}") == printed(1, """
       A lot of 400 parts is good with 4 or fewer defective, and bad with 20 or more.
 
@@ -578,7 +576,7 @@ test "design gives a percentage sample limit in parts when it has no plan" with 
 
 test "a bad lot can be 100% defective, and a sample limit can be above 100%" with scenarios {
   with_tool(() => {
-    options = "--lot 8 --good 12.5% --bad 100% {usual_risks} --max-sample 150% --at 100%"
+    options = "--lot 8 --good 12.5% --bad 100% {risks} --max-sample 150% --at 100%"
     expect run_command("check 2:1 {options}") == printed(0, """
       A lot of 8 parts is good with 1 or fewer defective, and bad with 8 or more.
 
@@ -620,9 +618,9 @@ test "a percentage gets the report of the whole count that the contract's words 
       ("50 --good 0 --bad 4 --at 40.9% --at 61%", "50 --good 0 --bad 4 --at 20 --at 31"),
     ] {
       for command in ["design", "check 20:0 19:0"] {
-        expected = run_command("{command} {usual_risks} --lot {counts}")
+        expected = run_command("{command} {risks} --lot {counts}")
         expect expected.exit_code <= 1
-        expect run_command("{command} {usual_risks} --lot {percentages}") == expected
+        expect run_command("{command} {risks} --lot {percentages}") == expected
       }
     }
   })
@@ -648,8 +646,7 @@ test "a percentage that makes no sense is refused, even if rounding would hide t
       ("100% --good 1% --bad 5%", "--lot has to be an integer"),
     ] {
       for command in ["design", "check 128:3"] {
-        expect run_command("{command} --lot {mistake} {usual_risks}")
-          == refused("{message} (see --help)")
+        expect run_command("{command} --lot {mistake} {risks}") == refused("{message} (see --help)")
       }
     }
   })
@@ -667,7 +664,7 @@ test "the terms class every count as the contract's percentages do" (
   most: u16,
 ) {
   line = "--lot {lot} --good {as_percentage(good)} --bad {as_percentage(bad)} "
-    + "--max-sample {as_percentage(most)} {usual_risks}"
+    + "--max-sample {as_percentage(most)} {risks}"
   options = cli.parse<Options>("lotplan", line.words().list()) catch _ {
     expect good >= bad
     return

@@ -1,8 +1,8 @@
 import random
 import tasks
+import ./helpers { terms_of }
 import ./model
 import ./search
-import ./risk { RiskLimit }
 
 test "a first stage says so if it can't accept, or can't reject" {
   expect rule(Stage { size: 9, accept: -1, reject: 1 }, 9, "defective")
@@ -15,23 +15,12 @@ test "the table always has the good and the bad lot, and stays within the lot" {
   lot_size = each(1..=12)
   bad = each(1..=lot_size)
   good = each(0..bad)
-  limit = RiskLimit.parse("5%") else panic("not a limit")
-  terms = Terms { lot_size, good, bad, supplier_limit: limit, buyer_limit: limit, max_sample: 1 }
-  counts = defect_counts(terms, [])
+  counts = defect_counts(terms_of(lot_size, good, bad, "5%", "5%", 1), [])
   expect counts.has(good) and counts.has(bad) and counts.all(count => count <= lot_size)
 }
 
 test "the table steps by a quarter of the gap, even if that isn't a whole number" {
-  limit = RiskLimit.parse("5%") else panic("not a limit")
-  terms = Terms {
-    lot_size: 100,
-    good: 20,
-    bad: 30,
-    supplier_limit: limit,
-    buyer_limit: limit,
-    max_sample: 1,
-  }
-
+  terms = terms_of(100, 20, 30, "5%", "5%", 1)
   expect defect_counts(terms, []) == [0, 15, 18, 20, 22, 25, 27, 30, 32, 35]
 }
 
@@ -52,9 +41,8 @@ fn model_workload(tally: model.Tally) -> Text {
 test "the table and the workloads agree with inspecting every arrangement" {
   bad = each(1..=9)
   good = each(0..bad)
-  limit = RiskLimit.parse(each("0", "10%", "30%")) else panic("not a limit")
-  max_sample = each(5, 9)
-  terms = Terms { lot_size: 9, good, bad, supplier_limit: limit, buyer_limit: limit, max_sample }
+  limit = each("0", "10%", "30%")
+  terms = terms_of(9, good, bad, limit, limit, each(5, 9))
   plans = search.best_plans(terms)
   if plans.recommended() is none { return }
   text = design(terms, plans, List.filled_by(10, defective => defective))
@@ -90,16 +78,7 @@ fn follow_line(line: Str, found: Int) -> Verdict {
 }
 
 test "following the instructions gives the plan's verdict" {
-  limit = RiskLimit.parse("5%") else panic("not a limit")
-  terms = Terms {
-    lot_size: 6,
-    good: 1,
-    bad: 3,
-    supplier_limit: limit,
-    buyer_limit: limit,
-    max_sample: 6,
-  }
-
+  terms = terms_of(6, 1, 3, "5%", "5%", 6)
   for plan in model.all_plans(6) {
     text = instructions(terms, plan)
     lines = text.lines()
@@ -115,7 +94,7 @@ test "following the instructions gives the plan's verdict" {
   }
 }
 
-// The lines that end a plan's paragraph, from the ticket's words. The two limits are percentages.
+// The lines that should end a plan's paragraph in `check`. The two limits are percentages.
 fn model_review(terms: Terms, plan: Plan, supplier: Int, buyer: Int) -> Text {
   tallies = List.filled_by(
     terms.lot_size + 1,
@@ -146,9 +125,7 @@ test "what check says of each plan agrees with inspecting every arrangement" {
   bad = each(1..=5)
   good = each(0..bad)
   (supplier, buyer) = each((0, 60), (20, 10), (40, 0))
-  supplier_limit = RiskLimit.parse("{supplier}%") else panic("not a limit")
-  buyer_limit = RiskLimit.parse("{buyer}%") else panic("not a limit")
-  terms = Terms { lot_size: 5, good, bad, supplier_limit, buyer_limit, max_sample: 4 }
+  terms = terms_of(5, good, bad, "{supplier}%", "{buyer}%", 4)
   for plan in model.all_plans(5) {
     expect review(terms, plan)
       == "{describe(terms, plan)}\n  {model_review(terms, plan, supplier, buyer)}"
@@ -157,9 +134,7 @@ test "what check says of each plan agrees with inspecting every arrangement" {
 
 test "the plans that design offers pass check, with the same paragraphs and recommendation" {
   (good, bad) = each((0, 1), (0, 12), (2, 9), (10, 25), (30, 40))
-  supplier_limit = RiskLimit.parse(each("0", "5%", "50%")) else panic("not a limit")
-  buyer_limit = RiskLimit.parse(each("0", "2.5%", "50%")) else panic("not a limit")
-  terms = Terms { lot_size: 40, good, bad, supplier_limit, buyer_limit, max_sample: each(20, 99) }
+  terms = terms_of(40, good, bad, each("0", "5%", "50%"), each("0", "2.5%", "50%"), each(20, 99))
   plans = search.best_plans(terms)
   offered = [plans.one_stage, plans.two_stage].filter_map(plan => plan)
   best = search.best_of(terms, offered)
@@ -216,16 +191,7 @@ test "a plain chance is quick to tell, for any large plan on any lot" (seed: u64
     Stage.final(more, if in_all >= first.reject { in_all } else { (size + more) / 100 * shares[1] })
   plan = if first.is_final() { Plan { first } } else { Plan { first, second } }
 
-  limit = RiskLimit.parse("5%") else panic("not a limit")
-  terms = Terms {
-    lot_size,
-    good: lot_size / 10 * 3,
-    bad: lot_size / 10 * 7,
-    supplier_limit: limit,
-    buyer_limit: limit,
-    max_sample: lot_size,
-  }
-
+  terms = terms_of(lot_size, lot_size / 10 * 3, lot_size / 10 * 7, "5%", "5%", lot_size)
   text = tasks.isolated(limits: tasks.Limits { cpu: :total(1s), memory: 1 << 20 }, () => {
     "{describe(terms, plan)}{conclusion(terms, plan)}\n{curve(terms, [plan], [lot_size], kind)}"
   })

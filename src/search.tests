@@ -1,26 +1,10 @@
 import random
 import tasks
-import ./bounds
-import ./fraction
+import ./chances
+import ./helpers { limit_at, limit_of, terms_of }
 import ./model
 import ./notation
-import ./numeral
-import ./risk { RiskLimit }
 import ./sweep
-import ./chances
-
-fn terms_of(
-  lot_size: Size,
-  good: Size,
-  bad: Size,
-  supplier: Str,
-  buyer: Str,
-  max_sample: Size,
-) -> Terms {
-  supplier_limit = RiskLimit.parse(supplier) else panic("not a limit")
-  buyer_limit = RiskLimit.parse(buyer) else panic("not a limit")
-  Terms { lot_size, good, bad, supplier_limit, buyer_limit, max_sample }
-}
 
 fn written(found: Plan?) -> Text { found.map(plan => notation.write(plan)) else "none" }
 
@@ -215,10 +199,6 @@ fn work_of(terms: Terms, plan: Plan) -> Fraction {
   chances.workload(plan, terms.good_lot()).add(chances.workload(plan, terms.bad_lot()))
 }
 
-fn float_of(fraction: Fraction) -> F64 {
-  fraction.top.divide_to_float(fraction.bottom) else panic("too large for a float")
-}
-
 // The sweep lists the plans that might do, and the proved arithmetic picks among them.
 fn expect_sweep_agrees(terms: Terms) {
   plans = best_plans(terms)
@@ -226,8 +206,8 @@ fn expect_sweep_agrees(terms: Terms) {
     lot_size: terms.lot_size,
     good: terms.good,
     bad: terms.bad,
-    supplier_limit: float_of(terms.supplier_limit.chance),
-    buyer_limit: float_of(terms.buyer_limit.chance),
+    supplier_limit: terms.supplier_limit.chance.to_float(),
+    buyer_limit: terms.buyer_limit.chance.to_float(),
     max_sample: min(terms.max_sample, terms.lot_size),
   }
 
@@ -235,7 +215,7 @@ fn expect_sweep_agrees(terms: Terms) {
   expect written(plans.one_stage) == written(best)
 
   // A plan with more work than the recommended one can't show that to be wrong.
-  max_work = plans.recommended().map(plan => float_of(work_of(terms, plan))) else F64.infinity()
+  max_work = plans.recommended().map(plan => work_of(terms, plan).to_float()) else F64.infinity()
   for plan in sweep.two_stage_plans(goal, max_work) {
     if terms.objection(plan) is not none { continue }
     if best is none or (best is some(holder) and is_better(terms, plan, holder)) { best = plan }
@@ -301,10 +281,13 @@ test "on random terms, the search agrees with sweeping every plan" (seed: u64) {
 // This tries the part of `floats_are_safe` that's about work, for each family on the way to the
 // plan. That's about plans that meet the terms, so the limits are the lowest that this one does.
 fn expect_never_priced_out(lots: Terms, plan: Plan) {
+  // No limit allows 100%, but floats can't tell this one from that.
+  highest = limit_of("0.{"9".repeat(20)}")
+  supplier_risk = chances.acceptance(plan, lots.good_lot()).complement()
   terms = Terms {
     ..lots,
-    supplier_limit: limit_at(chances.acceptance(plan, lots.good_lot()).complement()),
-    buyer_limit: limit_at(chances.acceptance(plan, lots.bad_lot())),
+    supplier_limit: limit_at(supplier_risk, 20) else highest,
+    buyer_limit: limit_at(chances.acceptance(plan, lots.bad_lot()), 20) else highest,
   }
 
   Stage { size, accept, reject } = plan.first
@@ -321,15 +304,6 @@ fn expect_never_priced_out(lots: Terms, plan: Plan) {
         and half.reject.low <= reject <= half.reject.high
     }) else panic("the plan is in neither half")
   }
-}
-
-// The risk, rounded up at its 20th decimal. No limit allows 100%, but floats can't tell the highest
-// from that.
-fn limit_at(risk: Fraction) -> RiskLimit {
-  units = bounds.divide(risk.top.mul(fraction.power_of_ten(20)), risk.bottom, :ceiling)
-  RiskLimit.parse(numeral.write(units, 20))
-    else RiskLimit.parse("0.{"9".repeat(20)}")
-    else panic("not a limit")
 }
 
 test "on a small lot, the floats put no plan's work too high" {
