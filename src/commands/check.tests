@@ -238,6 +238,35 @@ test "check counts a plan once however it's spelled" with scenarios {
   })
 }
 
+test "check writes a plan without its leading zeros, and rounds a half up" with scenarios {
+  with_tool(() => {
+    options = "--lot 32 --good 1 --bad 31 {risks}"
+    expect run_command("check 01:0 1:0 {options}") == printed(0, """
+      A lot of 32 parts is good with 1 or fewer defective, and bad with 31 or more.
+
+      One-stage plan 1:0
+        Test 1 part. Accept with 0 defective. Reject with 1 or more.
+        Supplier's risk of a good lot being rejected: 3.13% (limit 5%)
+        Buyer's risk of a bad lot being accepted: 3.13% (limit 10%)
+        The supplier's limit holds for lots with 1 or fewer defective.
+        The buyer's limit holds for lots with 29 or more defective.
+        Meets your limits.
+
+       Defective            1:0   Average
+      in the lot        accepts  workload
+               0           100%       1.0
+               1  good   96.88%       1.0
+               8         75.00%       1.0
+              16         50.00%       1.0
+              23         28.13%       1.0
+              31  bad     3.13%       1.0
+
+      Recommended: 1:0
+      After testing, run: lotplan verdict 1:0 FOUND
+      """)
+  })
+}
+
 test "check takes thousands of parts from a lot of a billion" with scenarios {
   with_tool(() => {
     options = "--lot 1000000000 --good 6500000 --bad 15000000 --supplier-risk 2.5% --buyer-risk 10%"

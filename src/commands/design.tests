@@ -46,6 +46,40 @@ test "a risk is shown with more decimals than its limit" with scenarios {
   })
 }
 
+test "a long limit gives the table more decimals too, and a first stage may be unable to reject"
+    with scenarios {
+  with_tool(() => {
+    options = "--lot 40 --good 4 --bad 39 --supplier-risk 0.125% --buyer-risk 10%"
+    expect run_command("design {options}") == printed(0, """
+      A lot of 40 parts is good with 4 or fewer defective, and bad with 39 or more.
+
+      One-stage plan 3:2
+        Test 3 parts. Accept with 2 or fewer defective. Reject with 3 or more.
+        Supplier's risk of a good lot being rejected: 0.0405% (limit 0.125%)
+        Buyer's risk of a bad lot being accepted: 7.5000% (limit 10%)
+
+      Two-stage plan 1:0/2+2:2
+        Test 1 part. Accept with 0 defective. Don't reject yet.
+        Otherwise test 2 more. Accept with 2 or fewer defective in all. Reject with 3 or more.
+        Average workload: 1.2 parts for a good lot, 3.0 for a bad one
+        Supplier's risk of a good lot being rejected: 0.0405% (limit 0.125%)
+        Buyer's risk of a bad lot being accepted: 7.5000% (limit 10%)
+
+       Defective        One-stage   Average  Two-stage   Average
+      in the lot          accepts  workload    accepts  workload
+               0             100%       3.0       100%       1.0
+               4  good   99.9595%       3.0   99.9595%       1.2
+              12         97.7733%       3.0   97.7733%       1.6
+              21         86.5385%       3.0   86.5385%       2.1
+              30         58.9069%       3.0   58.9069%       2.5
+              39  bad     7.5000%       3.0    7.5000%       3.0
+
+      Recommended: 1:0/2+2:2
+      After testing, run: lotplan verdict 1:0/2+2:2 FOUND [FOUND-IN-SECOND]
+      """)
+  })
+}
+
 test "design says which kind of plan it couldn't find" with scenarios {
   with_tool(() => {
     tight = run_command("design --lot 1000 --good 10 --bad 50 {risks} --max-sample 122")
@@ -59,6 +93,38 @@ test "design says which kind of plan it couldn't find" with scenarios {
     expect easy.stdout.ends_with(
       "Recommended: 1:0\nAfter testing, run: lotplan verdict 1:0 FOUND\n"
     )
+  })
+}
+
+test "with no one-stage plan, design's table has only the two-stage one" with scenarios {
+  with_tool(() => {
+    options = "--lot 1000 --good 10 --bad 50 {risks} --max-sample 122"
+    expect run_command("design {options}") == printed(0, """
+      A lot of 1,000 parts is good with 10 or fewer defective, and bad with 50 or more.
+
+      No one-stage plan meets both risk limits within 122 parts.
+
+      Two-stage plan 81:0/3+41:3
+        Test 81 parts. Accept with 0 defective. Reject with 3 or more.
+        Otherwise test 41 more. Accept with 3 or fewer defective in all. Reject with 4 or more.
+        Average workload: 102.8 parts for a good lot, 89.1 for a bad one
+        Supplier's risk of a good lot being rejected: 4.96% (limit 5%)
+        Buyer's risk of a bad lot being accepted: 9.99% (limit 10%)
+
+       Defective        Two-stage   Average
+      in the lot          accepts  workload
+               0             100%      81.0
+              10  good     95.04%     102.8
+              20           71.57%     105.7
+              30           43.05%     100.7
+              40           22.00%      94.3
+              50  bad       9.99%      89.1
+              60            4.15%      85.6
+              70            1.61%      83.5
+
+      Recommended: 81:0/3+41:3
+      After testing, run: lotplan verdict 81:0/3+41:3 FOUND [FOUND-IN-SECOND]
+      """)
   })
 }
 

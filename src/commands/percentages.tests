@@ -37,6 +37,43 @@ test "design takes good and bad as percentages of the lot" with scenarios {
   })
 }
 
+test "design rounds each percentage in its own direction" with scenarios {
+  with_tool(() => {
+    options = "--lot 250 --good 1% --bad 7% {risks} --max-sample 33% --at 5% --at 4.9%"
+    expect run_command("design {options}") == printed(0, """
+      A lot of 250 parts is good with 2 or fewer defective, and bad with 18 or more.
+
+      One-stage plan 49:1
+        Test 49 parts. Accept with 1 or fewer defective. Reject with 2 or more.
+        Supplier's risk of a good lot being rejected: 3.78% (limit 5%)
+        Buyer's risk of a bad lot being accepted: 9.75% (limit 10%)
+
+      Two-stage plan 31:0/2+31:1
+        Test 31 parts. Accept with 0 defective. Reject with 2 or more.
+        Otherwise test 31 more. Accept with 1 or fewer defective in all. Reject with 2 or more.
+        Average workload: 37.8 parts for a good lot, 38.2 for a bad one
+        Supplier's risk of a good lot being rejected: 4.58% (limit 5%)
+        Buyer's risk of a bad lot being accepted: 9.98% (limit 10%)
+
+       Defective        One-stage   Average  Two-stage   Average
+      in the lot          accepts  workload    accepts  workload
+               0             100%      49.0       100%      31.0
+               2  good     96.22%      49.0     95.42%      37.8
+               6           66.53%      49.0     62.81%      43.1
+              10           38.32%      49.0     35.34%      42.9
+              12           27.95%      49.0     25.93%      41.9
+              13           23.69%      49.0     22.15%      41.3
+              14           19.99%      49.0     18.90%      40.7
+              18  bad       9.75%      49.0      9.98%      38.2
+              22            4.52%      49.0      5.28%      36.0
+              26            2.01%      49.0      2.81%      34.4
+
+      Recommended: 31:0/2+31:1
+      After testing, run: lotplan verdict 31:0/2+31:1 FOUND [FOUND-IN-SECOND]
+      """)
+  })
+}
+
 test "check takes percentages for all four options, mixed with counts" with scenarios {
   with_tool(() => {
     options =
