@@ -1,24 +1,46 @@
 #!/bin/sh
-# Terms that the built program, $PROGRAM, has to answer in 10 seconds. It runs in an empty folder.
+# Large lots, large plans and long numbers, which the built program has to answer rightly and in time.
 set -eu
+. "$(dirname "$0")/helpers.sh"
 
-# Runs the program with these arguments, and compares what it prints with the standard input.
-expect_report() {
-  expected_code=$1
-  shift
-  code=0
-  timeout 10 "$PROGRAM" "$@" > out < /dev/null || code=$?
-  if [ "$code" != "$expected_code" ]; then
-    echo "$*: expected exit code $expected_code, but got $code (124 means that time ran out)"
-    exit 1
-  fi
+# Large searches: thousands of parts, a limit that's just too low, most of a big lot, the largest lot.
+run 0 design --lot 100000 --good 1000 --bad 1500 $risks
+expect_plan 2088:22/31+2417:56
+run 1 design --lot 100000 --good 1000 --bad 1500 $risks --max-sample 3980
+expect_text 'No one-stage or two-stage plan'
+run 0 design --lot 1000000 --good 0 --bad 5 $risks
+expect_text 'One-stage plan 369042:0'
+run 0 design --lot 72057594037927936 --good 1000000000000000 --bad 5000000000000000 $risks
+expect_text 'One-stage plan 95:3'
 
-  diff - out
-}
+# All of a huge lot. A plan that design offers can be checked, even then.
+run 0 design --lot 1000000000 --good 1 --bad 2 $risks
+expect_plan 683772234:0/2+316227766:1
+run 0 check 683772234:0/2+316227766:1 --lot 1000000000 --good 1 --bad 2 $risks
+expect_text "The supplier's limit holds for lots with 1 or fewer defective."
+
+# Plans of 2,500 parts, with the highest accept numbers and the most counts left open.
+run 0 check 1250:-/1251+1250:1250 --lot 1000000000 --good 400000000 --bad 700000000 $risks
+expect_text 'Meets your limits.'
+
+# Each of these rejects only if all 2,500 are defective, so they have the same range.
+for plan in 2500:2499 2400:2300/2401+100:2499 1250:600/1251+1250:2499 1:-/2+2499:2499; do
+  run 1 check "$plan" --lot 1000000000 --good 400000000 --bad 700000000 $risks
+  expect_text "The buyer's limit holds for lots with 999,957,857 or more defective."
+done
+
+# The longest percentages, of the largest lot.
+zeros=$(printf '%04998d' 0)
+run 0 design --lot 72057594037927936 --good "1.${zeros}1%" --bad "5.${zeros}1%" $risks \
+  --max-sample "10${zeros}%" --at "50.${zeros}%"
+mv out from_percentages
+run 0 design --lot 72057594037927936 --good 720575940379279 --bad 3602879701896397 $risks \
+  --at 36028797018963968
+expect_report < from_percentages
 
 # A lot that's nearly all defective.
-expect_report 0 design --lot 10000 --good 9999 --bad 10000 --supplier-risk 5% \
-  --buyer-risk 10% <<'END'
+run 0 design --lot 10000 --good 9999 --bad 10000 $risks
+expect_report <<'END'
 A lot of 10,000 parts is good with 9,999 or fewer defective, and bad with 10,000 or more.
 
 One-stage plan 9500:9499
@@ -46,8 +68,8 @@ After testing, run: lotplan verdict 4750:4749/4751+4750:9499 FOUND [FOUND-IN-SEC
 END
 
 # A large plan on a lot with many defects.
-expect_report 0 design --lot 10000000 --good 0 --bad 5 --supplier-risk 5% --buyer-risk 10% \
-  --at 50% --at 6309574 --at 6309575 <<'END'
+run 0 design --lot 10000000 --good 0 --bad 5 $risks --at 50% --at 6309574 --at 6309575
+expect_report <<'END'
 A lot of 10,000,000 parts is good with 0 defective, and bad with 5 or more.
 
 One-stage plan 3690426:0
@@ -79,8 +101,8 @@ Recommended: 1519597:-/1+2170829:0
 After testing, run: lotplan verdict 1519597:-/1+2170829:0 FOUND [FOUND-IN-SECOND]
 END
 
-expect_report 0 design --lot 1000000000 --good 1 --bad 2 --supplier-risk 5% --buyer-risk 10% \
-  --at 1% <<'END'
+run 0 design --lot 1000000000 --good 1 --bad 2 $risks --at 1%
+expect_report <<'END'
 A lot of 1,000,000,000 parts is good with 1 or fewer defective, and bad with 2 or more.
 
 One-stage plan 948683299:1
@@ -111,8 +133,8 @@ Recommended: 683772234:0/2+316227766:1
 After testing, run: lotplan verdict 683772234:0/2+316227766:1 FOUND [FOUND-IN-SECOND]
 END
 
-expect_report 1 check 5000000:0 --lot 1000000000 --good 1% --bad 5% --supplier-risk 5% \
-  --buyer-risk 10% <<'END'
+run 1 check 5000000:0 --lot 1000000000 --good 1% --bad 5% $risks
+expect_report <<'END'
 A lot of 1,000,000,000 parts is good with 10,000,000 or fewer defective, and bad with 50,000,000 or more.
 
 One-stage plan 5000000:0
@@ -138,7 +160,8 @@ No plan that you gave meets your limits. Try lotplan design.
 END
 
 # A risk of 0.
-expect_report 0 design --lot 500000 --good 1% --bad 5% --supplier-risk 0 --buyer-risk 10% <<'END'
+run 0 design --lot 500000 --good 1% --bad 5% --supplier-risk 0 --buyer-risk 10%
+expect_report <<'END'
 A lot of 500,000 parts is good with 5,000 or fewer defective, and bad with 25,000 or more.
 
 One-stage plan 101599:5000
@@ -168,7 +191,8 @@ Recommended: 307:10/308+103005:5000
 After testing, run: lotplan verdict 307:10/308+103005:5000 FOUND [FOUND-IN-SECOND]
 END
 
-expect_report 0 design --lot 35000 --good 90% --bad 100% --supplier-risk 0 --buyer-risk 1% <<'END'
+run 0 design --lot 35000 --good 90% --bad 100% --supplier-risk 0 --buyer-risk 1%
+expect_report <<'END'
 A lot of 35,000 parts is good with 31,500 or fewer defective, and bad with 35,000 or more.
 
 One-stage plan 31501:31500
@@ -198,7 +222,8 @@ Recommended: 77:76/78+31424:31500
 After testing, run: lotplan verdict 77:76/78+31424:31500 FOUND [FOUND-IN-SECOND]
 END
 
-expect_report 0 design --lot 1000000 --good 1% --bad 5% --supplier-risk 5% --buyer-risk 0 <<'END'
+run 0 design --lot 1000000 --good 1% --bad 5% --supplier-risk 5% --buyer-risk 0
+expect_report <<'END'
 A lot of 1,000,000 parts is good with 10,000 or fewer defective, and bad with 50,000 or more.
 
 One-stage plan 959629:9628
@@ -228,7 +253,8 @@ Recommended: 471:-/9+959196:9666
 After testing, run: lotplan verdict 471:-/9+959196:9666 FOUND [FOUND-IN-SECOND]
 END
 
-expect_report 0 design --lot 200000 --good 10% --bad 50% --supplier-risk 0 --buyer-risk 0 <<'END'
+run 0 design --lot 200000 --good 10% --bad 50% --supplier-risk 0 --buyer-risk 0
+expect_report <<'END'
 A lot of 200,000 parts is good with 20,000 or fewer defective, and bad with 100,000 or more.
 
 One-stage plan 120001:20000
@@ -259,23 +285,19 @@ After testing, run: lotplan verdict 40579:-/20001+79422:20000 FOUND [FOUND-IN-SE
 END
 
 # The same in larger lots, where only the choice of plan is compared.
-expect_plan() {
-  expected_plan=$1
-  shift
-  timeout 10 "$PROGRAM" design "$@" > out || { echo "$*: failed, or took too long"; exit 1; }
-  grep -qxF "Recommended: $expected_plan" out || { echo "$*: $(cat out)"; exit 1; }
-}
-
-expect_plan 377:13/378+608416:30000 --lot 3000000 --good 1% --bad 5% \
-  --supplier-risk 0 --buyer-risk 10%
-expect_plan 771:-/13+2878146:28916 --lot 3000000 --good 1% --bad 5% \
-  --supplier-risk 5% --buyer-risk 0
-expect_plan 201388:-/100001+398613:100000 --lot 1000000 --good 10% --bad 50% \
-  --supplier-risk 0 --buyer-risk 0
+run 0 design --lot 1000000 --good 0 --bad 10000 --supplier-risk 5% --buyer-risk 0
+expect_plan 916:-/1+989085:0
+run 0 design --lot 3000000 --good 1% --bad 5% --supplier-risk 0 --buyer-risk 10%
+expect_plan 377:13/378+608416:30000
+run 0 design --lot 3000000 --good 1% --bad 5% --supplier-risk 5% --buyer-risk 0
+expect_plan 771:-/13+2878146:28916
+run 0 design --lot 1000000 --good 10% --bad 50% --supplier-risk 0 --buyer-risk 0
+expect_plan 201388:-/100001+398613:100000
 
 # Here a thousand lower accept numbers need all but exactly the same work.
-expect_plan 16216:1215/4001+2785:4000 --lot 20000 --good 20% --bad 25% \
-  --supplier-risk 0 --buyer-risk 0
+run 0 design --lot 20000 --good 20% --bad 25% --supplier-risk 0 --buyer-risk 0
+expect_plan 16216:1215/4001+2785:4000
 
 # Here every first sample of an odd size can use up exactly the buyer's whole limit.
-expect_plan 40:19/41+2011:1000 --lot 100000 --good 1% --bad 50% --supplier-risk 0 --buyer-risk 50%
+run 0 design --lot 100000 --good 1% --bad 50% --supplier-risk 0 --buyer-risk 50%
+expect_plan 40:19/41+2011:1000
