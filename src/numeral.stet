@@ -103,8 +103,3 @@ pub proof fn digits_join(left: [u8], right: [u8]) {
 
   if right.size > 0 { digits_join(left, right[..right.size - 1]) }
 }
-
-pub proof fn one_is_nearest(nearest: Numeral, units: Int, top: Int, bottom: Int) {
-  require nearest.is_nearest_to(top, bottom)
-  claim Numeral { ..nearest, units }.is_nearest_to(top, bottom) == (units == nearest.units)
-}
