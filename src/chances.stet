@@ -7,7 +7,7 @@ import ./fraction { Fraction }
 import ./mirror
 import ./patterns { Samples }
 import ./plan { Plan, Stage }
-import ./rule { rule_of }
+import ./proofs/rule { rule_of }
 
 pub data Lot { size: Size, defective: Size } where defective <= size
 

@@ -1,11 +1,13 @@
 // Quick estimates of a plan's risks, which let the search rule plans out. They never rule one in,
 // and where a float is too close to call, they leave the plan for exact arithmetic to decide.
+part proofs/estimate
+
 import ./chances { Lot }
 import ./distribution { Distribution }
 import ./fraction { Fraction }
 import ./plan { Plan, Stage }
 import ./risk { RiskLimit }
-import ./rule { Rule }
+import ./proofs/rule { Rule }
 
 // A first stage. Unlike a Stage, it may have no parts, which stands for a one-stage plan.
 pub data Opening { size: Size, accept: Int, reject: Int } where accept < reject
@@ -116,24 +118,6 @@ pub spec fn Outlook.is_safe(self) -> Bool {
 pub spec fn is_safe_for(lot: Lot, limit: RiskLimit) -> Bool {
   every opening: Opening {
     if Outlook(lot, opening, limit) returns outlook { outlook.is_safe() }
-  }
-}
-
-// What's true of one ending is true of all those beyond it.
-pub proof fn endings_spread(outlook: Outlook) {
-  claim every strict: Ending, lenient: Ending {
-    if (strict.total >= lenient.total and strict.accept <= lenient.accept)
-        or lenient.accept >= max(lenient.total, outlook.opening.size) {
-      (if outlook.is_too_lenient(strict) { outlook.is_too_lenient(lenient) })
-        and (if outlook.is_too_strict(lenient) { outlook.is_too_strict(strict) })
-    }
-  } by {
-    rule.risks_spread(
-      outlook.opening.with_ending(strict),
-      outlook.opening.with_ending(lenient),
-      outlook.lot,
-      outlook.exact_limit,
-    )
   }
 }
 

@@ -1,4 +1,6 @@
 // Exact fractions. They aren't reduced, so compare them with `compare` and not with `==`.
+part proofs/fraction
+
 import big { Integer }
 import ./numeral { Numeral, number_in }
 
@@ -52,8 +54,6 @@ pub fn power_of_ten(exponent: Size) -> Integer {
   proof powers_agree(exponent)
   Integer.from_int(10).pow(exponent)
 }
-
-proof fn powers_agree(exponent: Int) { claim big.power(10, exponent) == Int(10).power(exponent) }
 
 // The nearest number with this many decimals, without its point.
 pub fn Fraction.rounded(self, places: Size) -> Integer {

@@ -1,4 +1,6 @@
 // The command line of `lotplan`.
+part proofs/main
+
 import cli
 import io
 import ./amount { Amount }
@@ -144,17 +146,6 @@ spec fn is_check_of(text: [u8], code: u8, asked: Terms, plans: [Plan]) -> Bool {
     } else {
       code == 1 and search.is_best_of(none, asked, plans) and report.passes_none(text)
     }
-}
-
-proof fn outcome_is_check(text: [u8], code: u8, asked: Terms, plans: [Plan], best: Plan?) {
-  require report.judges_each(text, asked, plans), search.is_best_of(best, asked, plans)
-  require if best is some(plan) {
-    code == 0 and report.recommends(text, plan)
-  } else {
-    code == 1 and report.passes_none(text)
-  }
-
-  claim is_check_of(text, code, asked, plans)
 }
 
 fn check(written_plans: [Text], options: Options) -> u8 {

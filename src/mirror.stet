@@ -7,7 +7,7 @@ import ./chances { Lot, accepting_orders, unsure_orders }
 import ./draws { orders }
 import ./plan { Plan, Stage }
 import ./risk { RiskLimit }
-import ./rule { Rule, rule_of }
+import ./proofs/rule { Rule, rule_of }
 
 pub fn of_lot(lot: Lot) -> Lot { Lot { size: lot.size, defective: lot.sound() } }
 

@@ -4,6 +4,8 @@
 //   60:0/3+90:3    Test 60, accept with 0, and reject with 3 or more. Otherwise test 90 more, and
 //                  accept with 3 or fewer in all.
 //   60:-/3+90:3    The same, except that the first sample can't accept.
+part proofs/notation
+
 import ./plan { Plan, Stage, is_plan }
 
 pub table Mistake | message: LogLine {
@@ -30,9 +32,6 @@ spec fn written_opening(stage: Stage) -> [u8] {
 spec fn written_final(stage: Stage) -> [u8] {
   decimal(stage.size) + ":" + signed_decimal(stage.accept)
 }
-
-// `verdict` takes every plan that `design` can write, and reads it as the same plan.
-pub proof fn reads_back(plan: Plan) { claim read(write(plan)) == plan }
 
 pub fn write(plan: Plan) -> Text {
   claim result == written(plan)

@@ -13,7 +13,7 @@ import ./fraction { Fraction }
 import ./numeral { Numeral, number_in }
 import ./percent
 import ./plan { Plan, Stage }
-import ./rule { rule_of }
+import ./proofs/rule { rule_of }
 import ./tails { chance_below }
 
 // These two affect how seldom bounds are too wide to use, and never a result.

@@ -1,4 +1,5 @@
 // Sampling plans, and the verdict that a plan gives for what an inspector finds.
+part proofs/plan
 
 pub type Verdict = accept | sample_again | reject
 
@@ -83,25 +84,4 @@ pub fn Plan.verdict(self, in_first: Size, in_second: Size?) -> Verdict {
   (:sample_again, some(last)) = (early, @second) else fail BadFindings.no_second_sample
   if more > last.size { fail BadFindings.more_than_sampled }
   last.verdict(in_first + more)
-}
-
-pub proof fn more_defects_never_help(plan: Plan, first: Int, second: Int, more: Size, later: Size) {
-  claim if plan.accepts(first + more, second + later) { plan.accepts(first, second) }
-  claim if plan.first.verdict(first) is :reject { not plan.accepts(first + more, second) }
-}
-
-// The same for the verdicts themselves, where sampling again is between the other two.
-pub proof fn verdicts_never_improve(plan: Plan, few: Size, many: Size, second: Size?, more: Size?) {
-  require few <= many, (second is none) == (more is none), (second else 0) <= (more else 0)
-  claim if plan.verdict(few, second) returns better {
-    if plan.verdict(many, more) returns worse {
-      worse == better or better is :accept or worse is :reject
-    }
-  }
-}
-
-pub proof fn extreme_findings_are_judged_rightly(plan: Plan) {
-  // Flawless samples are accepted, and samples with no sound part are rejected.
-  claim plan.accepts(0, 0)
-  claim not plan.accepts(plan.first.size, plan.second_size())
 }

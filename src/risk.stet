@@ -1,4 +1,6 @@
 // The tolerable chance of misjudging a lot, kept exactly as it was typed.
+part proofs/risk
+
 import ./fraction { Fraction }
 import ./numeral { Numeral, chance_in }
 
@@ -56,9 +58,4 @@ pub fn RiskLimit.parse(text: Str) -> RiskLimit? {
   chance = Fraction(units.to_integer(), fraction.power_of_ten(scale))
   if chance.compare(Fraction.of(1, 1)) >= 0 { return none }
   RiskLimit { chance, places: max(scale - 2, 0) }
-}
-
-proof fn nearest_is_exact(shown: Numeral, top: Int, bottom: Int) {
-  require bottom > 0, shown.scale() % bottom == 0, shown.is_nearest_to(top, bottom)
-  claim shown.units * bottom == top * shown.scale()
 }

@@ -11,7 +11,7 @@ import ./family { Family }
 import ./fraction { Fraction }
 import ./mirror
 import ./plan { Plan, Stage }
-import ./rule { Rule, rule_of }
+import ./proofs/rule { Rule, rule_of }
 import ./terms { Terms, allowed_by_rule, image_is_allowed }
 import ./work { work }
 

@@ -8,7 +8,7 @@ import ./mirror
 import ./odds
 import ./plan { Plan }
 import ./risk { RiskLimit, is_within }
-import ./rule { rule_of }
+import ./proofs/rule { rule_of }
 
 pub data Terms {
   lot_size: Size,
