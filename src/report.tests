@@ -5,9 +5,9 @@ import ./model
 import ./search
 
 test "a first stage says so if it can't accept, or can't reject" {
-  expect rule(Stage { size: 9, accept: -1, reject: 1 }, 9, "defective")
+  expect stage_instructions(Stage { size: 9, accept: -1, reject: 1 }, 9, "defective")
     == "Don't accept yet. Reject with 1 or more defective."
-  expect rule(Stage { size: 2, accept: 0, reject: 3 }, 2, "defective")
+  expect stage_instructions(Stage { size: 2, accept: 0, reject: 3 }, 2, "defective")
     == "Accept with 0 defective. Don't reject yet."
 }
 
