@@ -4,18 +4,11 @@ part proofs/chances
 import big { Integer }
 import ./draws { orders, orders_below, orders_finding, orders_of_both }
 import ./fraction { Fraction }
+import ./lot { Lot }
 import ./mirror
 import ./patterns { Samples }
 import ./plan { Plan, Stage }
 import ./proofs/rule { rule_of }
-
-pub data Lot { size: Size, defective: Size } where defective <= size
-
-pub fn Lot.sound(self) -> Size {
-  claim result + @defective == @size
-
-  @size - @defective
-}
 
 // The orders of both samples that end in acceptance. A second sample is counted even where it
 // wouldn't be drawn, so that all of the orders are equally likely.
@@ -51,10 +44,10 @@ pub fn can_accept(plan: Plan, lot: Lot) -> Bool {
 
   proof rule.best_order_decides(rule_of(plan), lot.defective, lot.sound())
   proof rule.rule_matches_plan(plan, lot)
-  in_first = max(plan.first.size - lot.sound(), 0)
+  in_first = lot.fewest_defects_in(plan.first.size)
   in_first <= plan.first.accept
     or (in_first < plan.first.reject
-      and plan.total_size() - lot.sound() <= (plan.second else plan.first).accept)
+      and lot.fewest_defects_in(plan.total_size()) <= plan.last_stage().accept)
 }
 
 pub fn can_reject(plan: Plan, lot: Lot) -> Bool {
@@ -74,9 +67,7 @@ pub fn acceptance(plan: Plan, lot: Lot) -> Fraction {
 
   if not can_accept(plan, lot) { return Fraction.of(0, 1) }
   if not can_reject(plan, lot) { return Fraction.of(1, 1) }
-  if not is_quicker_mirrored(lot, plan.second else plan.first) {
-    return count_acceptance(plan, lot)
-  }
+  if not is_quicker_mirrored(lot, plan.last_stage()) { return count_acceptance(plan, lot) }
 
   image = mirror.of_plan(plan)
   rejection = count_acceptance(image, mirror.of_lot(lot))

@@ -1,6 +1,6 @@
 // The chances of each value of a count, in floats. They only guide the search.
 import ./bisect { first_where }
-import ./chances { Lot }
+import ./lot { Lot }
 
 // A value's chance is dropped once it's `negligible` times that of the likeliest one.
 pub type Distribution {
@@ -19,7 +19,7 @@ data Listed { low: Int, high: Int, chance: F64 = 1.0, above: F64 = 0.0 }
 pub fn of_sample(lot: Lot, size: Size, negligible: F64) -> Distribution {
   require size <= lot.size
 
-  all = Listed { low: max(size - lot.sound(), 0), high: min(size, lot.defective) }
+  all = Listed { low: lot.fewest_defects_in(size), high: lot.most_defects_in(size) }
   from_ratios(all, negligible, found => {
     F64(lot.defective - found) * F64(size - found)
       / (F64(found + 1) * F64(lot.sound() - size + found + 1))

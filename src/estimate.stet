@@ -2,12 +2,13 @@
 // and where a float is too close to call, they leave the plan for exact arithmetic to decide.
 part proofs/estimate
 
-import ./chances { Lot }
+import ./chances
 import ./distribution { Distribution }
 import ./fraction { Fraction }
+import ./lot { Lot }
 import ./plan { Plan, Stage }
-import ./risk { RiskLimit }
 import ./proofs/rule { Rule }
+import ./risk { RiskLimit }
 
 // A first stage. Unlike a Stage, it may have no parts, which stands for a one-stage plan.
 pub data Opening { size: Size, accept: Int, reject: Int } where accept < reject
@@ -143,8 +144,8 @@ pub fn Outlook.surely_too_strict(self, ending: Ending) -> Bool {
 // A float can't tell a tiny chance from none, so this tries drawing the sound parts as early as it
 // can, with at least `fewest` defective ones in the first sample.
 fn Outlook.accepts_best_order(self, fewest: Int, ending: Ending) -> Bool {
-  in_first = max(@opening.size - @lot.sound(), fewest)
-  @accepts(in_first, max(ending.total - @lot.sound(), in_first), ending)
+  in_first = max(@lot.fewest_defects_in(@opening.size), fewest)
+  @accepts(in_first, max(@lot.fewest_defects_in(ending.total), in_first), ending)
 }
 
 // Here the defective parts come as early as they can, with at most `most` in the first sample.

@@ -17,7 +17,7 @@ fn outlook(plan: Plan, lot: Lot, limit: Str) -> Outlook {
 }
 
 fn ending(plan: Plan) -> Ending {
-  Ending { total: plan.total_size(), accept: (plan.second else plan.first).accept }
+  Ending { total: plan.total_size(), accept: plan.last_stage().accept }
 }
 
 // The error has to be far inside the margin, even for a very small chance.

@@ -3,11 +3,12 @@
 // defective is the same as one about a lot that's nearly all sound.
 part proofs/mirror
 
-import ./chances { Lot, accepting_orders, unsure_orders }
+import ./chances { accepting_orders, unsure_orders }
 import ./draws { orders }
+import ./lot { Lot }
 import ./plan { Plan, Stage }
-import ./risk { RiskLimit }
 import ./proofs/rule { Rule, rule_of }
+import ./risk { RiskLimit }
 
 pub fn of_lot(lot: Lot) -> Lot { Lot { size: lot.size, defective: lot.sound() } }
 

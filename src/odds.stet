@@ -7,9 +7,10 @@ part proofs/odds
 
 import big { Integer }
 import ./bounds { Bounds }
-import ./chances { Lot, accepting_below, accepting_orders, unsure_orders }
+import ./chances { accepting_below, accepting_orders, unsure_orders }
 import ./draws { orders, orders_below, orders_finding }
 import ./fraction { Fraction }
+import ./lot { Lot }
 import ./numeral { Numeral, number_in }
 import ./percent
 import ./plan { Plan, Stage }

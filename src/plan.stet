@@ -53,6 +53,13 @@ pub fn Plan.total_size(self) -> Int {
   @first.size + @second_size()
 }
 
+// The stage that has to decide. Its numbers count the defective parts of all the samples.
+pub fn Plan.last_stage(self) -> Stage {
+  claim if @second is some(last) { result == last } else { result == @first }
+
+  @second else @first
+}
+
 // Whether the lot is accepted in the end, if the samples hold these numbers of defective parts.
 pub spec fn Plan.accepts(self, in_first: Int, in_second: Int) -> Bool {
   in_first <= @first.accept

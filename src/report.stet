@@ -3,8 +3,9 @@
 part report/design, report/check, report/verdict, report/curve, proofs/report
 
 import unicode
-import ./chances { Lot, accepting_orders }
+import ./chances { accepting_orders }
 import ./draws { orders }
+import ./lot { Lot }
 import ./notation { written }
 import ./odds
 import ./percent

@@ -158,7 +158,7 @@ fn paragraph_on(plan: Plan, text: Str) -> Text {
 fn last_verdict(plan: Plan, found: fn(Int) -> Int) -> Verdict {
   early = plan.first.verdict(found(plan.first.size))
   if early is not :sample_again { return early }
-  (plan.second else plan.first).verdict(found(plan.total_size()))
+  plan.last_stage().verdict(found(plan.total_size()))
 }
 
 // The cells for a lot whose samples are all but sure to be judged as average ones would be.

@@ -232,7 +232,7 @@ fn Best.beats(self, other: Best, terms: Terms) -> Bool {
 // number. Plans for mirrored terms come in the order that their own mirror images would.
 fn tie_break(terms: Terms, plan: Plan) -> (Bool, Int, Int, (Int, Int, Int)) {
   Stage { size, accept, reject } = plan.first
-  last_accept = (plan.second else plan.first).accept
+  last_accept = plan.last_stage().accept
   numbers = if terms.is_mirrored {
     (-reject, -accept, -last_accept)
   } else {
@@ -311,15 +311,15 @@ fn max_work(best: Best?) -> F64 { best?.max_work else F64.infinity() }
 // Every member samples again after finding more sound parts than a bad lot has. Accepting at once
 // is no worse, but may save too little work for the floats to rule these out.
 fn is_needless(terms: Terms, family: Family) -> Bool {
-  family.accept.high < family.size.low - terms.bad_lot().sound() - 1
+  family.accept.high + 1 < terms.bad_lot().fewest_defects_in(family.size.low)
 }
 
 // If the buyer allows no risk, a first sample may only accept counts that a bad lot can't give. If
 // the supplier allows none, it may only reject those that a good lot can't. The plans are then
 // long, and have far too many other numbers to rule out a few at a time.
 fn split(terms: Terms, family: Family) -> [Family?; 2] {
-  fewest_if_bad = max(family.size.high - terms.bad_lot().sound(), 0)
-  most_if_good = min(family.size.low, terms.good)
+  fewest_if_bad = terms.bad_lot().fewest_defects_in(family.size.high)
+  most_if_good = terms.good_lot().most_defects_in(family.size.low)
   family.split(
     terms.bad_lot(),
     max_accept: if terms.buyer_limit.is_zero() { fewest_if_bad - 1 } else { none },

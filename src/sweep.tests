@@ -182,7 +182,7 @@ test "the sweep finds just the plans that inspecting every arrangement does" {
   expected = model.all_plans(size).filter(plan => {
     good_rows = model.inspect_every_row(plan, size, good)
     bad_rows = model.inspect_every_row(plan, size, bad)
-    (plan.second else plan.first).accept < bad
+    plan.last_stage().accept < bad
       and (good_rows.rows - good_rows.accepted) * 4 <= good_rows.rows
       and bad_rows.accepted * 8 <= bad_rows.rows
   })

@@ -7,8 +7,9 @@ part proofs/tails
 
 import big { Integer }
 import ./bounds { Bounds, divide }
-import ./chances { Lot }
 import ./draws { orders, orders_below, orders_finding }
+import ./lot { Lot }
+import ./mirror
 
 // The chance that a sample has fewer than `limit` defective parts, where `one` stands for 100%.
 pub fn chance_below(lot: Lot, size: Size, limit: Int, one: Integer) -> Bounds {
@@ -18,17 +19,17 @@ pub fn chance_below(lot: Lot, size: Size, limit: Int, one: Integer) -> Bounds {
   claim result.low.value() >= 0
 
   proof draws.below_mirrors(lot.defective, lot.sound(), size, limit)
-  if limit <= max(size - lot.sound(), 0) {
+  if limit <= lot.fewest_defects_in(size) {
     proof none_below(lot.defective, lot.sound(), size, limit)
     return Bounds.zero()
   }
 
-  if limit > min(size, lot.defective) { return Bounds.exactly(one) }
+  if limit > lot.most_defects_in(size) { return Bounds.exactly(one) }
 
   // With this many more digits, the rounding in all of the terms adds up to only a few units.
   unit = one.mul_int(size + 1)
-  fewer = tail(lot.defective, lot.sound(), size, limit, unit)
-  others = tail(lot.sound(), lot.defective, size, size - limit, unit).add(unit)
+  fewer = tail(lot, size, limit, unit)
+  others = tail(mirror.of_lot(lot), size, size - limit, unit).add(unit)
   low = least_share(fewer, others, one)
   high = one.sub(least_share(others, fewer, one))
 
@@ -87,13 +88,14 @@ fn least_share(part: Tail, other: Tail, one: Integer) -> Integer {
 }
 
 // The chance of fewer than `from` defective parts, where `unit` stands for that of exactly `from`.
-fn tail(defective: Size, sound: Size, size: Size, from: Size, unit: Integer) -> Tail {
-  require size - sound <= from <= min(size, defective), unit.sign() > 0
-  spec at_start = orders_finding(defective, sound, size, from)
-  spec below = orders_below(defective, sound, size, from)
+fn tail(lot: Lot, size: Size, from: Size, unit: Integer) -> Tail {
+  require lot.fewest_defects_in(size) <= from <= lot.most_defects_in(size), unit.sign() > 0
+  spec at_start = orders_finding(lot.defective, lot.sound(), size, from)
+  spec below = orders_below(lot.defective, lot.sound(), size, from)
   claim result.holds(below * unit.value(), at_start)
 
-  fewest = max(size - sound, 0)
+  (defective, sound) = (lot.defective, lot.sound())
+  fewest = lot.fewest_defects_in(size)
 
   // Whichever tail doesn't hold the likeliest count is at most `size + 1` units, so this dwarfs it.
   plenty = unit.mul(unit)

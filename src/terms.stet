@@ -2,13 +2,14 @@
 part proofs/terms
 
 import ./bisect { first_where }
-import ./chances { Lot, accepting_orders }
+import ./chances { accepting_orders }
 import ./draws { orders }
+import ./lot { Lot }
 import ./mirror
 import ./odds
 import ./plan { Plan }
-import ./risk { RiskLimit, is_within }
 import ./proofs/rule { rule_of }
+import ./risk { RiskLimit, is_within }
 
 pub data Terms {
   lot_size: Size,

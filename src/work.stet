@@ -2,9 +2,10 @@
 part proofs/work
 
 import ./bounds { Bounds }
-import ./chances { Lot, unsure_orders }
+import ./chances { unsure_orders }
 import ./draws { orders }
 import ./fraction { Fraction }
+import ./lot { Lot }
 import ./mirror
 import ./odds
 import ./plan { Plan, Stage }

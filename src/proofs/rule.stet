@@ -5,8 +5,9 @@
 // have the same orders to choose from, so they can be compared by how many they accept.
 part rule_lemmas
 
-import ../chances { Lot, accepting_orders }
+import ../chances { accepting_orders }
 import ../draws { orders, orders_below, orders_finding }
+import ../lot { Lot }
 import ../plan { Plan }
 import ../risk { RiskLimit, is_within }
 

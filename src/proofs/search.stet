@@ -7,7 +7,7 @@ spec fn opening_of(plan: Plan) -> Opening {
 
 // No plan that's too long for an Ending fits in a lot.
 spec fn ending_of(plan: Plan) -> Ending {
-  Ending { total: min(plan.total_size(), 1 << 56), accept: (plan.second else plan.first).accept }
+  Ending { total: min(plan.total_size(), 1 << 56), accept: plan.last_stage().accept }
 }
 
 // The plan meets the terms, and its ending is in the range that's being searched.
@@ -42,7 +42,7 @@ proof fn allowed_is_open(terms: Terms, plan: Plan, good: Outlook, bad: Outlook) 
 // It even accepts a good lot whose defective parts all come first.
 proof fn accepts_every_defect(terms: Terms, plan: Plan) {
   require terms.allow(plan), terms.supplier_limit.is_zero()
-  claim (plan.second else plan.first).accept >= terms.good
+  claim plan.last_stage().accept >= terms.good
 
   good = terms.good_lot()
   allowed_by_rule(terms, plan)

@@ -7,7 +7,7 @@ pub fn explain(plan: Plan, in_first: Size, in_second: Size?, verdict: Verdict) -
 
   found = in_first + (in_second else 0)
   tested = if in_second is none { plan.first.size } else { plan.total_size() }
-  stage = if in_second is not none and plan.second is some(last) { last } else { plan.first }
+  stage = if in_second is none { plan.first } else { plan.last_stage() }
   findings = "{found.with_commas()} defective in {parts(tested)}"
   match verdict {
     :accept => "Accept the lot: {findings}, and the plan accepts {at_most(stage.accept)}."
