@@ -6,29 +6,10 @@ import ./chances
 import ./distribution { Distribution }
 import ./fraction { Fraction }
 import ./lot { Lot }
+import ./opening { Ending, Opening }
 import ./plan { Plan, Stage }
-import ./proofs/rule { Rule }
+import ./proofs/rule
 import ./risk { RiskLimit }
-
-// A first stage. Unlike a Stage, it may have no parts, which stands for a one-stage plan.
-pub data Opening { size: Size, accept: Int, reject: Int } where accept < reject
-
-// The last stage, counting the parts and the defects of both samples.
-pub data Ending { total: Size, accept: Size }
-
-pub spec fn Ending.is_at_most(self, other: Ending) -> Bool {
-  @total <= other.total and @accept <= other.accept
-}
-
-pub spec fn Opening.with_ending(self, ending: Ending) -> Rule {
-  Rule {
-    first: @size,
-    accept: @accept,
-    reject: @reject,
-    total: max(ending.total, @size),
-    last_accept: ending.accept,
-  }
-}
 
 // An estimate's relative error is at most about 1e-15 for each term of its sums, and those have
 // no more terms than the sample has parts. So this covers a hundred million parts at the least.

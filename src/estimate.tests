@@ -4,11 +4,12 @@ import ./draws
 import ./helpers { limit_at, limit_of }
 import ./model
 import ./notation
+import ./opening { no_opening }
 
 fn outlook(plan: Plan, lot: Lot, limit: Str) -> Outlook {
   first = plan.first
   opening = if plan.second is none {
-    Opening { size: 0, accept: -1, reject: 1 }
+    no_opening
   } else {
     Opening { size: first.size, accept: first.accept, reject: first.reject }
   }
@@ -157,7 +158,7 @@ test "on a large lot, no five numbers are ruled out by a limit that they meet" (
 test "a risk that's too near 0 or 100% for a float isn't ruled out by a limit that it meets" {
   lot = Lot { size: 1 << 40, defective: 1 << 39 }
   ending = Ending { total: 900 + 10 * each(0..=20), accept: 0 }
-  expect_safe(lot, Opening { size: 0, accept: -1, reject: 1 }, ending)
+  expect_safe(lot, no_opening, ending)
 }
 
 test "a very small risk is close even if most of the lot is sampled" {

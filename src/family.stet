@@ -1,8 +1,9 @@
 // A set of first stages, given by a range for each of their three numbers. The search rules out a
 // whole family at once by trying its two extremes.
 import ./distribution
-import ./estimate { Opening, margin }
+import ./estimate { margin }
 import ./lot { Lot }
+import ./opening { Opening }
 
 pub data Span { low: Int, high: Int } where low <= high
 

@@ -6,10 +6,11 @@ part proofs/search
 
 import ./bisect { first_where }
 import ./draws { orders }
-import ./estimate { Ending, Opening, Outlook, margin }
+import ./estimate { Outlook, margin }
 import ./family { Family }
 import ./fraction { Fraction }
 import ./mirror
+import ./opening { Ending, Opening, no_opening }
 import ./plan { Plan, Stage }
 import ./proofs/rule { Rule, rule_of }
 import ./terms { Terms, allowed_by_rule, image_is_allowed }
@@ -166,8 +167,7 @@ fn one_stage(terms: Terms) -> Plan? {
     }
   }
 
-  nothing = Opening { size: 0, accept: -1, reject: 1 }
-  complete(terms, nothing, lowest_ending(terms), terms.sample_limit())
+  complete(terms, no_opening, lowest_ending(terms), terms.sample_limit())
 }
 
 // A family that hasn't been ruled out, and what its plans need at the least to meet the terms.
@@ -470,8 +470,8 @@ fn complete(terms: Terms, opening: Opening, from: Ending, max_total: Size) -> Pl
     }
 
     ending = try least_ending(good, bad, ending, max_total)
-    plan = assemble(opening, ending)
-    prove if opening.size > 0 or (opening.accept == -1 and opening.reject == 1) {
+    plan = opening.plan_with(ending)
+    prove if opening.size > 0 or opening == no_opening {
       rule_of(plan) == opening.with_ending(ending)
     }
 
@@ -530,11 +530,4 @@ fn least_ending(good: Outlook, bad: Outlook, from: Ending, max_total: Size) -> E
     if accept == ending.accept { return Ending { total, accept } }
     ending = Ending { total, accept }
   }
-}
-
-fn assemble(opening: Opening, ending: Ending) -> Plan {
-  last = Stage.final(ending.total - opening.size, ending.accept)
-  if opening.size == 0 { return Plan { first: last } }
-  first = Stage { size: opening.size, accept: opening.accept, reject: opening.reject }
-  Plan { first, second: last }
 }

@@ -11,7 +11,7 @@ import ../lot { Lot }
 import ../plan { Plan }
 import ../risk { RiskLimit, is_within }
 
-// A plan's five numbers, with no limits on them. A one-stage plan has an empty first stage.
+// A plan's five numbers, with no limits on them.
 pub spec data Rule {
   first: Int,        // the parts in the first sample
   accept: Int,       // Accept if that has this many defective or fewer.
@@ -20,16 +20,14 @@ pub spec data Rule {
   last_accept: Int,  // Otherwise accept if those have this many or fewer.
 }
 
+// A one-stage plan has an empty first stage.
+pub spec fn one_stage(size: Int, accept: Int) -> Rule {
+  Rule { first: 0, accept: -1, reject: 1, total: size, last_accept: accept }
+}
+
 pub spec fn rule_of(plan: Plan) -> Rule {
   first = plan.first
-  last = plan.second else return Rule {
-    first: 0,
-    accept: -1,
-    reject: 1,
-    total: first.size,
-    last_accept: first.accept,
-  }
-
+  last = plan.second else return one_stage(first.size, first.accept)
   Rule {
     first: first.size,
     accept: first.accept,

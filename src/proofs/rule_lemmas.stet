@@ -253,10 +253,6 @@ pub proof fn best_order_decides(rule: Rule, defective: Int, sound: Int) {
   if sound > 0 { best_order_decides(rule.after_sound(), defective, sound - 1) }
 }
 
-pub spec fn one_stage(size: Int, accept: Int) -> Rule {
-  Rule { first: 0, accept: -1, reject: 1, total: size, last_accept: accept }
-}
-
 pub proof fn one_stage_accepts(size: Int, accept: Int, lot: Lot) {
   require 0 <= size <= lot.size
   claim one_stage(size, accept).accepted(lot.defective, lot.sound())

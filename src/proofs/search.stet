@@ -1,7 +1,7 @@
 part of search
 
 spec fn opening_of(plan: Plan) -> Opening {
-  if plan.second is none { return Opening { size: 0, accept: -1, reject: 1 } }
+  if plan.second is none { return no_opening }
   Opening { size: plan.first.size, accept: plan.first.accept, reject: plan.first.reject }
 }
 
