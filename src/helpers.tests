@@ -13,6 +13,7 @@ pub fn limit_at(risk: Fraction, places: Size) -> RiskLimit? {
   RiskLimit.parse(numeral.write(units, places))
 }
 
+// As on the command line, a sample limit above the lot means the whole lot.
 pub fn terms_of(
   lot_size: Size,
   good: Size,
@@ -27,6 +28,6 @@ pub fn terms_of(
     bad,
     supplier_limit: limit_of(supplier),
     buyer_limit: limit_of(buyer),
-    max_sample,
+    max_sample: min(max_sample, lot_size),
   }
 }

@@ -167,7 +167,7 @@ fn one_stage(terms: Terms) -> Plan? {
     }
   }
 
-  complete(terms, no_opening, lowest_ending(terms), terms.sample_limit())
+  complete(terms, no_opening, lowest_ending(terms), terms.max_sample)
 }
 
 // A family that hasn't been ruled out, and what its plans need at the least to meet the terms.
@@ -186,16 +186,15 @@ fn Lead.least_work(self) -> F64 { @work_with(@ending.total) }
 
 // The most parts that its plans may test in all, if they aren't to need more than `most` work.
 fn Lead.max_total(self, terms: Terms, most: F64) -> Size {
-  claim result <= terms.sample_limit()
+  claim result <= terms.max_sample
   claim every rival: Plan {
     if terms.allow(rival) and @covers(terms, rival) {
       rival.total_size() <= result or is_priced_out(terms, rival, most)
     }
   }
 
-  limit = terms.sample_limit()
-  too_many = first_where(@ending.total, limit, total => @work_with(total) > most)
-  (too_many else return limit) - 1
+  too_many = first_where(@ending.total, terms.max_sample, total => @work_with(total) > most)
+  (too_many else return terms.max_sample) - 1
 }
 
 fn is_more_promising(a: Lead, b: Lead) -> Bool { a.least_work() < b.least_work() }
@@ -258,7 +257,7 @@ fn two_stage(terms: Terms, single: Plan?) -> Plan? {
 
   // A first sample as large as the one-stage plan's can't save work. Nor is there any point in
   // sampling again after finding more defects than a good lot has.
-  max_first = (single?.first.size else terms.sample_limit()) - 1
+  max_first = (single?.first.size else terms.max_sample) - 1
   everything = try Family.all(max_first, terms.good + 1)
   var best = single.map(plan => Best(terms, plan)), found: Plan? = none
   var leads = Heap<Lead>()

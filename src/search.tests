@@ -208,7 +208,7 @@ fn expect_sweep_agrees(terms: Terms) {
     bad: terms.bad,
     supplier_limit: terms.supplier_limit.chance.to_float(),
     buyer_limit: terms.buyer_limit.chance.to_float(),
-    max_sample: min(terms.max_sample, terms.lot_size),
+    max_sample: terms.max_sample,
   }
 
   var best: Plan? = sweep.one_stage_plans(goal).first_where(plan => terms.objection(plan) is none)

@@ -19,13 +19,11 @@ pub data Terms {
   buyer_limit: RiskLimit,     // for the chance of accepting a bad lot
   max_sample: Size,           // for both samples together
   is_mirrored: Bool = false,  // These are the mirror image of the terms that were asked for.
-} where good < bad <= lot_size
+} where good < bad <= lot_size, max_sample <= lot_size
 
 pub fn Terms.good_lot(self) -> Lot { Lot { size: @lot_size, defective: @good } }
 
 pub fn Terms.bad_lot(self) -> Lot { Lot { size: @lot_size, defective: @bad } }
-
-pub fn Terms.sample_limit(self) -> Size { min(@max_sample, @lot_size) }
 
 // The same terms for a lot whose sound and defective parts are swapped.
 pub fn Terms.mirrored(self) -> Terms {
@@ -65,7 +63,7 @@ pub fn Terms.objection(self, plan: Plan) -> Objection? {
     rule_of(plan).rejects_too_often(@good_lot(), @supplier_limit)
   }
 
-  if plan.total_size() > @sample_limit() { return :too_large }
+  if plan.total_size() > @max_sample { return :too_large }
   proof rule.risks_match_plan(plan, @good_lot(), @supplier_limit)
   proof rule.risks_match_plan(plan, @bad_lot(), @buyer_limit)
   if not @buyer_limit_holds(plan, @bad) { return :too_lenient }

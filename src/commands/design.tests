@@ -139,6 +139,16 @@ test "design says so when no plan is within the sample limit" with scenarios {
   })
 }
 
+test "a sample limit above the lot means the whole lot" with scenarios {
+  with_tool(() => {
+    options = "--lot 9 --good 0 --bad 9 --supplier-risk 0 --buyer-risk 0"
+    command = each("design", "check 9:0 10:0")
+    expected = run_command("{command} {options} --max-sample 9")
+    expect expected.exit_code == 0
+    expect run_command("{command} {options} --max-sample {each(10, 1 << 56)}") == expected
+  })
+}
+
 test "design refuses terms that make no sense" with scenarios {
   with_tool(() => {
     expect run_command("design --lot 100 --good 5 --bad 5 {risks}")

@@ -15,7 +15,7 @@ pub proof fn limits_cover_every_lot(terms: Terms, plan: Plan, lot: Lot) {
 
 pub proof fn allowed_by_rule(terms: Terms, plan: Plan) {
   claim terms.allow(plan)
-    == (plan.total_size() <= terms.sample_limit()
+    == (plan.total_size() <= terms.max_sample
       and not rule_of(plan).rejects_too_often(terms.good_lot(), terms.supplier_limit)
       and not rule_of(plan).accepts_too_often(terms.bad_lot(), terms.buyer_limit))
 

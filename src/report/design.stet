@@ -9,12 +9,12 @@ pub fn design(terms: Terms, plans: Plans, extra_rows: [Size]) -> Text {
     recommends(result, plan)
   } else {
     result.ends_with(
-      "\n\nNo one-stage or two-stage plan meets both risk limits within {parts(terms.sample_limit())}."
+      "\n\nNo one-stage or two-stage plan meets both risk limits within {parts(terms.max_sample)}."
     )
   }
 
   heading = state_terms(terms)
-  within = "meets both risk limits within {parts(terms.sample_limit())}"
+  within = "meets both risk limits within {parts(terms.max_sample)}"
   best = plans.recommended() else return "{heading}\n\nNo one-stage or two-stage plan {within}."
   single = plans.one_stage.map(plan => describe(terms, plan)) else "No one-stage plan {within}."
   double = plans.two_stage.map(plan => describe(terms, plan))
