@@ -1,7 +1,7 @@
 // A set of first stages, given by a range for each of their three numbers. The search rules out a
 // whole family at once by trying its two extremes.
-import ./distribution
-import ./estimate { margin }
+import ./float_distribution
+import ./float_risks { margin }
 import ./lot { Lot }
 import ./opening { Opening }
 
@@ -120,7 +120,7 @@ pub fn Family.least_unsure(
   max_rejected: F64 = 1.0,
 ) -> F64 {
   negligible = margin / 1000.0
-  accepted = distribution.of_sample(lot, @size.low, negligible).at_most(@accept.high)
-  rejected = distribution.of_sample(lot, @size.high, negligible).at_least(@reject.low)
+  accepted = float_distribution.of_sample(lot, @size.low, negligible).at_most(@accept.high)
+  rejected = float_distribution.of_sample(lot, @size.high, negligible).at_least(@reject.low)
   max(1.0 - min(accepted, max_accepted) - min(rejected, max_rejected) - margin, 0.0)
 }

@@ -3,8 +3,8 @@
 // defective is the same as one about a lot that's nearly all sound.
 part proofs/mirror
 
-import ./chances { accepting_orders, unsure_orders }
 import ./draws { orders }
+import ./exact_chances { accepting_orders, unsure_orders }
 import ./lot { Lot }
 import ./plan { Plan, Stage }
 import ./proofs/rule { Rule, rule_of }

@@ -3,11 +3,11 @@
 part report/design, report/check, report/verdict, report/curve, proofs/report
 
 import unicode
-import ./chances { accepting_orders }
 import ./draws { orders }
+import ./exact_chances { accepting_orders }
+import ./figures
 import ./lot { Lot }
 import ./notation { written }
-import ./odds
 import ./percent
 import ./plan { Plan, Stage, Verdict }
 import ./risk { RiskLimit }
@@ -26,8 +26,9 @@ fn describe(terms: Terms, plan: Plan) -> Text {
   spec all = orders(terms.lot_size, plan.total_size())
   spec good_rejected = all - accepting_orders(plan, terms.good_lot())
   spec bad_accepted = accepting_orders(plan, terms.bad_lot())
-  supplier = with_limit(odds.write_rejection(plan, terms.good_lot(), places), terms.supplier_limit)
-  buyer = with_limit(odds.write_acceptance(plan, terms.bad_lot(), places), terms.buyer_limit)
+  supplier =
+    with_limit(figures.write_rejection(plan, terms.good_lot(), places), terms.supplier_limit)
+  buyer = with_limit(figures.write_acceptance(plan, terms.bad_lot(), places), terms.buyer_limit)
   prove states_risk(supplier, good_rejected, all, terms.supplier_limit, places)
   prove states_risk(buyer, bad_accepted, all, terms.buyer_limit, places)
   risks = "\n  Supplier's risk of a good lot being rejected: {supplier}"
@@ -81,7 +82,7 @@ fn recommend(offered: Str, best: Plan) -> Text {
   "{offered}\n\nRecommended: {code}\nAfter testing, run: lotplan verdict {code} {counts}"
 }
 
-fn workload(plan: Plan, lot: Lot) -> Text { odds.write_workload(plan, lot).with_commas() }
+fn workload(plan: Plan, lot: Lot) -> Text { figures.write_workload(plan, lot).with_commas() }
 
 // With more decimals than either limit has, rounding can't make a risk look over its limit.
 fn chance_places(terms: Terms) -> Size {

@@ -6,8 +6,8 @@ part proofs/search
 
 import ./bisect { first_where }
 import ./draws { orders }
-import ./estimate { Outlook, margin }
 import ./family { Family }
+import ./float_risks { Outlook, margin }
 import ./fraction { Fraction }
 import ./mirror
 import ./opening { Ending, Opening, no_opening }
@@ -23,8 +23,8 @@ pub fn Plans.recommended(self) -> Plan? { @two_stage else @one_stage }
 
 // The floats never put a risk over its limit when it isn't.
 spec fn risks_are_safe(terms: Terms) -> Bool {
-  estimate.is_safe_for(terms.good_lot(), terms.supplier_limit)
-    and estimate.is_safe_for(terms.bad_lot(), terms.buyer_limit)
+  float_risks.is_safe_for(terms.good_lot(), terms.supplier_limit)
+    and float_risks.is_safe_for(terms.bad_lot(), terms.buyer_limit)
 }
 
 // Nor do they put a plan's work over an amount when it isn't. Both are only tested, so a change to
@@ -448,8 +448,8 @@ fn complete(terms: Terms, opening: Opening, from: Ending, max_total: Size) -> Pl
   good = Outlook(terms.good_lot(), opening, terms.supplier_limit)
   bad = Outlook(terms.bad_lot(), opening, terms.buyer_limit)
   var ending = from
-  proof estimate.endings_spread(good)
-  proof estimate.endings_spread(bad)
+  proof float_risks.endings_spread(good)
+  proof float_risks.endings_spread(bad)
   prove every rival: Plan {
     if terms.allow(rival) and opening_of(rival) == opening { is_open(good, bad, ending_of(rival)) }
   } by {
@@ -496,8 +496,8 @@ fn least_ending(good: Outlook, bad: Outlook, from: Ending, max_total: Size) -> E
     }
   }
 
-  proof estimate.endings_spread(good)
-  proof estimate.endings_spread(bad)
+  proof float_risks.endings_spread(good)
+  proof float_risks.endings_spread(bad)
 
   // No second sample can make up for this, and in a huge lot it would take long to try them all.
   if bad.surely_too_lenient_at_once() { return none }

@@ -1,6 +1,6 @@
 import random
 import tasks
-import ./chances
+import ./exact_chances
 import ./helpers { limit_at, limit_of, terms_of }
 import ./model
 import ./notation
@@ -196,7 +196,7 @@ test "on larger lots, the search agrees with trying every plan" (
 const plans_of_ten = model.all_plans(10)
 
 fn work_of(terms: Terms, plan: Plan) -> Fraction {
-  chances.workload(plan, terms.good_lot()).add(chances.workload(plan, terms.bad_lot()))
+  exact_chances.workload(plan, terms.good_lot()).add(exact_chances.workload(plan, terms.bad_lot()))
 }
 
 // The sweep lists the plans that might do, and the proved arithmetic picks among them.
@@ -283,11 +283,11 @@ test "on random terms, the search agrees with sweeping every plan" (seed: u64) {
 fn expect_never_priced_out(lots: Terms, plan: Plan) {
   // No limit allows 100%, but floats can't tell this one from that.
   highest = limit_of("0.{"9".repeat(20)}")
-  supplier_risk = chances.acceptance(plan, lots.good_lot()).complement()
+  supplier_risk = exact_chances.acceptance(plan, lots.good_lot()).complement()
   terms = Terms {
     ..lots,
     supplier_limit: limit_at(supplier_risk, 20) else highest,
-    buyer_limit: limit_at(chances.acceptance(plan, lots.bad_lot()), 20) else highest,
+    buyer_limit: limit_at(exact_chances.acceptance(plan, lots.bad_lot()), 20) else highest,
   }
 
   Stage { size, accept, reject } = plan.first

@@ -2,11 +2,11 @@
 part proofs/terms
 
 import ./bisect { first_where }
-import ./chances { accepting_orders }
 import ./draws { orders }
+import ./exact_chances { accepting_orders }
+import ./figures
 import ./lot { Lot }
 import ./mirror
-import ./odds
 import ./plan { Plan }
 import ./proofs/rule { rule_of }
 import ./risk { RiskLimit, is_within }
@@ -94,14 +94,14 @@ pub fn Terms.supplier_limit_holds(self, plan: Plan, defective: Size) -> Bool {
   claim result == @protect_supplier(plan, defective)
 
   lot = Lot { size: @lot_size, defective }
-  odds.compare(plan, lot, @supplier_limit.chance.complement(), @supplier_limit.places) >= 0
+  figures.compare(plan, lot, @supplier_limit.chance.complement(), @supplier_limit.places) >= 0
 }
 
 pub fn Terms.buyer_limit_holds(self, plan: Plan, defective: Size) -> Bool {
   claim result == @protect_buyer(plan, defective)
 
   lot = Lot { size: @lot_size, defective }
-  odds.compare(plan, lot, @buyer_limit.chance, @buyer_limit.places) <= 0
+  figures.compare(plan, lot, @buyer_limit.chance, @buyer_limit.places) <= 0
 }
 
 // The supplier's limit holds for every lot with `most` defective parts or fewer, and for no other.

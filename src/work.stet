@@ -2,12 +2,12 @@
 part proofs/work
 
 import ./bounds { Bounds }
-import ./chances { unsure_orders }
 import ./draws { orders }
+import ./exact_chances { unsure_orders }
+import ./figures
 import ./fraction { Fraction }
 import ./lot { Lot }
 import ./mirror
-import ./odds
 import ./plan { Plan, Stage }
 import ./terms { Terms }
 
@@ -33,8 +33,8 @@ pub spec fn is_work_of(average: Fraction, terms: Terms, plan: Plan) -> Bool {
 pub fn average(terms: Terms, plan: Plan) -> Fraction {
   claim is_work_of(result, terms, plan)
 
-  good = chances.workload(plan, terms.good_lot())
-  bad = chances.workload(plan, terms.bad_lot())
+  good = exact_chances.workload(plan, terms.good_lot())
+  bad = exact_chances.workload(plan, terms.bad_lot())
   proof over_whole_lot(good, plan, terms.good_lot())
   proof over_whole_lot(bad, plan, terms.bad_lot())
   proof sum_of_shares(
@@ -65,9 +65,9 @@ pub fn range(terms: Terms, plan: Plan) -> Range {
     return Range { least: exact, most: exact }
   }
 
-  one = odds.scale(terms.lot_size, 1)
-  good = odds.bound_workload(plan, terms.good_lot(), one)
-  bad = odds.bound_workload(plan, terms.bad_lot(), one)
+  one = figures.scale(terms.lot_size, 1)
+  good = figures.bound_workload(plan, terms.good_lot(), one)
+  bad = figures.bound_workload(plan, terms.bad_lot(), one)
   proof bounds_cover_whole_lot(good, one.value(), plan, terms.good_lot())
   proof bounds_cover_whole_lot(bad, one.value(), plan, terms.bad_lot())
   both = good.add(bad)

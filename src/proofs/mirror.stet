@@ -67,8 +67,8 @@ pub proof fn image_is_unsure_no_more(plan: Plan, lot: Lot) {
 
   Stage { size, accept, reject } = plan.first
   image = of_plan(plan).first
-  chances.sum_between(lot, size, accept + 1, reject)
-  chances.sum_between(of_lot(lot), size, image.accept + 1, image.reject)
+  exact_chances.sum_between(lot, size, accept + 1, reject)
+  exact_chances.sum_between(of_lot(lot), size, image.accept + 1, image.reject)
   draws.below_mirrors(lot.defective, lot.sound(), size, accept + 1)
   draws.below_mirrors(lot.defective, lot.sound(), size, reject)
   draws.below_grows(lot.sound(), lot.defective, size, image.reject, size - accept)

@@ -5,8 +5,8 @@
 // have the same orders to choose from, so they can be compared by how many they accept.
 part rule_lemmas
 
-import ../chances { accepting_orders }
 import ../draws { orders, orders_below, orders_finding }
+import ../exact_chances { accepting_orders }
 import ../lot { Lot }
 import ../plan { Plan }
 import ../risk { RiskLimit, is_within }
@@ -99,8 +99,8 @@ pub proof fn rule_matches_plan(plan: Plan, lot: Lot) {
 
   if plan.second is none {
     last_stage(rule_of(plan), lot.defective, lot.sound())
-    chances.accepted_at_once(plan, lot, plan.first.accept + 1)
-    chances.rejected_at_once(plan, lot, plan.first.size + 1)
+    exact_chances.accepted_at_once(plan, lot, plan.first.accept + 1)
+    exact_chances.rejected_at_once(plan, lot, plan.first.size + 1)
   } else {
     first_stage(rule_of(plan), lot.defective, lot.sound())
     both_stages(plan, lot, plan.first.size + 1)

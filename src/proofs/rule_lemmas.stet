@@ -134,15 +134,15 @@ proof fn both_stages(plan: Plan, lot: Lot, limit: Int) {
   decreases limit
 
   claim rule_of(plan).accepted_below(lot.defective, lot.sound(), limit)
-    == chances.accepting_below(plan, lot, limit) * orders(unsampled, unsampled)
+    == exact_chances.accepting_below(plan, lot, limit) * orders(unsampled, unsampled)
 
   if limit > 0 {
     found = limit - 1
     rest = rule_of(plan).after_first(found)
     both_stages(plan, lot, found)
-    chances.accepted_later(plan, lot, found)
+    exact_chances.accepted_later(plan, lot, found)
     last_stage(rest, lot.defective - found, lot.sound() - (plan.first.size - found))
-    prove rest.last_limit() == chances.second_limit(plan, found)
+    prove rest.last_limit() == exact_chances.second_limit(plan, found)
   }
 }
 

@@ -70,8 +70,8 @@ proof fn tests_no_more(plan: Plan, other: Plan, lot: Lot) {
   claim tested(plan, lot) <= tested(other, lot)
 
   Stage { size, accept, reject } = plan.first
-  chances.sum_between(lot, size, accept + 1, reject)
-  chances.sum_between(lot, other.first.size, other.first.accept + 1, other.first.reject)
+  exact_chances.sum_between(lot, size, accept + 1, reject)
+  exact_chances.sum_between(lot, other.first.size, other.first.accept + 1, other.first.reject)
   draws.below_grows(
     lot.defective,
     lot.sound(),

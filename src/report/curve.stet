@@ -24,7 +24,7 @@ fn curve(terms: Terms, plans: [Plan], extra_rows: [Size], name: fn(Plan) -> Text
 
     var row: List<Text> = [defective.with_commas(), label]
     for plan in plans {
-      row.extend([odds.write_acceptance(plan, lot, chance_places(terms)), workload(plan, lot)])
+      row.extend([figures.write_acceptance(plan, lot, chance_places(terms)), workload(plan, lot)])
     }
 
     rows.push(row)

@@ -1,4 +1,4 @@
-part of tails
+part of bounded_tails
 
 proof fn none_below(defective: Int, sound: Int, size: Int, limit: Int) {
   require defective >= 0, sound >= 0, size >= 0, limit <= max(size - sound, 0)

@@ -1,4 +1,4 @@
-part of odds
+part of figures
 
 proof fn stages_bound_plan(plan: Plan, lot: Lot, last: Stage, one: Int) {
   require plan.second == some(last), plan.total_size() <= lot.size, one > 0
@@ -68,7 +68,7 @@ proof fn later_is_less(plan: Plan, lot: Lot, low: Int, high: Int, reached: Bound
 
   claim 0 <= later * one <= reached.high.value() * orders(lot.size, plan.total_size())
 
-  chances.accepting_is_a_share(plan, lot, low, high)
+  exact_chances.accepting_is_a_share(plan, lot, low, high)
   over_both_samples(reached, openings * one, plan, lot)
 }
 
@@ -102,7 +102,7 @@ proof fn later_is_product(
     orders(lot.size, plan.total_size()),
   )
 
-  chances.accepted_later(plan, lot, found)
+  exact_chances.accepted_later(plan, lot, found)
   draws.orders_split(lot.size, plan.first.size, last.size)
   bounds.product_holds(
     both,

@@ -28,7 +28,7 @@ fn is_close(estimate: F64, exact: Fraction) -> Bool {
 }
 
 fn expect_close(plan: Plan, lot: Lot) {
-  exact = chances.acceptance(plan, lot)
+  exact = exact_chances.acceptance(plan, lot)
   split = outlook(plan, lot, "0.{"0".repeat(59)}1").split(ending(plan))
   expect is_close(split.accepted, exact)
   expect is_close(split.rejected, exact.complement())
@@ -69,7 +69,7 @@ test "a limit that the first stage uses up rules out just the plans that add to 
   for plan in model.all_plans(lot.size) {
     Stage { size, accept, reject } = plan.first
     if plan.second is none { continue }
-    accepted = chances.acceptance(plan, lot)
+    accepted = exact_chances.acceptance(plan, lot)
     at_once = exact_acceptance(lot, Opening { size, accept, reject: accept + 1 }, ending(plan))
     if exact_limit(at_once) is some(limit) {
       expect Outlook(lot, Opening { size, accept, reject }, limit).surely_too_lenient(ending(plan))
@@ -177,7 +177,7 @@ test "with few defects, the estimates for any plan are close, safe and cheap" (s
   accept = rng.below(reject) - 1
   last_accept = min(reject - 1 + rng.below(lot.defective - reject + 2), size + more - 1)
   plan = Plan { first: Stage { size, accept, reject }, second: Stage.final(more, last_accept) }
-  accepted = chances.acceptance(plan, lot)
+  accepted = exact_chances.acceptance(plan, lot)
   tasks.isolated(limits: tasks.Limits { cpu: :total(1s), memory: 1 << 20 }, () => {
     expect_close(plan, lot)
     expect_safe_at(accepted, lot, Opening { size, accept, reject }, ending(plan))

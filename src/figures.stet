@@ -3,19 +3,19 @@
 // For a large plan on a lot with many defects, those values have millions of digits. So these try
 // close bounds first, and only work a value out in full if its two bounds would give different
 // results.
-part proofs/odds
+part proofs/figures
 
 import big { Integer }
+import ./bounded_tails { chance_below }
 import ./bounds { Bounds }
-import ./chances { accepting_below, accepting_orders, unsure_orders }
 import ./draws { orders, orders_below, orders_finding }
+import ./exact_chances { accepting_below, accepting_orders, unsure_orders }
 import ./fraction { Fraction }
 import ./lot { Lot }
 import ./numeral { Numeral, number_in }
 import ./percent
 import ./plan { Plan, Stage }
 import ./proofs/rule { rule_of }
-import ./tails { chance_below }
 
 // These two affect how seldom bounds are too wide to use, and never a result.
 const spare_digits = 10
@@ -46,7 +46,7 @@ pub fn compare(plan: Plan, lot: Lot, chance: Fraction, places: Size) -> Int {
     if Fraction(near.high, one).compare(chance) < 0 { return -1 }
   }
 
-  exact = chances.acceptance(plan, lot)
+  exact = exact_chances.acceptance(plan, lot)
   exact.compare(chance)
 }
 
@@ -97,7 +97,7 @@ fn write_chance(plan: Plan, lot: Lot, places: Size, of_accepting: Bool) -> Text 
     }
   }
 
-  accepted = chances.acceptance(plan, lot)
+  accepted = exact_chances.acceptance(plan, lot)
   exact = if of_accepting { accepted } else { accepted.complement() }
   text = percent.write(exact, places)
   proof percent.shows_equal(text, exact, count, all, places)
@@ -126,7 +126,7 @@ pub fn write_workload(plan: Plan, lot: Lot) -> Text {
     return numeral.write(units, 1)
   }
 
-  chances.workload(plan, lot).to_fixed(1)
+  exact_chances.workload(plan, lot).to_fixed(1)
 }
 
 // The exact chance is quicker if it's 0 or 100%, or if it has only a few thousand factors.
@@ -137,8 +137,8 @@ fn is_worth_bounding(plan: Plan, lot: Lot, places: Size) -> Bool {
   }
 
   min(plan.total_size(), lot.defective) > 500 * (places + spare_digits)
-    and chances.can_accept(plan, lot)
-    and chances.can_reject(plan, lot)
+    and exact_chances.can_accept(plan, lot)
+    and exact_chances.can_reject(plan, lot)
 }
 
 // The chance that the plan accepts the lot, where `one` stands for 100%.
@@ -148,8 +148,8 @@ fn bound_acceptance(plan: Plan, lot: Lot, one: Integer) -> Bounds {
 
   Stage { size, accept, reject } = plan.first
   at_once = cut(plan, lot, accept + 1, one)
-  proof chances.accepted_at_once(plan, lot, accept + 1)
-  proof chances.rejected_at_once(plan, lot, size + 1)
+  proof exact_chances.accepted_at_once(plan, lot, accept + 1)
+  proof exact_chances.rejected_at_once(plan, lot, size + 1)
   last = plan.second else return at_once.below
   not_rejected = cut(plan, lot, reject, one)
 
@@ -244,7 +244,7 @@ pub fn bound_workload(plan: Plan, lot: Lot, one: Integer) -> Bounds {
   first = Bounds.exactly(one.mul_int(size))
   last = plan.second else return first
   unsure = chance_below(lot, size, reject, one).sub(chance_below(lot, size, accept + 1, one))
-  proof chances.sum_between(lot, size, accept + 1, reject)
+  proof exact_chances.sum_between(lot, size, accept + 1, reject)
   proof bounds.hold_scaled(unsure, unsure_orders(plan, lot) * one.value(), openings, last.size)
   first.add(unsure.mul_int(last.size))
 }

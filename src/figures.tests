@@ -31,12 +31,12 @@ test "a large plan's figures are those that the exact values give" (seed: u64) {
   plan = Plan { first, second: Stage.final(more, in_all) }
   expect is_worth_bounding(plan, lot, 3)
 
-  exact = chances.acceptance(plan, lot)
+  exact = exact_chances.acceptance(plan, lot)
   one = scale(lot.size, 3)
   expect_bounded(bound_acceptance(plan, lot, one), one, exact)
   expect write_acceptance(plan, lot, 3) == percent.write(exact, 3)
   expect write_rejection(plan, lot, 3) == percent.write(exact.complement(), 3)
-  expect write_workload(plan, lot) == chances.workload(plan, lot).to_fixed(1)
+  expect write_workload(plan, lot) == exact_chances.workload(plan, lot).to_fixed(1)
   nearest = Fraction(exact.rounded(5), fraction.power_of_ten(5))
   expect compare(plan, lot, nearest, 3) == exact.compare(nearest)
 }

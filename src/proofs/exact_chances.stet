@@ -1,4 +1,4 @@
-part of chances
+part of exact_chances
 
 // The accepting orders whose first sample has fewer than `limit` defective parts.
 pub spec fn accepting_below(plan: Plan, lot: Lot, limit: Int) -> Int {

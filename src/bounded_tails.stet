@@ -3,7 +3,7 @@
 // It adds up the chances of the counts on each side of the limit, as multiples of the limit's own,
 // and stops once the rest can't matter. That takes a few steps if the answer is plainly 0 or 100%,
 // and otherwise about as many as the square root of the sample's size.
-part proofs/tails
+part proofs/bounded_tails
 
 import big { Integer }
 import ./bounds { Bounds, divide }

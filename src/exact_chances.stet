@@ -1,5 +1,5 @@
 // Exactly how a plan treats a lot: how often it accepts, and how many parts it tests.
-part proofs/chances
+part proofs/exact_chances
 
 import big { Integer }
 import ./draws { orders, orders_below, orders_finding, orders_of_both }

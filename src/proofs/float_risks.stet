@@ -1,4 +1,4 @@
-part of estimate
+part of float_risks
 
 // What's true of one ending is true of all those beyond it.
 pub proof fn endings_spread(outlook: Outlook) {

@@ -1,9 +1,9 @@
 // Quick estimates of a plan's risks, which let the search rule plans out. They never rule one in,
 // and where a float is too close to call, they leave the plan for exact arithmetic to decide.
-part proofs/estimate
+part proofs/float_risks
 
-import ./chances
-import ./distribution { Distribution }
+import ./exact_chances
+import ./float_distribution { Distribution }
 import ./fraction { Fraction }
 import ./lot { Lot }
 import ./opening { Ending, Opening }
@@ -47,7 +47,7 @@ pub fn Outlook.new(lot: Lot, opening: Opening, limit: RiskLimit) -> Outlook {
 
   // Dropping tails moves an estimate by a few times this at most, which is far inside the margin.
   negligible = if is_zero { 1e-12 } else { max(min(wrong, right), tiny) * 1e-12 }
-  found = distribution.of_sample(lot, opening.size, negligible)
+  found = float_distribution.of_sample(lot, opening.size, negligible)
   (accept, reject) = (opening.accept, opening.reject)
   Outlook {
     lot,
@@ -72,7 +72,7 @@ fn is_near(chance: F64, other: F64) -> Bool { (chance - other).abs() < other * m
 fn is_exactly(chance: Fraction, lot: Lot, size: Size, most: Int) -> Bool {
   0 <= most < size
     and min(size, lot.defective) <= 5000
-    and chances.acceptance(Plan { first: Stage.final(size, most) }, lot).compare(chance) == 0
+    and exact_chances.acceptance(Plan { first: Stage.final(size, most) }, lot).compare(chance) == 0
 }
 
 pub spec fn Outlook.is_too_lenient(self, ending: Ending) -> Bool {
@@ -164,7 +164,7 @@ fn Outlook.split(self, ending: Ending) -> Split {
   // lot is accepted if they get that many misses before too many hits. Put that way, one
   // distribution serves for every count in the first sample.
   more = ending.total - size
-  hits = distribution.of_hits_before(misses, more, unsampled, ending.accept, @negligible)
+  hits = float_distribution.of_hits_before(misses, more, unsampled, ending.accept, @negligible)
   Split {
     accepted: @found.at_most(accept)
       + @found.sum_between(accept, reject, first => hits.at_most(ending.accept - first)),
