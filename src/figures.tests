@@ -1,21 +1,6 @@
 import random
-import ./model
-
-fn expect_bounded(near: Bounds, one: Integer, exact: Fraction) {
-  expect near.high.compare(near.low.add_int(10_000)) <= 0
-  expect Fraction(near.low, one).compare(exact) <= 0
-    and exact.compare(Fraction(near.high, one)) <= 0
-}
-
-test "the bounds are close, and hold, for every plan on a small lot" {
-  lot = Lot { size: 7, defective: each(0..=7) }
-  one = scale(lot.size, 2)
-  for plan in model.all_plans(7) {
-    tally = model.inspect_every_row(plan, lot.size, lot.defective)
-    expect_bounded(bound_acceptance(plan, lot, one), one, Fraction.of(tally.accepted, tally.rows))
-    expect_bounded(bound_workload(plan, lot, one), one, Fraction.of(tally.tested, tally.rows))
-  }
-}
+import ./bounded_chances { expect_bounded }
+import ./plan { Stage }
 
 // The plans are just large enough to be bounded, and their numbers are near the likeliest counts.
 test "a large plan's figures are those that the exact values give" (seed: u64) {
@@ -33,7 +18,7 @@ test "a large plan's figures are those that the exact values give" (seed: u64) {
 
   exact = exact_chances.acceptance(plan, lot)
   one = scale(lot.size, 3)
-  expect_bounded(bound_acceptance(plan, lot, one), one, exact)
+  expect_bounded(bounded_chances.acceptance(plan, lot, one), one, exact)
   expect write_acceptance(plan, lot, 3) == percent.write(exact, 3)
   expect write_rejection(plan, lot, 3) == percent.write(exact.complement(), 3)
   expect write_workload(plan, lot) == exact_chances.workload(plan, lot).to_fixed(1)

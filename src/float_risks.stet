@@ -3,6 +3,7 @@
 part proofs/float_risks
 
 import ./exact_chances
+import ./exact_cost
 import ./float_distribution { Distribution }
 import ./fraction { Fraction }
 import ./lot { Lot }
@@ -71,7 +72,7 @@ fn is_near(chance: F64, other: F64) -> Bool { (chance - other).abs() < other * m
 // chance.
 fn is_exactly(chance: Fraction, lot: Lot, size: Size, most: Int) -> Bool {
   0 <= most < size
-    and min(size, lot.defective) <= 5000
+    and exact_cost.is_cheap_for_equality(lot, size)
     and exact_chances.acceptance(Plan { first: Stage.final(size, most) }, lot).compare(chance) == 0
 }
 

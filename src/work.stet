@@ -1,10 +1,11 @@
 // A plan's *work* is its average workload for a good lot plus that for a bad one.
 part proofs/work
 
+import ./bounded_chances
 import ./bounds { Bounds }
 import ./draws { orders }
 import ./exact_chances { unsure_orders }
-import ./figures
+import ./exact_cost
 import ./fraction { Fraction }
 import ./lot { Lot }
 import ./mirror
@@ -59,15 +60,14 @@ pub spec fn Range.holds(self, terms: Terms, plan: Plan) -> Bool {
 pub fn range(terms: Terms, plan: Plan) -> Range {
   claim result.holds(terms, plan)
 
-  // With so few factors, the average itself is short, and quicker still.
-  if min(plan.first.size, terms.bad) <= 100 {
+  if exact_cost.is_cheap_for_work(terms.bad_lot(), plan.first.size) {
     exact = average(terms, plan)
     return Range { least: exact, most: exact }
   }
 
-  one = figures.scale(terms.lot_size, 1)
-  good = figures.bound_workload(plan, terms.good_lot(), one)
-  bad = figures.bound_workload(plan, terms.bad_lot(), one)
+  one = bounded_chances.scale(terms.lot_size, 1)
+  good = bounded_chances.workload(plan, terms.good_lot(), one)
+  bad = bounded_chances.workload(plan, terms.bad_lot(), one)
   proof bounds_cover_whole_lot(good, one.value(), plan, terms.good_lot())
   proof bounds_cover_whole_lot(bad, one.value(), plan, terms.bad_lot())
   both = good.add(bad)

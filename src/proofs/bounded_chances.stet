@@ -1,4 +1,4 @@
-part of figures
+part of bounded_chances
 
 proof fn stages_bound_plan(plan: Plan, lot: Lot, last: Stage, one: Int) {
   require plan.second == some(last), plan.total_size() <= lot.size, one > 0
