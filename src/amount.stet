@@ -117,8 +117,7 @@ pub fn Amount.to_count(self, lot_size: Size, rounding: Round) -> Size {
   claim if rounding is :half_up { result == @nearest(lot_size) }
 
   parts = @parts(lot_size)
-  count = parts.top.div_rounded(parts.bottom, rounding) else panic("divided by zero")
-  count.to_int() else panic("larger than the lot")
+  fraction.divide(parts.top, parts.bottom, rounding).to_int() else panic("larger than the lot")
 }
 
 fn Amount.parts(self, lot_size: Size) -> Fraction {

@@ -19,9 +19,17 @@ const close_enough = 100  // in the last of those digits
 // The number that stands for 100%, in bounds that have to settle `places` decimals. One part more
 // or less moves a chance least in a large lot, so that gets more digits.
 pub fn scale(lot_size: Size, places: Size) -> Integer {
-  claim result.value() > 0
+  claim result.value() > 0 and result.value() == scale_of(lot_size, places)
 
   fraction.power_of_ten(places + spare_digits).mul_int(lot_size + 1)
+}
+
+pub spec fn scale_of(lot_size: Size, places: Size) -> Int {
+  opaque
+
+  claim result > 0
+
+  Int(10).power(places + spare_digits) * (lot_size + 1)
 }
 
 // The average number of parts tested, where `one` stands for one part.

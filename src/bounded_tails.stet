@@ -6,8 +6,9 @@
 part proofs/bounded_tails
 
 import big { Integer }
-import ./bounds { Bounds, divide }
+import ./bounds { Bounds }
 import ./draws { orders, orders_below, orders_finding }
+import ./fraction { divide }
 import ./lot { Lot }
 import ./mirror
 

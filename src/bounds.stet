@@ -3,7 +3,7 @@
 part proofs/bounds
 
 import big { Integer }
-import ./fraction { Fraction }
+import ./fraction { Fraction, divide }
 import ./numeral { Numeral }
 
 pub data Bounds { low: Integer, high: Integer }
@@ -17,6 +17,14 @@ pub fn Bounds.exactly(number: Integer) -> Bounds { Bounds { low: number, high: n
 
 pub fn Bounds.zero() -> Bounds { Bounds.exactly(Integer.from_int(0)) }
 
+// The closest bounds on the fraction, where `one` stands for 1.
+pub fn Bounds.around(exact: Fraction, one: Integer) -> Bounds {
+  claim result.hold(exact.top.value() * one.value(), exact.bottom.value())
+
+  top = exact.top.mul(one)
+  Bounds { low: divide(top, exact.bottom, :floor), high: divide(top, exact.bottom, :ceiling) }
+}
+
 pub fn Bounds.add(self, other: Bounds) -> Bounds {
   Bounds { low: @low.add(other.low), high: @high.add(other.high) }
 }
@@ -28,6 +36,9 @@ pub fn Bounds.sub(self, other: Bounds) -> Bounds {
 pub fn Bounds.mul_int(self, factor: Size) -> Bounds {
   Bounds { low: @low.mul_int(factor), high: @high.mul_int(factor) }
 }
+
+// Whether all that's within these bounds is less than all that's within the others.
+pub fn Bounds.is_below(self, other: Bounds) -> Bool { @high.compare(other.low) < 0 }
 
 // The closer of each bound, where both are for the same quotient.
 pub fn Bounds.within(self, other: Bounds) -> Bounds {
@@ -52,10 +63,6 @@ pub fn Bounds.product(self, other: Bounds, divisor: Integer) -> Bounds {
 pub spec fn Bounds.is_product(self, a: Bounds, b: Bounds, divisor: Int) -> Bool {
   @low.value() * divisor <= a.low.value() * b.low.value()
     and a.high.value() * b.high.value() <= @high.value() * divisor
-}
-
-pub fn divide(top: Integer, bottom: Integer, rounding: Round) -> Integer {
-  top.div_rounded(bottom, rounding) else panic("divided by zero")
 }
 
 // Like `Fraction.rounded`, for a number that isn't negative, and where `one` stands for 1. Returns

@@ -48,6 +48,10 @@ pub fn Fraction.to_float(self) -> F64 {
   @top.divide_to_float(@bottom) else panic("too large for a float")
 }
 
+pub fn divide(top: Integer, bottom: Integer, rounding: Round) -> Integer {
+  top.div_rounded(bottom, rounding) else panic("divided by zero")
+}
+
 pub fn power_of_ten(exponent: Size) -> Integer {
   claim result.value() == Int(10).power(exponent)
 
@@ -61,7 +65,7 @@ pub fn Fraction.rounded(self, places: Size) -> Integer {
   claim Numeral { units: result.value(), places }.is_nearest_to(@top.value(), @bottom.value())
   claim result.value() >= 0
 
-  @top.mul(power_of_ten(places)).div_rounded(@bottom, :half_up) else panic("divided by zero")
+  divide(@top.mul(power_of_ten(places)), @bottom, :half_up)
 }
 
 pub fn Fraction.to_fixed(self, places: Size) -> Text {

@@ -1,5 +1,4 @@
 // Builds the values that many tests need.
-import ./bounds
 import ./fraction { Fraction }
 import ./numeral
 import ./risk { RiskLimit }
@@ -9,7 +8,7 @@ pub fn limit_of(text: Str) -> RiskLimit { RiskLimit.parse(text) else panic("not 
 
 // The lowest limit with this many decimals that allows the risk, unless that would be 100%.
 pub fn limit_at(risk: Fraction, places: Size) -> RiskLimit? {
-  units = bounds.divide(risk.top.mul(fraction.power_of_ten(places)), risk.bottom, :ceiling)
+  units = fraction.divide(risk.top.mul(fraction.power_of_ten(places)), risk.bottom, :ceiling)
   RiskLimit.parse(numeral.write(units, places))
 }
 

@@ -59,7 +59,13 @@ pub fn Counter.advance(edit self) {
   repeated =
     @count.mul_int(first + second - @found).add(at_low.mul_int(low)).sub(at_high.mul_int(high))
   proof patterns_step(@samples, high, @found)
-  self = Counter { samples: @samples, found, count: divide(repeated, found), at_low, at_high }
+  self = Counter {
+    samples: @samples,
+    found,
+    count: divide_evenly(repeated, found),
+    at_low,
+    at_high,
+  }
 }
 
 // From the patterns with one defect fewer in the second sample, works out those with `found` in
@@ -74,7 +80,7 @@ fn next_with(before: Integer, samples: Samples, in_first: Int, found: Int) -> In
   proof draws.choose_step(samples.second, in_second - 1)
   prove before.value() * (samples.second - (in_second - 1))
     == samples.patterns_with(in_first, found) * in_second
-  divide(before.mul_int(samples.second - (in_second - 1)), in_second)
+  divide_evenly(before.mul_int(samples.second - (in_second - 1)), in_second)
 }
 
 fn binomial(n: Size, k: Size) -> Integer {
@@ -85,13 +91,13 @@ fn binomial(n: Size, k: Size) -> Integer {
     invariant ways.value() == choose(n, chosen)
 
     proof draws.choose_step(n, chosen)
-    ways = divide(ways.mul_int(n - chosen), chosen + 1)
+    ways = divide_evenly(ways.mul_int(n - chosen), chosen + 1)
   }
 
   ways
 }
 
-fn divide(multiple: Integer, divisor: Int) -> Integer {
+fn divide_evenly(multiple: Integer, divisor: Int) -> Integer {
   claim every factor: Int {
     if divisor > 0 and multiple.value() == factor * divisor { result.value() == factor }
   }

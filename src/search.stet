@@ -5,6 +5,7 @@
 part proofs/search
 
 import ./bisect { first_where }
+import ./bounds { Bounds }
 import ./draws { orders }
 import ./family { Family }
 import ./float_risks { Outlook, margin }
@@ -199,13 +200,13 @@ fn Lead.max_total(self, terms: Terms, most: F64) -> Size {
 
 fn is_more_promising(a: Lead, b: Lead) -> Bool { a.least_work() < b.least_work() }
 
-data Best { plan: Plan, work: work.Range, max_work: F64 }
+data Best { plan: Plan, work: Bounds, max_work: F64 }
 
 fn Best.new(terms: Terms, take plan: Plan) -> Best {
   claim result.plan == plan and is_right(terms, result)
 
-  range = work.range(terms, plan)
-  Best { plan, work: range, max_work: with_margin(range.most) }
+  near = work.bound(terms, plan)
+  Best { plan, work: near, max_work: with_margin(Fraction(near.high, work.one_part(terms))) }
 }
 
 fn with_margin(average: Fraction) -> F64 { average.to_float() * (1.0 + margin) }
@@ -214,10 +215,10 @@ fn Best.beats(self, other: Best, terms: Terms) -> Bool {
   proved require is_right(terms, self), is_right(terms, other)
   claim result == ranks_before(terms, @plan, other.plan)
 
-  proof work.ranges_compare(terms, @work, @plan, other.work, other.plan)
-  proof work.ranges_compare(terms, other.work, other.plan, @work, @plan)
-  if @work.most.compare(other.work.least) < 0 { return true }
-  if other.work.most.compare(@work.least) < 0 { return false }
+  proof work.bounds_compare(terms, @work, @plan, other.work, other.plan)
+  proof work.bounds_compare(terms, other.work, other.plan, @work, @plan)
+  if @work.is_below(other.work) { return true }
+  if other.work.is_below(@work) { return false }
 
   // The averages are in the same order as the totals.
   own = work.average(terms, @plan)

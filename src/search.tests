@@ -114,7 +114,7 @@ test "a difference in work that no bounds can show decides between given plans" 
   terms = terms_of(2000, 400, 1000, "0", "0", 2000)
   more = notation.read("1300:-/401+101:400")
   less = notation.read("1300:100/401+101:400")
-  expect work.range(terms, more).least.compare(work.range(terms, less).most) <= 0
+  expect not work.bound(terms, less).is_below(work.bound(terms, more))
   expect best_of(terms, [more, less]) == less and best_of(terms, [less, more]) == less
 }
 

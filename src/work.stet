@@ -1,7 +1,8 @@
 // A plan's *work* is its average workload for a good lot plus that for a bad one.
 part proofs/work
 
-import ./bounded_chances
+import big { Integer }
+import ./bounded_chances { scale, scale_of }
 import ./bounds { Bounds }
 import ./draws { orders }
 import ./exact_chances { unsure_orders }
@@ -48,38 +49,25 @@ pub fn average(terms: Terms, plan: Plan) -> Fraction {
   good.add(bad)
 }
 
-// Two short fractions that a plan's average is between. They're far quicker to work out.
-pub data Range { least: Fraction, most: Fraction }
+// The number that stands for one part, in the bounds on any plan's average.
+pub fn one_part(terms: Terms) -> Integer { scale(terms.lot_size, 1) }
 
-pub spec fn Range.holds(self, terms: Terms, plan: Plan) -> Bool {
-  all = orders(terms.lot_size, terms.lot_size)
-  @least.top.value() * all <= work(terms, plan) * @least.bottom.value()
-    and work(terms, plan) * @most.bottom.value() <= @most.top.value() * all
+pub spec fn is_bounded_by(near: Bounds, terms: Terms, plan: Plan) -> Bool {
+  near.hold(work(terms, plan) * scale_of(terms.lot_size, 1), orders(terms.lot_size, terms.lot_size))
 }
 
-pub fn range(terms: Terms, plan: Plan) -> Range {
-  claim result.holds(terms, plan)
+// Close bounds on the average. For a large plan, they're far quicker to work out.
+pub fn bound(terms: Terms, plan: Plan) -> Bounds {
+  claim is_bounded_by(result, terms, plan)
 
+  one = one_part(terms)
   if exact_cost.is_cheap_for_work(terms.bad_lot(), plan.first.size) {
-    exact = average(terms, plan)
-    return Range { least: exact, most: exact }
+    return Bounds.around(average(terms, plan), one)
   }
 
-  one = bounded_chances.scale(terms.lot_size, 1)
   good = bounded_chances.workload(plan, terms.good_lot(), one)
   bad = bounded_chances.workload(plan, terms.bad_lot(), one)
   proof bounds_cover_whole_lot(good, one.value(), plan, terms.good_lot())
   proof bounds_cover_whole_lot(bad, one.value(), plan, terms.bad_lot())
-  both = good.add(bad)
-  Range { least: Fraction(both.low, one), most: Fraction(both.high, one) }
-}
-
-// The plan's first sample is no larger than the other's. If it has a second one, so does the other,
-// after the same first sample, and the plan's is no larger and is needed for no more counts.
-pub spec fn is_no_longer(plan: Plan, other: Plan) -> Bool {
-  if plan.second is none { return plan.first.size <= other.first.size }
-  plan.first.size == other.first.size
-    and plan.first.accept >= other.first.accept
-    and plan.first.reject <= other.first.reject
-    and plan.second_size() <= other.second_size()
+  good.add(bad)
 }

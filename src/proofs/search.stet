@@ -96,9 +96,12 @@ spec fn is_priced_out(terms: Terms, plan: Plan, most: F64) -> Bool {
 
 spec fn is_right(terms: Terms, best: Best?) -> Bool {
   if best is some(held) {
-    held.work.holds(terms, held.plan)
-      and with_margin(held.work.most) returns _
-      and identical(with_margin(held.work.most), held.max_work)
+    work.is_bounded_by(held.work, terms, held.plan) and any most: Fraction {
+      work(terms, held.plan) * most.bottom.value()
+          <= most.top.value() * orders(terms.lot_size, terms.lot_size)
+        and with_margin(most) returns _
+        and identical(with_margin(most), held.max_work)
+    }
   } else {
     true
   }

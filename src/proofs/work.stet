@@ -13,12 +13,9 @@ proof fn bounds_cover_whole_lot(near: Bounds, one: Int, plan: Plan, lot: Lot) {
   bounds.hold_scaled(near, total * one, openings, orders(rest, rest))
 }
 
-pub proof fn ranges_compare(terms: Terms, a: Range, plan: Plan, b: Range, other: Plan) {
-  require a.holds(terms, plan), b.holds(terms, other)
-
-  spec left = a.most.top.value() * b.least.bottom.value()
-  spec right = b.least.top.value() * a.most.bottom.value()
-  claim if left < right { work(terms, plan) < work(terms, other) }
+pub proof fn bounds_compare(terms: Terms, a: Bounds, plan: Plan, b: Bounds, other: Plan) {
+  require is_bounded_by(a, terms, plan), is_bounded_by(b, terms, other)
+  claim if a.high.value() < b.low.value() { work(terms, plan) < work(terms, other) }
 }
 
 proof fn over_whole_lot(average: Fraction, plan: Plan, lot: Lot) {
@@ -54,6 +51,16 @@ pub proof fn averages_compare(terms: Terms, a: Fraction, plan: Plan, b: Fraction
   // Both sides have the same positive factor.
   prove left * all == work(terms, plan) * (a.bottom.value() * b.bottom.value())
   prove right * all == work(terms, other) * (a.bottom.value() * b.bottom.value())
+}
+
+// The plan's first sample is no larger than the other's. If it has a second one, so does the other,
+// after the same first sample, and the plan's is no larger and is needed for no more counts.
+pub spec fn is_no_longer(plan: Plan, other: Plan) -> Bool {
+  if plan.second is none { return plan.first.size <= other.first.size }
+  plan.first.size == other.first.size
+    and plan.first.accept >= other.first.accept
+    and plan.first.reject <= other.first.reject
+    and plan.second_size() <= other.second_size()
 }
 
 pub proof fn no_longer_is_no_more_work(terms: Terms, plan: Plan, other: Plan) {
