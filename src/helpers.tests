@@ -1,6 +1,8 @@
 // Builds the values that many tests need.
 import ./fraction { Fraction }
+import ./notation
 import ./numeral
+import ./plan { Plan }
 import ./risk { RiskLimit }
 import ./terms { Terms }
 
@@ -30,3 +32,5 @@ pub fn terms_of(
     max_sample: min(max_sample, lot_size),
   }
 }
+
+pub fn written(found: Plan?) -> Text { found.map(plan => notation.write(plan)) else "none" }

@@ -6,6 +6,7 @@ import io
 import ./amount { Amount }
 import ./notation
 import ./plan { Plan, Verdict }
+import ./ranking
 import ./report
 import ./risk { RiskLimit }
 import ./search
@@ -141,17 +142,17 @@ spec fn is_check_of(text: [u8], code: u8, asked: Terms, plans: [Plan]) -> Bool {
   report.judges_each(text, asked, plans)
     and if code == 0 {
       any plan: Plan {
-        search.is_best_of(plan, asked, plans) and report.recommends(text, plan)
+        ranking.is_best_of(plan, asked, plans) and report.recommends(text, plan)
       }
     } else {
-      code == 1 and search.is_best_of(none, asked, plans) and report.passes_none(text)
+      code == 1 and ranking.is_best_of(none, asked, plans) and report.passes_none(text)
     }
 }
 
 fn check(written_plans: [Text], options: Options) -> u8 {
   // It checks the plans against the terms that were typed, or refuses one and prints nothing.
   claim if read_plans(written_plans) returns plans {
-    best = search.best_of(options.typed(), plans)
+    best = ranking.best_of(options.typed(), plans)
     text = report.check(options.typed(), plans, best, options.extra_rows())
     io.printed() == text + "\n" and is_check_of(text, result, options.typed(), plans)
   } else {
@@ -160,7 +161,7 @@ fn check(written_plans: [Text], options: Options) -> u8 {
 
   given = read_plans(written_plans) catch mistake { return refuse(mistake.message) }
   asked = options.terms()
-  chosen = search.best_of(asked, given)
+  chosen = ranking.best_of(asked, given)
   findings = report.check(asked, given, chosen, options.extra_rows())
   code = if chosen is none { no_plan } else { 0 }
   proof outcome_is_check(findings, code, asked, given, chosen)

@@ -46,3 +46,31 @@ pub fn inspect_every_row(plan: Plan, lot_size: Size, defective: Size) -> Tally {
 }
 
 fn ones(row: Int, length: Size) -> Int { Int(u64(row % (1 << length)).count_ones()) }
+
+// A plan, and how it does on every arrangement of a good lot and of a bad one.
+pub data Trial { plan: Plan, good: Tally, bad: Tally }
+
+pub fn Trial.new(plan: Plan, lot_size: Size, good: Size, bad: Size) -> Trial {
+  Trial {
+    plan,
+    good: inspect_every_row(plan, lot_size, good),
+    bad: inspect_every_row(plan, lot_size, bad),
+  }
+}
+
+pub fn Trial.meets(self, supplier_percent: Int, buyer_percent: Int, max_sample: Int) -> Bool {
+  @plan.total_size() <= max_sample
+    and (@good.rows - @good.accepted) * 100 <= supplier_percent * @good.rows
+    and @bad.accepted * 100 <= buyer_percent * @bad.rows
+}
+
+// The least work comes first, and then the simplest and smallest plan.
+pub fn Trial.rank(self) -> (Int, Bool, Int, Int, (Int, Int, Int)) {
+  work = @good.tested * @bad.rows + @bad.tested * @good.rows
+  first = @plan.first
+  numbers = (first.accept, first.reject, @plan.second?.accept else 0)
+  (work, @plan.second is not none, @plan.total_size(), first.size, numbers)
+}
+
+// Several of these are exactly the risk of some plan on a small lot.
+pub const percents = [0, 5, 10, 25, 50, 90]

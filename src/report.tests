@@ -2,6 +2,7 @@ import random
 import tasks
 import ./helpers { terms_of }
 import ./model
+import ./ranking
 import ./search
 
 test "a first stage says so if it can't accept, or can't reject" {
@@ -137,7 +138,7 @@ test "the plans that design offers pass check, with the same paragraphs and reco
   terms = terms_of(40, good, bad, each("0", "5%", "50%"), each("0", "2.5%", "50%"), each(20, 99))
   plans = search.best_plans(terms)
   offered = [plans.one_stage, plans.two_stage].filter_map(plan => plan)
-  best = search.best_of(terms, offered)
+  best = ranking.best_of(terms, offered)
   expect best == plans.recommended()
 
   designed = design(terms, plans, [])

@@ -5,7 +5,6 @@
 part proofs/search
 
 import ./bisect { first_where }
-import ./bounds { Bounds }
 import ./draws { orders }
 import ./family { Family }
 import ./float_risks { Outlook, margin }
@@ -14,6 +13,7 @@ import ./mirror
 import ./opening { Ending, Opening, no_opening }
 import ./plan { Plan, Stage }
 import ./proofs/rule { Rule, rule_of }
+import ./ranking { Contender, TieOrder }
 import ./terms { Terms, allowed_by_rule, image_is_allowed }
 import ./work { work }
 
@@ -65,8 +65,8 @@ pub fn best_plans(terms: Terms) -> Plans {
     }
   }
 
-  if not is_mostly_defective(terms) { return search(terms) }
-  found = search(terms.mirrored())
+  if not is_mostly_defective(terms) { return search(terms, :as_written) }
+  found = search(terms.mirrored(), :as_mirrored)
   single = found.one_stage.map(plan => mirror.of_plan(plan))
   double = found.two_stage.map(plan => mirror.of_plan(plan))
   if double is some(plan) and plan.second is none {
@@ -86,7 +86,7 @@ spec fn as_searched(terms: Terms) -> Terms {
   if is_mostly_defective(terms) { terms.mirrored() } else { terms }
 }
 
-fn search(terms: Terms) -> Plans {
+fn search(terms: Terms, ties: TieOrder) -> Plans {
   claim if result.one_stage is some(plan) { terms.allow(plan) and plan.second is none }
   claim if result.two_stage is some(plan) { terms.allow(plan) and plan.second is not none }
   claim if result.one_stage is some(simple) and result.two_stage is some(plan) {
@@ -106,7 +106,7 @@ fn search(terms: Terms) -> Plans {
   }
 
   single = one_stage(terms)
-  double = two_stage(terms, single)
+  double = two_stage(terms, single, ties)
   prove every rival: Plan {
     if floats_are_safe(terms) and terms.allow(rival) {
       is_match_for(terms, double else single, rival)
@@ -116,47 +116,6 @@ fn search(terms: Terms) -> Plans {
   }
 
   Plans { one_stage: single, two_stage: double }
-}
-
-// The given plan that meets the terms and ranks before all the others that do.
-pub fn best_of(terms: Terms, given: [Plan]) -> Plan? {
-  claim is_best_of(result, terms, given)
-
-  var best: Best? = none
-  for at, plan in given {
-    invariant is_right(terms, best) and is_best_of(best?.plan, terms, given[..at])
-
-    if terms.objection(plan) is not none { continue }
-    challenger = Best(terms, plan)
-    if best is some(holder) and not challenger.beats(holder, terms) { continue }
-    best = challenger
-  }
-
-  best?.plan
-}
-
-pub spec fn is_best_of(best: Plan?, terms: Terms, given: [Plan]) -> Bool {
-  opaque
-
-  plan = best else return every rival in given { not terms.allow(rival) }
-  given.has(plan) and terms.allow(plan) and every rival in given {
-    if terms.allow(rival) { rival == plan or ranks_before(terms, plan, rival) }
-  }
-}
-
-spec fn ranks_before(terms: Terms, plan: Plan, rival: Plan) -> Bool {
-  work(terms, plan) < work(terms, rival)
-    or (work(terms, plan) == work(terms, rival)
-      and tie_break(terms, plan) < tie_break(terms, rival))
-}
-
-// Neither the order of the given plans nor any repeat changes which is best.
-pub proof fn order_is_ignored(terms: Terms, given: [Plan], reordered: [Plan]) {
-  require every plan in given { reordered.has(plan) }
-  require every plan in reordered { given.has(plan) }
-  claim if best_of(terms, given) returns best and best_of(terms, reordered) returns other {
-    best == other
-  }
 }
 
 // The one-stage plan with the smallest sample, or none if no such plan meets the terms.
@@ -200,51 +159,9 @@ fn Lead.max_total(self, terms: Terms, most: F64) -> Size {
 
 fn is_more_promising(a: Lead, b: Lead) -> Bool { a.least_work() < b.least_work() }
 
-data Best { plan: Plan, work: Bounds, max_work: F64 }
-
-fn Best.new(terms: Terms, take plan: Plan) -> Best {
-  claim result.plan == plan and is_right(terms, result)
-
-  near = work.bound(terms, plan)
-  Best { plan, work: near, max_work: with_margin(Fraction(near.high, work.one_part(terms))) }
-}
-
-fn with_margin(average: Fraction) -> F64 { average.to_float() * (1.0 + margin) }
-
-fn Best.beats(self, other: Best, terms: Terms) -> Bool {
-  proved require is_right(terms, self), is_right(terms, other)
-  claim result == ranks_before(terms, @plan, other.plan)
-
-  proof work.bounds_compare(terms, @work, @plan, other.work, other.plan)
-  proof work.bounds_compare(terms, other.work, other.plan, @work, @plan)
-  if @work.is_below(other.work) { return true }
-  if other.work.is_below(@work) { return false }
-
-  // The averages are in the same order as the totals.
-  own = work.average(terms, @plan)
-  others = work.average(terms, other.plan)
-  proof work.averages_compare(terms, own, @plan, others, other.plan)
-  order = own.compare(others)
-  order < 0 or (order == 0 and tie_break(terms, @plan) < tie_break(terms, other.plan))
-}
-
-// No two plans have the same key, since a final stage's reject number follows from its accept
-// number. Plans for mirrored terms come in the order that their own mirror images would.
-fn tie_break(terms: Terms, plan: Plan) -> (Bool, Int, Int, (Int, Int, Int)) {
-  Stage { size, accept, reject } = plan.first
-  last_accept = plan.last_stage().accept
-  numbers = if terms.is_mirrored {
-    (-reject, -accept, -last_accept)
-  } else {
-    (accept, reject, last_accept)
-  }
-
-  (plan.second is not none, plan.total_size(), size, numbers)
-}
-
 // The two-stage plan with the least work. Returns none if no such plan meets the terms with less
 // work than `single`, which has to be the result of `one_stage`.
-fn two_stage(terms: Terms, single: Plan?) -> Plan? {
+fn two_stage(terms: Terms, single: Plan?, ties: TieOrder) -> Plan? {
   claim if result is some(plan) { terms.allow(plan) and plan.second is not none }
   claim if result is some(plan) and single is some(simple) and simple.second is none {
     work(terms, plan) < work(terms, simple)
@@ -260,10 +177,9 @@ fn two_stage(terms: Terms, single: Plan?) -> Plan? {
   // sampling again after finding more defects than a good lot has.
   max_first = (single?.first.size else terms.max_sample) - 1
   everything = try Family.all(max_first, terms.good + 1)
-  var best = single.map(plan => Best(terms, plan)), found: Plan? = none
-  var leads = Heap<Lead>()
-  proof pruning_is_safe(terms, best)
-  follow(terms, everything, lowest_ending(terms), max_work(best), edit leads)
+  var best = single.map(plan => Contender(terms, plan)), found: Plan? = none
+  var most = max_work(terms, best), leads = Heap<Lead>()
+  follow(terms, everything, lowest_ending(terms), most, edit leads)
 
   // Branch and bound: keep splitting the most promising family, until none could match the best.
   while next_lead(edit leads) is some(lead) {
@@ -275,7 +191,8 @@ fn two_stage(terms: Terms, single: Plan?) -> Plan? {
       work(terms, plan) < work(terms, simple)
     }
 
-    invariant best?.plan == (found else single) and is_right(terms, best)
+    invariant best?.plan == (found else single) and ranking.is_right(terms, best)
+    invariant prunes_safely(terms, best?.plan, most)
 
     // Every plan that could still do better is in some lead's family.
     invariant every rival: Plan {
@@ -284,29 +201,34 @@ fn two_stage(terms: Terms, single: Plan?) -> Plan? {
       }
     }
 
-    proof pruning_is_safe(terms, best)
-    if lead.least_work() > max_work(best) or is_needless(terms, lead.family) { continue }
+    if lead.least_work() > most or is_needless(terms, lead.family) { continue }
     if lead.family.only_member() is some(opening) {
-      plan = best_of_one(terms, lead, opening, max_work(best)) else continue
-      challenger = Best(terms, plan)
-      if best is some(holder) and not challenger.beats(holder, terms) { continue }
+      plan = finish_lead(terms, lead, opening, most) else continue
+      challenger = Contender(terms, plan)
+      if best is some(holder) and not challenger.beats(holder, terms, ties) { continue }
       (best, found) = (challenger, plan)
+      most = max_work(terms, best)
     } else {
       [low, high] = split(terms, lead.family)
-      if low is some(family) {
-        follow(terms, family, lead.ending, max_work(best), edit leads)
-      }
+      if low is some(family) { follow(terms, family, lead.ending, most, edit leads) }
 
-      if high is some(family) {
-        follow(terms, family, lead.ending, max_work(best), edit leads)
-      }
+      if high is some(family) { follow(terms, family, lead.ending, most, edit leads) }
     }
   }
 
   found
 }
 
-fn max_work(best: Best?) -> F64 { best?.max_work else F64.infinity() }
+// A plan that the floats give more work than this can't match the best so far.
+fn max_work(terms: Terms, best: Contender?) -> F64 {
+  proved require ranking.is_right(terms, best)
+  claim prunes_safely(terms, best?.plan, result)
+
+  holder = best else return F64.infinity()
+  with_margin(Fraction(holder.work.high, work.one_part(terms)))
+}
+
+fn with_margin(average: Fraction) -> F64 { average.to_float() * (1.0 + margin) }
 
 // Every member samples again after finding more sound parts than a bad lot has. Accepting at once
 // is no worse, but may save too little work for the floats to rule these out.
@@ -351,7 +273,9 @@ fn next_lead(edit leads: Heap<Lead>) -> Lead? {
   leads.pop(is_more_promising)
 }
 
-fn best_of_one(terms: Terms, lead: Lead, opening: Opening, most: F64) -> Plan? {
+// The smallest plan for a lead whose family is down to one opening, unless it needs over `most`
+// work.
+fn finish_lead(terms: Terms, lead: Lead, opening: Opening, most: F64) -> Plan? {
   proved require opening == lead.family.strictest() and opening == lead.family.most_lenient()
   claim if result is some(plan) { terms.allow(plan) and plan.second is not none }
   claim every rival: Plan {

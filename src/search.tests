@@ -1,43 +1,15 @@
 import random
 import tasks
 import ./exact_chances
-import ./helpers { limit_at, limit_of, terms_of }
-import ./model
-import ./notation
+import ./helpers { limit_at, limit_of, terms_of, written }
+import ./model { Trial, percents }
 import ./sweep
-
-fn written(found: Plan?) -> Text { found.map(plan => notation.write(plan)) else "none" }
-
-// A plan, and how it does on every arrangement of a good lot and of a bad one.
-data Trial { plan: Plan, good: model.Tally, bad: model.Tally }
-
-fn Trial.meets(self, supplier_percent: Int, buyer_percent: Int, max_sample: Int) -> Bool {
-  @plan.total_size() <= max_sample
-    and (@good.rows - @good.accepted) * 100 <= supplier_percent * @good.rows
-    and @bad.accepted * 100 <= buyer_percent * @bad.rows
-}
-
-// The least work comes first, and then the simplest and smallest plan.
-fn Trial.rank(self) -> (Int, Bool, Int, Int, (Int, Int, Int)) {
-  work = @good.tested * @bad.rows + @bad.tested * @good.rows
-  first = @plan.first
-  numbers = (first.accept, first.reject, @plan.second?.accept else 0)
-  (work, @plan.second is not none, @plan.total_size(), first.size, numbers)
-}
-
-// Several of these are exactly the risk of some plan on a small lot.
-const percents = [0, 5, 10, 25, 50, 90]
 
 test "on small lots, the search agrees with trying every plan on every arrangement" {
   size = each(1..=8)
   bad = each(1..=size)
   good = each(0..bad)
-  trials = model.all_plans(size).map(plan => Trial {
-    plan,
-    good: model.inspect_every_row(plan, size, good),
-    bad: model.inspect_every_row(plan, size, bad),
-  })
-
+  trials = model.all_plans(size).map(plan => Trial(plan, size, good, bad))
   for supplier in percents {
     for buyer in percents {
       for max_sample in 0..=size + 1 {
@@ -47,75 +19,11 @@ test "on small lots, the search agrees with trying every plan on every arrangeme
         expect written(one_stage(terms)) == written(single?.plan)
         best = allowed.min_by(trial => trial.rank())
         double = if best?.plan.second is none { none } else { best?.plan }
-        expect written(two_stage(terms, single?.plan)) == written(double)
+        expect written(two_stage(terms, single?.plan, :as_written)) == written(double)
         expect best_plans(terms) == Plans { one_stage: single?.plan, two_stage: double }
       }
     }
   }
-}
-
-test "the best of the given plans agrees with inspecting every arrangement" (seed: u64) {
-  var rng = random.new(seed)
-  size = 1 + rng.below(6)
-  bad = 1 + rng.below(size)
-  good = rng.below(bad)
-  supplier = percents[rng.below(percents.size)]
-  buyer = percents[rng.below(percents.size)]
-  max_sample = size - 1 + rng.below(3)
-  var given = model.all_plans(size + 1)
-  rng.shuffle(edit given)
-  given.truncate(40)
-  trials = given.filter(plan => plan.total_size() <= size).map(plan => Trial {
-    plan,
-    good: model.inspect_every_row(plan, size, good),
-    bad: model.inspect_every_row(plan, size, bad),
-  })
-
-  allowed = trials.filter(trial => trial.meets(supplier, buyer, max_sample))
-  best = allowed.min_by(trial => trial.rank())
-  terms = terms_of(size, good, bad, "{supplier}%", "{buyer}%", max_sample)
-  expect written(best_of(terms, given)) == written(best?.plan)
-  expect written(best_of(terms, given.reversed())) == written(best?.plan)
-}
-
-// The lots are flawless or all defective, so each of these tests 8 parts for the two together.
-const equal_work: List<Text> = [
-  "4:1",
-  "4:2",
-  "1:-/2+3:2",
-  "2:-/3+2:2",
-  "2:-/3+2:3",
-  "3:-/1+2:4",
-  "3:-/2+2:1",
-  "3:0/4+2:3",
-  "4:0/4+1:4",
-  "4:1/3+1:2",
-  "2:-/1+4:0",
-]
-
-test "between given plans with equal work, each rule for ties applies in its turn" {
-  terms = terms_of(10, 0, 10, "0", "0", 10)
-  later = each(1..equal_work.size)
-  winner = notation.read(equal_work[each(0..later)])
-  loser = notation.read(equal_work[later])
-  expect work.average(terms, winner).compare(work.average(terms, loser)) == 0
-  expect best_of(terms, [winner, loser]) == winner and best_of(terms, [loser, winner]) == winner
-}
-
-test "ties in a mirrored search are broken as they would be without the mirror" {
-  terms = terms_of(10, 7, 9, "5%", "10%", 10)
-  plans = model.all_plans(5).filter(plan => mirror.of_plan(mirror.of_plan(plan)) == plan)
-  expect plans.sorted_by(plan => tie_break(terms.mirrored(), mirror.of_plan(plan)))
-    == plans.sorted_by(plan => tie_break(terms, plan))
-}
-
-// A good lot gives 100 or fewer in the first sample with a chance below 10^-70.
-test "a difference in work that no bounds can show decides between given plans" {
-  terms = terms_of(2000, 400, 1000, "0", "0", 2000)
-  more = notation.read("1300:-/401+101:400")
-  less = notation.read("1300:100/401+101:400")
-  expect not work.bound(terms, less).is_below(work.bound(terms, more))
-  expect best_of(terms, [more, less]) == less and best_of(terms, [less, more]) == less
 }
 
 test "a difference that no float can show changes the plan" {
@@ -160,7 +68,7 @@ test "a first stage that uses up a whole limit leads to no plan, and the search 
 test "two stages can meet the terms where one stage can't" {
   expect one_stage(terms_of(1000, 10, 50, "5%", "10%", 127)) is none
   found = [121, 122, 123, 127].map(max_sample => {
-    written(two_stage(terms_of(1000, 10, 50, "5%", "10%", max_sample), none))
+    written(two_stage(terms_of(1000, 10, 50, "5%", "10%", max_sample), none, :as_written))
   })
 
   expect found == ["none", "81:0/3+41:3", "79:0/3+44:3", "69:0/3+58:3"]
@@ -188,7 +96,7 @@ test "on larger lots, the search agrees with trying every plan" (
   }
 
   single = one_stage(terms)
-  found = two_stage(terms, single) else single
+  found = two_stage(terms, single, :as_written) else single
   expect (found is none) == (least is none)
   if (found, least) is (some(plan), some(work)) { expect work_of(terms, plan).compare(work) == 0 }
 }

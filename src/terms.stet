@@ -18,7 +18,6 @@ pub data Terms {
   supplier_limit: RiskLimit,  // for the chance of rejecting a good lot
   buyer_limit: RiskLimit,     // for the chance of accepting a bad lot
   max_sample: Size,           // for both samples together
-  is_mirrored: Bool = false,  // These are the mirror image of the terms that were asked for.
 } where good < bad <= lot_size, max_sample <= lot_size
 
 pub fn Terms.good_lot(self) -> Lot { Lot { size: @lot_size, defective: @good } }
@@ -33,7 +32,6 @@ pub fn Terms.mirrored(self) -> Terms {
     bad: @lot_size - @good,
     supplier_limit: @buyer_limit,
     buyer_limit: @supplier_limit,
-    is_mirrored: not @is_mirrored,
   }
 }
 

@@ -94,26 +94,11 @@ spec fn is_priced_out(terms: Terms, plan: Plan, most: F64) -> Bool {
   }
 }
 
-spec fn is_right(terms: Terms, best: Best?) -> Bool {
-  if best is some(held) {
-    work.is_bounded_by(held.work, terms, held.plan) and any most: Fraction {
-      work(terms, held.plan) * most.bottom.value()
-          <= most.top.value() * orders(terms.lot_size, terms.lot_size)
-        and with_margin(most) returns _
-        and identical(with_margin(most), held.max_work)
-    }
-  } else {
-    true
-  }
-}
-
-proof fn pruning_is_safe(terms: Terms, best: Best?) {
-  require is_right(terms, best)
-  claim every rival: Plan {
-    if floats_are_safe(terms)
-        and terms.allow(rival)
-        and is_priced_out(terms, rival, max_work(best)) {
-      is_match_for(terms, best?.plan, rival)
+// No plan that the floats give more than `most` work is better than `best`.
+spec fn prunes_safely(terms: Terms, best: Plan?, most: F64) -> Bool {
+  every rival: Plan {
+    if floats_are_safe(terms) and terms.allow(rival) and is_priced_out(terms, rival, most) {
+      is_match_for(terms, best, rival)
     }
   }
 }
