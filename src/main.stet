@@ -6,10 +6,10 @@ import io
 import ./amount { Amount }
 import ./notation
 import ./plan { Plan, Verdict }
+import ./planner
 import ./ranking
 import ./report
 import ./risk { RiskLimit }
-import ./search
 import ./terms { Terms }
 
 // Designs or checks sampling plans for an incoming lot, and gives the verdict for what you find.
@@ -114,7 +114,7 @@ fn design(options: Options) -> u8 {
   spec typed = options.typed()
 
   // It prints the report on the best plans for the terms that were typed, and nothing else.
-  spec best = search.best_plans(typed)
+  spec best = planner.best_plans(typed)
   claim io.printed() == "{report.design(typed, best, options.extra_rows())}\n"
   claim result == if best.recommended() is none { 1 } else { 0 }
 
@@ -130,7 +130,7 @@ fn design(options: Options) -> u8 {
   }
 
   asked = options.terms()
-  plans = search.best_plans(asked)
+  plans = planner.best_plans(asked)
   Console.print(report.design(asked, plans, options.extra_rows()))
   if plans.recommended() is none { no_plan } else { 0 }
 }

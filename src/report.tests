@@ -2,8 +2,8 @@ import random
 import tasks
 import ./helpers { terms_of }
 import ./model
+import ./planner
 import ./ranking
-import ./search
 
 test "a first stage says so if it can't accept, or can't reject" {
   expect stage_instructions(Stage { size: 9, accept: -1, reject: 1 }, 9, "defective")
@@ -44,7 +44,7 @@ test "the table and the workloads agree with inspecting every arrangement" {
   good = each(0..bad)
   limit = each("0", "10%", "30%")
   terms = terms_of(9, good, bad, limit, limit, each(5, 9))
-  plans = search.best_plans(terms)
+  plans = planner.best_plans(terms)
   if plans.recommended() is none { return }
   text = design(terms, plans, List.filled_by(10, defective => defective))
   rows = text.lines().map(line => line.words().list().join(" "))
@@ -136,7 +136,7 @@ test "what check says of each plan agrees with inspecting every arrangement" {
 test "the plans that design offers pass check, with the same paragraphs and recommendation" {
   (good, bad) = each((0, 1), (0, 12), (2, 9), (10, 25), (30, 40))
   terms = terms_of(40, good, bad, each("0", "5%", "50%"), each("0", "2.5%", "50%"), each(20, 99))
-  plans = search.best_plans(terms)
+  plans = planner.best_plans(terms)
   offered = [plans.one_stage, plans.two_stage].filter_map(plan => plan)
   best = ranking.best_of(terms, offered)
   expect best == plans.recommended()

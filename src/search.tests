@@ -3,6 +3,7 @@ import tasks
 import ./exact_chances
 import ./helpers { limit_at, limit_of, terms_of, written }
 import ./model { Trial, percents }
+import ./planner { best_plans }
 import ./sweep
 
 test "on small lots, the search agrees with trying every plan on every arrangement" {

@@ -1,5 +1,24 @@
 part of search
 
+// The floats never put a risk over its limit when it isn't.
+spec fn risks_are_safe(terms: Terms) -> Bool {
+  float_risks.is_safe_for(terms.good_lot(), terms.supplier_limit)
+    and float_risks.is_safe_for(terms.bad_lot(), terms.buyer_limit)
+}
+
+// Nor do they put a plan's work over an amount when it isn't. Both are only tested, so a change to
+// the floats can make this false, and the claims that start from it empty, with no proof failing.
+pub spec fn floats_are_safe(terms: Terms) -> Bool {
+  risks_are_safe(terms) and every average: Fraction, rival: Plan {
+    if with_margin(average) returns most
+        and terms.allow(rival)
+        and is_priced_out(terms, rival, most) {
+      average.top.value() * orders(terms.lot_size, terms.lot_size)
+        < work(terms, rival) * average.bottom.value()
+    }
+  }
+}
+
 spec fn opening_of(plan: Plan) -> Opening {
   if plan.second is none { return no_opening }
   Opening { size: plan.first.size, accept: plan.first.accept, reject: plan.first.reject }
@@ -185,20 +204,5 @@ proof fn others_are_no_better(terms: Terms, single: Plan?, rival: Plan) {
   // A first sample as large as the one-stage plan's can't save work.
   if single is some(simple) and simple.first.size <= rival.first.size {
     work.no_longer_is_no_more_work(terms, simple, rival)
-  }
-}
-
-// Whatever a plan can do for some terms, its mirror image can do for theirs.
-proof fn images_match(asked: Terms) {
-  claim every plan: Plan {
-    if asked.allow(plan) {
-      asked.mirrored().allow(mirror.of_plan(plan))
-        and work(asked.mirrored(), mirror.of_plan(plan)) <= work(asked, plan)
-    }
-  } by {
-    if asked.allow(plan) {
-      image_is_allowed(asked, plan)
-      work.image_is_no_more_work(asked, plan)
-    }
   }
 }
