@@ -13,11 +13,15 @@ fn Span.of(low: Int, high: Int) -> Span? {
 
 fn Span.width(self) -> Int { @high - @low }
 
-fn Span.halves(self) -> [Span; 2] {
-  require @low < @high
+fn Span.middle(self) -> Int { @low + @width() / 2 }
 
-  middle = @low + @width() / 2
-  [Span { low: @low, high: middle }, Span { low: middle + 1, high: @high }]
+// Whether the span has values on both sides of a boundary just after `last`.
+pub fn Span.straddles(self, last: Int) -> Bool { @low <= last < @high }
+
+fn Span.split(self, last: Int) -> [Span; 2] {
+  require @straddles(last)
+
+  [Span { low: @low, high: last }, Span { low: last + 1, high: @high }]
 }
 
 pub type Family { pub readonly size: Span, pub readonly accept: Span, pub readonly reject: Span }
@@ -69,45 +73,49 @@ pub fn Family.only_member(self) -> Opening? {
   if @most_lenient() == @strictest() { @strictest() } else { none }
 }
 
-// Sets apart the accept numbers above `max_accept`, or the reject numbers below `min_reject`, so
-// that they can be ruled out together. If there's nothing to set apart, it halves the range that
-// most affects the verdict for `lot`.
-pub fn Family.split(self, lot: Lot, max_accept: Int?, min_reject: Int?) -> [Family?; 2] {
+// One of a first stage's three numbers.
+pub type Number = size | accept | reject
+
+// Where to split a family: between the members whose `number` is `last` or less, and the others.
+pub data Boundary { number: Number, last: Int }
+
+pub fn Family.split(self, boundary: Boundary) -> [Family?; 2] {
   // No member is lost.
   claim every size: Int, accept: Int, reject: Int {
     @has(size, accept, reject)
       == any half in result { half is some(family) and family.has(size, accept, reject) }
   }
 
-  if max_accept is some(most) and @accept.low <= most < @accept.high {
-    return [
-      Family { ..self, accept: Span { low: @accept.low, high: most } }.trimmed(),
-      Family { ..self, accept: Span { low: most + 1, high: @accept.high } }.trimmed(),
-    ]
+  match boundary.number {
+    :size => {
+      [low, high] = @size.split(boundary.last)
+      [Family { ..self, size: low }.trimmed(), Family { ..self, size: high }.trimmed()]
+    }
+    :accept => {
+      [low, high] = @accept.split(boundary.last)
+      [Family { ..self, accept: low }.trimmed(), Family { ..self, accept: high }.trimmed()]
+    }
+    :reject => {
+      [low, high] = @reject.split(boundary.last)
+      [Family { ..self, reject: low }.trimmed(), Family { ..self, reject: high }.trimmed()]
+    }
   }
+}
 
-  if min_reject is some(least) and @reject.low < least <= @reject.high {
-    return [
-      Family { ..self, reject: Span { low: @reject.low, high: least - 1 } }.trimmed(),
-      Family { ..self, reject: Span { low: least, high: @reject.high } }.trimmed(),
-    ]
-  }
-
-  // A number that has such a bound follows the size, so its range narrows as that one does.
-  accepts = if max_accept is none or @size.width() == 0 { @accept.width() } else { 0 }
-  rejects = if min_reject is none or @size.width() == 0 { @reject.width() } else { 0 }
+// The middle of the range that most affects the verdict for `lot`. A number that `follows_size` is
+// left until there's only one size, since its range narrows as that one does.
+pub fn Family.middle(self, lot: Lot, follows_size: fn(Number) -> Bool) -> Boundary {
+  accepts = if follows_size(:accept) and @size.width() > 0 { 0 } else { @accept.width() }
+  rejects = if follows_size(:reject) and @size.width() > 0 { 0 } else { @reject.width() }
 
   // A range of sizes counts for the defects that so many parts would hold.
   widest = max(accepts, rejects)
   if i128(@size.width()) * lot.defective >= i128(widest) * lot.size {
-    [low, high] = @size.halves()
-    [Family { ..self, size: low }.trimmed(), Family { ..self, size: high }.trimmed()]
+    Boundary { number: :size, last: @size.middle() }
   } else if accepts == widest {
-    [low, high] = @accept.halves()
-    [Family { ..self, accept: low }.trimmed(), Family { ..self, accept: high }.trimmed()]
+    Boundary { number: :accept, last: @accept.middle() }
   } else {
-    [low, high] = @reject.halves()
-    [Family { ..self, reject: low }.trimmed(), Family { ..self, reject: high }.trimmed()]
+    Boundary { number: :reject, last: @reject.middle() }
   }
 }
 

@@ -1,16 +1,13 @@
-// Quick estimates of a plan's risks, which let the search rule plans out. They never rule one in,
-// and where a float is too close to call, they leave the plan for exact arithmetic to decide.
+// Quick estimates of a plan's risks, in floats, which let the search rule plans out. They never
+// rule one in, and where a float is too close to call, they leave the plan to the exact test.
 part proofs/float_risks
 
-import ./exact_chances
-import ./exact_cost
 import ./float_distribution { Distribution }
-import ./fraction { Fraction }
 import ./lot { Lot }
 import ./opening { Ending, Opening }
-import ./plan { Plan, Stage }
 import ./proofs/rule
 import ./risk { RiskLimit }
+import ./zero_limit { Room }
 
 // An estimate's relative error is at most about 1e-15 for each term of its sums, and those have
 // no more terms than the sample has parts. So this covers a hundred million parts at the least.
@@ -25,132 +22,70 @@ pub type Outlook {
   pub readonly opening: Opening,
   pub readonly exact_limit: ProofOnly<RiskLimit>,
   found: Distribution,  // in the first sample
-  limit: Limit?,        // none if the lot must never be misjudged
+  limit: Limit,
   negligible: F64,
-
-  // If the first stage alone is exactly at the limit, the second may never add to its risk.
-  can_accept_no_more: Bool,
-  can_reject_no_more: Bool,
+  room_to_accept: Room,
+  room_to_reject: Room,
 }
 
 // The most often that a lot may be judged wrongly, and so the least often that it's to be judged
 // rightly. A float that's near 1 has too few digits to give the other.
 data Limit { wrong: F64, right: F64 }
 
-data Split { accepted: F64, rejected: F64 }
+pub fn Outlook.new(lot: Lot, opening: Opening, exact_limit: RiskLimit) -> Outlook {
+  claim result.lot == lot and result.opening == opening and result.exact_limit == exact_limit
 
-pub fn Outlook.new(lot: Lot, opening: Opening, limit: RiskLimit) -> Outlook {
-  claim result.lot == lot and result.opening == opening and result.exact_limit == limit
-
-  wrong = limit.chance.to_float()
-  right = limit.chance.complement().to_float()
-  is_zero = limit.is_zero()
+  wrong = exact_limit.chance.to_float()
+  limit = Limit { wrong, right: exact_limit.chance.complement().to_float() }
 
   // Dropping tails moves an estimate by a few times this at most, which is far inside the margin.
-  negligible = if is_zero { 1e-12 } else { max(min(wrong, right), tiny) * 1e-12 }
+  // No estimate is held against a limit of 0, so rough ones will do there.
+  negligible = if exact_limit.is_zero() {
+    1e-12
+  } else {
+    max(min(wrong, limit.right), tiny) * 1e-12
+  }
+
   found = float_distribution.of_sample(lot, opening.size, negligible)
-  (accept, reject) = (opening.accept, opening.reject)
+  accepts_near = Estimate.rejecting_from(found, opening.accept + 1).accepts_near(limit)
+  rejects_near = Estimate.rejecting_from(found, opening.reject).rejects_near(limit)
   Outlook {
     lot,
     opening,
-    exact_limit: proof_only(limit),
-    limit: if is_zero { none } else { Limit { wrong, right } },
-    negligible,
-    can_accept_no_more: is_near(found.at_most(accept), wrong)
-      and is_near(found.at_least(accept + 1), right)
-      and is_exactly(limit.chance, lot, opening.size, accept),
-    can_reject_no_more: is_near(found.at_least(reject), wrong)
-      and is_near(found.at_most(reject - 1), right)
-      and is_exactly(limit.chance.complement(), lot, opening.size, reject - 1),
+    exact_limit: proof_only(exact_limit),
     found,
-  }
-}
-
-fn is_near(chance: F64, other: F64) -> Bool { (chance - other).abs() < other * margin }
-
-// Whether it's quick to show that a sample has `most` defective parts or fewer with just this
-// chance.
-fn is_exactly(chance: Fraction, lot: Lot, size: Size, most: Int) -> Bool {
-  0 <= most < size
-    and exact_cost.is_cheap_for_equality(lot, size)
-    and exact_chances.acceptance(Plan { first: Stage.final(size, most) }, lot).compare(chance) == 0
-}
-
-pub spec fn Outlook.is_too_lenient(self, ending: Ending) -> Bool {
-  @opening.with_ending(ending).accepts_too_often(@lot, @exact_limit)
-}
-
-pub spec fn Outlook.is_too_strict(self, ending: Ending) -> Bool {
-  @opening.with_ending(ending).rejects_too_often(@lot, @exact_limit)
-}
-
-// Whatever it's sure of is true. This is only tested, so the claims that need it start with an
-// `if`.
-pub spec fn Outlook.is_safe(self) -> Bool {
-  every ending: Ending {
-    if ending.total <= @lot.size {
-      (if @surely_too_lenient(ending) returns true { @is_too_lenient(ending) })
-        and (if @surely_too_lenient_at_once() returns true { @is_too_lenient(ending) })
-        and (if @opening.size <= ending.total and @surely_too_strict(ending) returns true {
-          @is_too_strict(ending)
-        })
-    }
-  }
-}
-
-pub spec fn is_safe_for(lot: Lot, limit: RiskLimit) -> Bool {
-  every opening: Opening {
-    if Outlook(lot, opening, limit) returns outlook { outlook.is_safe() }
+    limit,
+    negligible,
+    room_to_accept: zero_limit.room_to_accept(lot, opening, exact_limit, accepts_near),
+    room_to_reject: zero_limit.room_to_reject(lot, opening, exact_limit, rejects_near),
   }
 }
 
 pub fn Outlook.surely_too_lenient(self, asked: Ending) -> Bool {
   // A family's strictest opening may be larger than the total. Raising that is stricter still.
   ending = Ending { ..asked, total: max(asked.total, @opening.size) }
-  limit = @limit else return @accepts_best_order(0, ending)
-  if @can_accept_no_more { return @accepts_best_order(@opening.accept + 1, ending) }
-  @split(ending).is_too_lenient(limit)
+  match @room_to_accept {
+    :zero => zero_limit.ever_accepts(@lot, @opening, ending)
+    :used_up => zero_limit.ever_accepts_later(@lot, @opening, ending)
+    :some_left => @estimate(ending).is_too_lenient(@limit)
+  }
 }
 
 // Whether the first stage alone accepts too often. It doesn't judge a limit of zero.
 pub fn Outlook.surely_too_lenient_at_once(self) -> Bool {
-  @limit is some(limit) and @cut_at(@opening.accept + 1).is_too_lenient(limit)
+  @room_to_accept is not :zero
+    and Estimate.rejecting_from(@found, @opening.accept + 1).is_too_lenient(@limit)
 }
 
 pub fn Outlook.surely_too_strict(self, ending: Ending) -> Bool {
-  limit = @limit else return not @accepts_worst_order(@opening.size, ending)
-  if @can_reject_no_more { return not @accepts_worst_order(@opening.reject - 1, ending) }
-  @split(ending).is_too_strict(limit)
+  match @room_to_reject {
+    :zero => zero_limit.ever_rejects(@lot, @opening, ending)
+    :used_up => zero_limit.ever_rejects_later(@lot, @opening, ending)
+    :some_left => @estimate(ending).is_too_strict(@limit)
+  }
 }
 
-// A float can't tell a tiny chance from none, so this tries drawing the sound parts as early as it
-// can, with at least `fewest` defective ones in the first sample.
-fn Outlook.accepts_best_order(self, fewest: Int, ending: Ending) -> Bool {
-  in_first = max(@lot.fewest_defects_in(@opening.size), fewest)
-  @accepts(in_first, max(@lot.fewest_defects_in(ending.total), in_first), ending)
-}
-
-// Here the defective parts come as early as they can, with at most `most` in the first sample.
-fn Outlook.accepts_worst_order(self, most: Int, ending: Ending) -> Bool {
-  in_first = min(most, @lot.defective)
-  @accepts(in_first, min(in_first + ending.total - @opening.size, @lot.defective), ending)
-}
-
-fn Split.is_too_lenient(self, limit: Limit) -> Bool {
-  is_surely_over(@accepted, limit.wrong) or is_surely_over(limit.right, @rejected)
-}
-
-fn Split.is_too_strict(self, limit: Limit) -> Bool {
-  is_surely_over(@rejected, limit.wrong) or is_surely_over(limit.right, @accepted)
-}
-
-fn is_surely_over(chance: F64, other: F64) -> Bool { chance > other * (1.0 + margin) + tiny }
-
-fn Outlook.accepts(self, in_first: Int, in_all: Int, ending: Ending) -> Bool {
-  in_first <= @opening.accept or (in_first < @opening.reject and in_all <= ending.accept)
-}
-
-fn Outlook.split(self, ending: Ending) -> Split {
+fn Outlook.estimate(self, ending: Ending) -> Estimate {
   require @opening.size <= ending.total <= @lot.size
 
   Opening { size, accept, reject } = @opening
@@ -158,15 +93,15 @@ fn Outlook.split(self, ending: Ending) -> Split {
   // The second stage accepts if at least `misses` defective parts stay out of both samples.
   misses = @lot.defective - ending.accept
   unsampled = @lot.size - ending.total
-  if misses <= 0 { return @cut_at(reject) }
-  if misses > unsampled { return @cut_at(accept + 1) }
+  if misses <= 0 { return Estimate.rejecting_from(@found, reject) }
+  if misses > unsampled { return Estimate.rejecting_from(@found, accept + 1) }
 
   // Think of the defects that the first sample left as striking the other parts one at a time. The
   // lot is accepted if they get that many misses before too many hits. Put that way, one
   // distribution serves for every count in the first sample.
   more = ending.total - size
   hits = float_distribution.of_hits_before(misses, more, unsampled, ending.accept, @negligible)
-  Split {
+  Estimate {
     accepted: @found.at_most(accept)
       + @found.sum_between(accept, reject, first => hits.at_most(ending.accept - first)),
     rejected: @found.at_least(reject)
@@ -174,7 +109,30 @@ fn Outlook.split(self, ending: Ending) -> Split {
   }
 }
 
-// The chances if the lot is rejected just when the first sample has `count` defective or more.
-fn Outlook.cut_at(self, count: Int) -> Split {
-  Split { accepted: @found.at_most(count - 1), rejected: @found.at_least(count) }
+// The chances of each verdict. Both are kept, since one minus the other would lose a small one.
+data Estimate { accepted: F64, rejected: F64 }
+
+// If the lot is rejected just when the first sample has `count` defective or more.
+fn Estimate.rejecting_from(found: Distribution, count: Int) -> Estimate {
+  Estimate { accepted: found.at_most(count - 1), rejected: found.at_least(count) }
 }
+
+fn Estimate.is_too_lenient(self, limit: Limit) -> Bool {
+  is_surely_over(@accepted, limit.wrong) or is_surely_over(limit.right, @rejected)
+}
+
+fn Estimate.is_too_strict(self, limit: Limit) -> Bool {
+  is_surely_over(@rejected, limit.wrong) or is_surely_over(limit.right, @accepted)
+}
+
+fn Estimate.accepts_near(self, limit: Limit) -> Bool {
+  is_near(@accepted, limit.wrong) and is_near(@rejected, limit.right)
+}
+
+fn Estimate.rejects_near(self, limit: Limit) -> Bool {
+  is_near(@rejected, limit.wrong) and is_near(@accepted, limit.right)
+}
+
+fn is_surely_over(chance: F64, other: F64) -> Bool { chance > other * (1.0 + margin) + tiny }
+
+fn is_near(chance: F64, other: F64) -> Bool { (chance - other).abs() < other * margin }

@@ -1,10 +1,13 @@
 import random
 import tasks
 import ./draws
+import ./exact_chances
+import ./fraction { Fraction }
 import ./helpers { limit_at, limit_of }
 import ./model
 import ./notation
 import ./opening { no_opening }
+import ./plan { Plan, Stage }
 
 fn outlook(plan: Plan, lot: Lot, limit: Str) -> Outlook {
   first = plan.first
@@ -29,9 +32,9 @@ fn is_close(estimate: F64, exact: Fraction) -> Bool {
 
 fn expect_close(plan: Plan, lot: Lot) {
   exact = exact_chances.acceptance(plan, lot)
-  split = outlook(plan, lot, "0.{"0".repeat(59)}1").split(ending(plan))
-  expect is_close(split.accepted, exact)
-  expect is_close(split.rejected, exact.complement())
+  estimate = outlook(plan, lot, "0.{"0".repeat(59)}1").estimate(ending(plan))
+  expect is_close(estimate.accepted, exact)
+  expect is_close(estimate.rejected, exact.complement())
 }
 
 test "the estimates are close for every plan on a small lot" {

@@ -4,7 +4,7 @@
 // - A plan accepts more often if any of its accept or reject numbers rises, and less often if it
 //   samples more parts. So one that's over a risk limit rules out all those beyond it.
 // - A family of openings needs some least amount of work, which may be more than the best plan's.
-// - A limit of 0 forces some of a plan's numbers.
+// - A limit of 0 forces some of a plan's numbers, as zero_limit.stet tells.
 //
 // Floats may rule a plan out, but only the exact test in terms.stet lets one in. The claims that no
 // better plan is missed suppose `floats_are_safe`, which is only tested.
@@ -12,7 +12,7 @@ part search/leads, search/endings, proofs/search
 
 import ./bisect { first_where }
 import ./draws { orders }
-import ./family { Family }
+import ./family { Boundary, Family }
 import ./float_risks { Outlook, margin }
 import ./fraction { Fraction }
 import ./opening { Ending, Opening, no_opening }
@@ -21,6 +21,7 @@ import ./proofs/rule { Rule, rule_of }
 import ./ranking { Contender, TieOrder }
 import ./terms { Terms, allowed_by_rule }
 import ./work { work }
+import ./zero_limit
 
 // The best plan of each kind. There's a two-stage one only if it needs less work than any other.
 pub data Plans { one_stage: Plan?, two_stage: Plan? }
@@ -122,9 +123,8 @@ fn two_stage(terms: Terms, single: Plan?, ties: TieOrder) -> Plan? {
       (best, found) = (challenger, plan)
       most = max_work(terms, best)
     } else {
-      [low, high] = split(terms, lead.family)
+      [low, high] = lead.family.split(where_to_split(terms, lead.family))
       if low is some(family) { follow(terms, family, lead.ending, most, edit leads) }
-
       if high is some(family) { follow(terms, family, lead.ending, most, edit leads) }
     }
   }
@@ -149,28 +149,7 @@ fn is_needless(terms: Terms, family: Family) -> Bool {
   family.accept.high + 1 < terms.bad_lot().fewest_defects_in(family.size.low)
 }
 
-// If the buyer allows no risk, a first sample may only accept counts that a bad lot can't give. If
-// the supplier allows none, it may only reject those that a good lot can't. The plans are then
-// long, and have far too many other numbers to rule out a few at a time.
-fn split(terms: Terms, family: Family) -> [Family?; 2] {
-  fewest_if_bad = terms.bad_lot().fewest_defects_in(family.size.high)
-  most_if_good = terms.good_lot().most_defects_in(family.size.low)
-  family.split(
-    terms.bad_lot(),
-    max_accept: if terms.buyer_limit.is_zero() { fewest_if_bad - 1 } else { none },
-    min_reject: if terms.supplier_limit.is_zero() { most_if_good + 1 } else { none },
-  )
-}
-
-// If the supplier allows no risk, a plan has to accept every defect that a good lot has.
-// `least_ending` would only get there a defect at a time.
-fn lowest_ending(terms: Terms) -> Ending {
-  claim result.total == 1
-  claim every rival: Plan {
-    if terms.allow(rival) { result.is_at_most(ending_of(rival)) }
-  } by {
-    if terms.allow(rival) and terms.supplier_limit.is_zero() { accepts_every_defect(terms, rival) }
-  }
-
-  Ending { total: 1, accept: if terms.supplier_limit.is_zero() { terms.good } else { 0 } }
+fn where_to_split(terms: Terms, family: Family) -> Boundary {
+  zero_limit.boundary(terms, family)
+    else family.middle(terms.bad_lot(), number => zero_limit.follows_size(terms, number))
 }

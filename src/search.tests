@@ -206,7 +206,7 @@ fn expect_never_priced_out(lots: Terms, plan: Plan) {
     ending = Ending { total: plan.total_size(), accept: reject }
     expect Lead { family, ending, unsure: least_unsure(terms, family) }.least_work() <= most
     if family.only_member() is not none { return }
-    halves = split(terms, family).filter_map(half => half)
+    halves = family.split(where_to_split(terms, family)).filter_map(half => half)
     family = halves.first_where(half => {
       half.size.low <= size <= half.size.high
         and half.accept.low <= accept <= half.accept.high

@@ -1,6 +1,16 @@
 // Finds the smallest ending that meets the terms after a given opening.
 part of search
 
+// Where every search for an ending starts.
+fn lowest_ending(terms: Terms) -> Ending {
+  claim result.total == 1
+  claim every rival: Plan {
+    if terms.allow(rival) { result.is_at_most(ending_of(rival)) }
+  }
+
+  Ending { total: 1, accept: zero_limit.least_last_accept(terms) }
+}
+
 // The smallest plan that begins with `opening` and meets the terms with at most `max_total` parts.
 // No ending with a lower total or accept number than `from` may meet them.
 fn complete(terms: Terms, opening: Opening, from: Ending, max_total: Size) -> Plan? {
