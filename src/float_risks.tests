@@ -24,6 +24,25 @@ fn ending(plan: Plan) -> Ending {
   Ending { total: plan.total_size(), accept: plan.last_stage().accept }
 }
 
+// A family's extremes needn't be valid plans, so this works out the chance for any five numbers.
+fn exact_acceptance(lot: Lot, opening: Opening, ending: Ending) -> Fraction {
+  Opening { size, accept, reject } = opening
+  more = max(ending.total - size, 0)
+  var below = draws.count_below(lot.defective, lot.sound(), size, accept + 1)
+  var accepting = below.mul(draws.count(lot.size - size, more))
+  for found in accept + 1..reject {
+    up_to = draws.count_below(lot.defective, lot.sound(), size, found + 1)
+    sound_left = lot.sound() - (size - found)
+    endings = draws.count_below(lot.defective - found, sound_left, more, ending.accept - found + 1)
+    accepting = accepting.add(up_to.sub(below).mul(endings))
+    below = up_to
+  }
+
+  Fraction(accepting, draws.count(lot.size, size + more))
+}
+
+// # The estimates are close
+
 // The error has to be far inside the margin, even for a very small chance.
 fn is_close(estimate: F64, exact: Fraction) -> Bool {
   chance = exact.to_float()
@@ -48,14 +67,12 @@ test "the estimates are close for large plans and lots" {
   expect_close(plan, Lot { size, defective: size * each(1, 20, 45, 150, 999) / 1000 })
 }
 
-test "a limit of zero rules out just the plans that can misjudge the lot" {
-  lot = Lot { size: 7, defective: each(0..=7) }
-  for plan in model.all_plans(7) {
-    tally = model.inspect_every_row(plan, lot.size, lot.defective)
-    expect outlook(plan, lot, "0").surely_too_lenient(ending(plan)) == (tally.accepted > 0)
-    expect outlook(plan, lot, "0").surely_too_strict(ending(plan)) == (tally.accepted < tally.rows)
-  }
+test "a very small risk is close even if most of the lot is sampled" {
+  plan = notation.read(each("600:5", "600:75", "100:-/60+500:75"))
+  expect_close(plan, Lot { size: 1000, defective: 80 })
 }
+
+// # Just the right plans are ruled out
 
 test "a risk that's exactly at its limit isn't ruled out" {
   plan = notation.read("1:0")
@@ -65,6 +82,20 @@ test "a risk that's exactly at its limit isn't ruled out" {
   expect not outlook(plan, lot, "{100 - defective}%").surely_too_lenient(ending(plan))
   expect outlook(plan, lot, "{defective - 1}.99%").surely_too_strict(ending(plan))
   expect outlook(plan, lot, "{99 - defective}.99%").surely_too_lenient(ending(plan))
+}
+
+test "a limit of zero rules out just the plans that can misjudge the lot" {
+  lot = Lot { size: 7, defective: each(0..=7) }
+  for plan in model.all_plans(7) {
+    tally = model.inspect_every_row(plan, lot.size, lot.defective)
+    expect outlook(plan, lot, "0").surely_too_lenient(ending(plan)) == (tally.accepted > 0)
+    expect outlook(plan, lot, "0").surely_too_strict(ending(plan)) == (tally.accepted < tally.rows)
+  }
+}
+
+fn exact_limit(risk: Fraction) -> RiskLimit? {
+  limit = try limit_at(risk, 12)
+  if limit.chance.compare(risk) == 0 { limit } else { none }
 }
 
 test "a limit that the first stage uses up rules out just the plans that add to its risk" {
@@ -87,28 +118,7 @@ test "a limit that the first stage uses up rules out just the plans that add to 
   }
 }
 
-fn exact_limit(risk: Fraction) -> RiskLimit? {
-  limit = try limit_at(risk, 12)
-  if limit.chance.compare(risk) == 0 { limit } else { none }
-}
-
-// The tests below try `Outlook.is_safe`, which the search's proofs suppose. A family's extremes
-// needn't be valid plans, so this works out the chance for any five numbers.
-fn exact_acceptance(lot: Lot, opening: Opening, ending: Ending) -> Fraction {
-  Opening { size, accept, reject } = opening
-  more = max(ending.total - size, 0)
-  var below = draws.count_below(lot.defective, lot.sound(), size, accept + 1)
-  var accepting = below.mul(draws.count(lot.size - size, more))
-  for found in accept + 1..reject {
-    up_to = draws.count_below(lot.defective, lot.sound(), size, found + 1)
-    sound_left = lot.sound() - (size - found)
-    endings = draws.count_below(lot.defective - found, sound_left, more, ending.accept - found + 1)
-    accepting = accepting.add(up_to.sub(below).mul(endings))
-    below = up_to
-  }
-
-  Fraction(accepting, draws.count(lot.size, size + more))
-}
+// # `Outlook.is_safe`, which the search's proofs suppose
 
 fn expect_safe(lot: Lot, opening: Opening, ending: Ending) {
   expect_safe_at(exact_acceptance(lot, opening, ending), lot, opening, ending)
@@ -142,6 +152,8 @@ test "on a small lot, no five numbers are ruled out by a limit that they meet" {
   }
 }
 
+fn likeliest(lot: Lot, sample: Int) -> Int { Int(i128(sample) * lot.defective / lot.size) }
+
 test "on a large lot, no five numbers are ruled out by a limit that they meet" (seed: u64) {
   var rng = random.new(seed)
   lot_size = 100 + rng.below(rng.choice([900, 100_000, 1 << 55]) else panic("no choices"))
@@ -164,11 +176,6 @@ test "a risk that's too near 0 or 100% for a float isn't ruled out by a limit th
   expect_safe(lot, no_opening, ending)
 }
 
-test "a very small risk is close even if most of the lot is sampled" {
-  plan = notation.read(each("600:5", "600:75", "100:-/60+500:75"))
-  expect_close(plan, Lot { size: 1000, defective: 80 })
-}
-
 // Each sample, and the rest of the lot, is anything from a few parts to 2^54.
 test "with few defects, the estimates for any plan are close, safe and cheap" (seed: u64) {
   var rng = random.new(seed)
@@ -186,5 +193,3 @@ test "with few defects, the estimates for any plan are close, safe and cheap" (s
     expect_safe_at(accepted, lot, Opening { size, accept, reject }, ending(plan))
   })
 }
-
-fn likeliest(lot: Lot, sample: Int) -> Int { Int(i128(sample) * lot.defective / lot.size) }

@@ -5,12 +5,45 @@ import ./model
 import ./planner
 import ./ranking
 
+// # The instructions
+
 test "a first stage says so if it can't accept, or can't reject" {
   expect stage_instructions(Stage { size: 9, accept: -1, reject: 1 }, 9, "defective")
     == "Don't accept yet. Reject with 1 or more defective."
   expect stage_instructions(Stage { size: 2, accept: 0, reject: 3 }, 2, "defective")
     == "Accept with 0 defective. Don't reject yet."
 }
+
+fn number_after(line: Str, words: Str) -> Int? {
+  (_, rest) = line.cut_text(words)
+  (try rest).cut(' ').0.to_int()
+}
+
+// What an inspector does who goes by one line of the instructions.
+fn follow_line(line: Str, found: Int) -> Verdict {
+  if number_after(line, "Accept with ") is some(most) and found <= most { return :accept }
+  if number_after(line, "Reject with ") is some(least) and found >= least { return :reject }
+  :sample_again
+}
+
+test "following the instructions gives the plan's verdict" {
+  terms = terms_of(6, 1, 3, "5%", "5%", 6)
+  for plan in model.all_plans(6) {
+    text = instructions(terms, plan)
+    lines = text.lines()
+    expect number_after(lines[0], "Test ") == plan.first.size
+    for found in 0..=plan.first.size {
+      expect follow_line(lines[0], found) == plan.verdict(found, none)
+      if plan.verdict(found, none) is not :sample_again { continue }
+      expect number_after(lines[1], "Otherwise test ") == plan.second_size()
+      for more in 0..=plan.second_size() {
+        expect follow_line(lines[1], found + more) == plan.verdict(found, more)
+      }
+    }
+  }
+}
+
+// # The table
 
 test "the table always has the good and the bad lot, and stays within the lot" {
   lot_size = each(1..=12)
@@ -64,95 +97,6 @@ test "the table and the workloads agree with inspecting every arrangement" {
   for_good = model_workload(model.inspect_every_row(plan, 9, good))
   for_bad = model_workload(model.inspect_every_row(plan, 9, bad))
   expect rows.has("Average workload: {for_good} parts for a good lot, {for_bad} for a bad one")
-}
-
-fn number_after(line: Str, words: Str) -> Int? {
-  (_, rest) = line.cut_text(words)
-  (try rest).cut(' ').0.to_int()
-}
-
-// What an inspector does who goes by one line of the instructions.
-fn follow_line(line: Str, found: Int) -> Verdict {
-  if number_after(line, "Accept with ") is some(most) and found <= most { return :accept }
-  if number_after(line, "Reject with ") is some(least) and found >= least { return :reject }
-  :sample_again
-}
-
-test "following the instructions gives the plan's verdict" {
-  terms = terms_of(6, 1, 3, "5%", "5%", 6)
-  for plan in model.all_plans(6) {
-    text = instructions(terms, plan)
-    lines = text.lines()
-    expect number_after(lines[0], "Test ") == plan.first.size
-    for found in 0..=plan.first.size {
-      expect follow_line(lines[0], found) == plan.verdict(found, none)
-      if plan.verdict(found, none) is not :sample_again { continue }
-      expect number_after(lines[1], "Otherwise test ") == plan.second_size()
-      for more in 0..=plan.second_size() {
-        expect follow_line(lines[1], found + more) == plan.verdict(found, more)
-      }
-    }
-  }
-}
-
-// The lines that should end a plan's paragraph in `check`. The two limits are percentages.
-fn model_review(terms: Terms, plan: Plan, supplier: Int, buyer: Int) -> Text {
-  tallies = List.filled_by(
-    terms.lot_size + 1,
-    defective => model.inspect_every_row(plan, terms.lot_size, defective),
-  )
-  for_supplier = tallies.map(tally => 100 * (tally.rows - tally.accepted) <= supplier * tally.rows)
-  for_buyer = tallies.map(tally => 100 * tally.accepted <= buyer * tally.rows)
-  most = for_supplier.find_last_where(holds => holds) else panic("no lot suits the supplier")
-  fewest = for_buyer.find_where(holds => holds) else panic("no lot suits the buyer")
-  or_fewer = if most == 0 { "" } else { " or fewer" }
-  var lines: List<Text> = [
-    "The supplier's limit holds for lots with {most}{or_fewer} defective.",
-    "The buyer's limit holds for lots with {fewest} or more defective.",
-  ]
-
-  size = plan.total_size()
-  if size > terms.max_sample {
-    lines.push("Fails: it may test {size} parts, and your sample limit is {terms.max_sample}.")
-  }
-
-  if not for_supplier[terms.good] { lines.push("Fails: the supplier's risk is over its limit.") }
-  if not for_buyer[terms.bad] { lines.push("Fails: the buyer's risk is over its limit.") }
-  if lines.size == 2 { lines.push("Meets your limits.") }
-  lines.join("\n  ")
-}
-
-test "what check says of each plan agrees with inspecting every arrangement" {
-  bad = each(1..=5)
-  good = each(0..bad)
-  (supplier, buyer) = each((0, 60), (20, 10), (40, 0))
-  terms = terms_of(5, good, bad, "{supplier}%", "{buyer}%", 4)
-  for plan in model.all_plans(5) {
-    expect review(terms, plan)
-      == "{describe(terms, plan)}\n  {model_review(terms, plan, supplier, buyer)}"
-  }
-}
-
-test "the plans that design offers pass check, with the same paragraphs and recommendation" {
-  (good, bad) = each((0, 1), (0, 12), (2, 9), (10, 25), (30, 40))
-  terms = terms_of(40, good, bad, each("0", "5%", "50%"), each("0", "2.5%", "50%"), each(20, 99))
-  plans = planner.best_plans(terms)
-  offered = [plans.one_stage, plans.two_stage].filter_map(plan => plan)
-  best = ranking.best_of(terms, offered)
-  expect best == plans.recommended()
-
-  designed = design(terms, plans, [])
-  checked = check(terms, offered, best, [])
-  for plan in offered {
-    offer = paragraph_on(plan, designed)
-    expect paragraph_on(plan, checked).starts_with("{offer}\n")
-    expect paragraph_on(plan, checked).ends_with("\n  Meets your limits.")
-  }
-}
-
-fn paragraph_on(plan: Plan, text: Str) -> Text {
-  text.split_text("\n\n").first_where(paragraph => paragraph.starts_with("{title(plan)}\n"))
-    else panic("no such paragraph")
 }
 
 // The verdict in the end, where `found` gives the defective parts among the first so many.
@@ -209,4 +153,66 @@ test "a plain chance is quick to tell, for any large plan on any lot" (seed: u64
   expect text.contains("being accepted: {for_bad} (limit 5%)")
   expect text.contains("Meets your limits.")
     == (for_good is "100%" | ">99.99%" and for_bad is "0%" | "<0.01%")
+}
+
+// # Check's paragraphs
+
+// The lines that should end a plan's paragraph in `check`. The two limits are percentages.
+fn model_review(terms: Terms, plan: Plan, supplier: Int, buyer: Int) -> Text {
+  tallies = List.filled_by(
+    terms.lot_size + 1,
+    defective => model.inspect_every_row(plan, terms.lot_size, defective),
+  )
+  for_supplier = tallies.map(tally => 100 * (tally.rows - tally.accepted) <= supplier * tally.rows)
+  for_buyer = tallies.map(tally => 100 * tally.accepted <= buyer * tally.rows)
+  most = for_supplier.find_last_where(holds => holds) else panic("no lot suits the supplier")
+  fewest = for_buyer.find_where(holds => holds) else panic("no lot suits the buyer")
+  or_fewer = if most == 0 { "" } else { " or fewer" }
+  var lines: List<Text> = [
+    "The supplier's limit holds for lots with {most}{or_fewer} defective.",
+    "The buyer's limit holds for lots with {fewest} or more defective.",
+  ]
+
+  size = plan.total_size()
+  if size > terms.max_sample {
+    lines.push("Fails: it may test {size} parts, and your sample limit is {terms.max_sample}.")
+  }
+
+  if not for_supplier[terms.good] { lines.push("Fails: the supplier's risk is over its limit.") }
+  if not for_buyer[terms.bad] { lines.push("Fails: the buyer's risk is over its limit.") }
+  if lines.size == 2 { lines.push("Meets your limits.") }
+  lines.join("\n  ")
+}
+
+test "what check says of each plan agrees with inspecting every arrangement" {
+  bad = each(1..=5)
+  good = each(0..bad)
+  (supplier, buyer) = each((0, 60), (20, 10), (40, 0))
+  terms = terms_of(5, good, bad, "{supplier}%", "{buyer}%", 4)
+  for plan in model.all_plans(5) {
+    expect review(terms, plan)
+      == "{describe(terms, plan)}\n  {model_review(terms, plan, supplier, buyer)}"
+  }
+}
+
+fn paragraph_on(plan: Plan, text: Str) -> Text {
+  text.split_text("\n\n").first_where(paragraph => paragraph.starts_with("{title(plan)}\n"))
+    else panic("no such paragraph")
+}
+
+test "the plans that design offers pass check, with the same paragraphs and recommendation" {
+  (good, bad) = each((0, 1), (0, 12), (2, 9), (10, 25), (30, 40))
+  terms = terms_of(40, good, bad, each("0", "5%", "50%"), each("0", "2.5%", "50%"), each(20, 99))
+  plans = planner.best_plans(terms)
+  offered = [plans.one_stage, plans.two_stage].filter_map(plan => plan)
+  best = ranking.best_of(terms, offered)
+  expect best == plans.recommended()
+
+  designed = design(terms, plans, [])
+  checked = check(terms, offered, best, [])
+  for plan in offered {
+    offer = paragraph_on(plan, designed)
+    expect paragraph_on(plan, checked).starts_with("{offer}\n")
+    expect paragraph_on(plan, checked).ends_with("\n  Meets your limits.")
+  }
 }

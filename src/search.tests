@@ -1,10 +1,61 @@
 import random
-import tasks
 import ./exact_chances
 import ./helpers { limit_at, limit_of, terms_of, written }
 import ./model { Trial, percents }
 import ./planner { best_plans }
 import ./sweep
+
+// # Fixed answers
+
+test "a huge lot gets the textbook's binomial plan" {
+  million = 1_000_000
+  terms = terms_of(100 * million, million, 5 * million, "5%", "10%", 1000)
+  expect written(one_stage(terms)) == "132:3"
+}
+
+test "the largest lot needs no sample limit" {
+  lot = 1 << 56
+  plans = best_plans(terms_of(lot, lot / 100, lot / 20, "5%", "10%", lot))
+  expect written(plans.one_stage) == "132:3" and plans.two_stage is not none
+}
+
+// These plans came from a separate brute-force search.
+test "two stages can meet the terms where one stage can't" {
+  expect one_stage(terms_of(1000, 10, 50, "5%", "10%", 127)) is none
+  found = [121, 122, 123, 127].map(max_sample => {
+    written(two_stage(terms_of(1000, 10, 50, "5%", "10%", max_sample), none, :as_written))
+  })
+
+  expect found == ["none", "81:0/3+41:3", "79:0/3+44:3", "69:0/3+58:3"]
+}
+
+test "a difference that no float can show changes the plan" {
+  expect written(one_stage(terms_of(20, 1, 18, "5%", "10%", 20))) == "1:0"
+  expect written(one_stage(terms_of(20, 1, 18, "4.99999999999999999999%", "10%", 20))) == "3:1"
+  expect written(one_stage(terms_of(20, 1, 18, "5%", "9.99999999999999999999%", 20))) == "3:1"
+}
+
+// 3:0/2+4:2 meets these terms with exactly the same work.
+test "between plans with equal work, a smaller total beats a smaller first sample" {
+  expect written(best_plans(terms_of(9, 2, 5, "20%", "10%", 9)).two_stage) == "4:0/2+2:2"
+}
+
+// The only first stage has one part, and no float shows that it accepts too often by itself.
+test "a second sample is never empty" {
+  plans = best_plans(terms_of(2, 0, 1, "5%", "49.999999%", 2))
+  expect written(plans.one_stage) == "2:0" and written(plans.two_stage) == "1:-/1+1:0"
+}
+
+// Here a first sample of one part accepts the bad lot exactly as often as allowed, so any second
+// sample is over the limit, though soon by less than a float can show.
+test "a first stage that uses up a whole limit leads to no plan, and the search gives up in time" {
+  million = 1_000_000
+  terms = terms_of(million, 500_000, 900_000, "10%", "10%", million)
+  opening = Opening { size: 1, accept: 0, reject: 2 }
+  expect complete(terms, opening, Ending { total: 2, accept: 1 }, 200) is none
+}
+
+// # Against trying every plan
 
 test "on small lots, the search agrees with trying every plan on every arrangement" {
   size = each(1..=8)
@@ -27,55 +78,13 @@ test "on small lots, the search agrees with trying every plan on every arrangeme
   }
 }
 
-test "a difference that no float can show changes the plan" {
-  expect written(one_stage(terms_of(20, 1, 18, "5%", "10%", 20))) == "1:0"
-  expect written(one_stage(terms_of(20, 1, 18, "4.99999999999999999999%", "10%", 20))) == "3:1"
-  expect written(one_stage(terms_of(20, 1, 18, "5%", "9.99999999999999999999%", 20))) == "3:1"
-}
-
-// 3:0/2+4:2 meets these terms with exactly the same work.
-test "between plans with equal work, a smaller total beats a smaller first sample" {
-  expect written(best_plans(terms_of(9, 2, 5, "20%", "10%", 9)).two_stage) == "4:0/2+2:2"
-}
-
-// The only first stage has one part, and no float shows that it accepts too often by itself.
-test "a second sample is never empty" {
-  plans = best_plans(terms_of(2, 0, 1, "5%", "49.999999%", 2))
-  expect written(plans.one_stage) == "2:0" and written(plans.two_stage) == "1:-/1+1:0"
-}
-
-test "a huge lot gets the textbook's binomial plan" {
-  million = 1_000_000
-  terms = terms_of(100 * million, million, 5 * million, "5%", "10%", 1000)
-  expect written(one_stage(terms)) == "132:3"
-}
-
-test "the largest lot needs no sample limit" {
-  lot = 1 << 56
-  plans = best_plans(terms_of(lot, lot / 100, lot / 20, "5%", "10%", lot))
-  expect written(plans.one_stage) == "132:3" and plans.two_stage is not none
-}
-
-// Here a first sample of one part accepts the bad lot exactly as often as allowed, so any second
-// sample is over the limit, though soon by less than a float can show.
-test "a first stage that uses up a whole limit leads to no plan, and the search gives up in time" {
-  million = 1_000_000
-  terms = terms_of(million, 500_000, 900_000, "10%", "10%", million)
-  opening = Opening { size: 1, accept: 0, reject: 2 }
-  expect complete(terms, opening, Ending { total: 2, accept: 1 }, 200) is none
-}
-
-// These plans came from a separate brute-force search.
-test "two stages can meet the terms where one stage can't" {
-  expect one_stage(terms_of(1000, 10, 50, "5%", "10%", 127)) is none
-  found = [121, 122, 123, 127].map(max_sample => {
-    written(two_stage(terms_of(1000, 10, 50, "5%", "10%", max_sample), none, :as_written))
-  })
-
-  expect found == ["none", "81:0/3+41:3", "79:0/3+44:3", "69:0/3+58:3"]
+pub fn work_of(terms: Terms, plan: Plan) -> Fraction {
+  exact_chances.workload(plan, terms.good_lot()).add(exact_chances.workload(plan, terms.bad_lot()))
 }
 
 type Percent = Int where 0 <= it <= 45
+
+const plans_of_ten = model.all_plans(10)
 
 // These lots are too large to arrange in every way, so the exact chances stand in for the model.
 test "on larger lots, the search agrees with trying every plan" (
@@ -102,14 +111,10 @@ test "on larger lots, the search agrees with trying every plan" (
   if (found, least) is (some(plan), some(work)) { expect work_of(terms, plan).compare(work) == 0 }
 }
 
-const plans_of_ten = model.all_plans(10)
-
-fn work_of(terms: Terms, plan: Plan) -> Fraction {
-  exact_chances.workload(plan, terms.good_lot()).add(exact_chances.workload(plan, terms.bad_lot()))
-}
+// # Against the sweep, which is a second search
 
 // The sweep lists the plans that might do, and the proved arithmetic picks among them.
-fn expect_sweep_agrees(terms: Terms) {
+pub fn expect_sweep_agrees(terms: Terms) {
   plans = best_plans(terms)
   goal = sweep.Goal {
     lot_size: terms.lot_size,
@@ -187,6 +192,8 @@ test "on random terms, the search agrees with sweeping every plan" (seed: u64) {
   expect_sweep_agrees(Terms { ..terms, max_sample: single.first.size * (90 + rng.below(10)) / 100 })
 }
 
+// # The floats' estimate of work
+
 // This tries the part of `floats_are_safe` that's about work, for each family on the way to the
 // plan. That's about plans that meet the terms, so the limits are the lowest that this one does.
 fn expect_never_priced_out(lots: Terms, plan: Plan) {
@@ -232,102 +239,4 @@ test "on a large lot, the floats put no plan's work too high" (seed: u64) {
   first = Stage { size, accept, reject: accept + 2 + rng.below(8) }
   plan = Plan { first, second: Stage.final(1 + rng.below(500), first.reject - 1) }
   expect_never_priced_out(terms_of(lot_size, rng.below(bad), bad, "5%", "10%", lot_size), plan)
-}
-
-// Gives the search far more time and memory than it should need.
-fn quick_plans(terms: Terms) -> Plans {
-  tasks.isolated(
-    limits: tasks.Limits { cpu: :total(10s), memory: 16 << 20 },
-    () => best_plans(terms),
-  )
-}
-
-// Only a sample with one part more than a bad lot has sound ones is sure to find a defect.
-test "a buyer who allows no risk gets a plan in good time" {
-  plans = quick_plans(terms_of(100_000, 0, 10_000, "5%", "0", 100_000))
-  expect written(plans.one_stage) == "90001:0" and written(plans.two_stage) == "87:-/1+89914:0"
-}
-
-test "a plan that tests all of a huge lot is found in little memory" {
-  plans = quick_plans(terms_of(10_000_000, 1, 2, "5%", "10%", 10_000_000))
-  expect written(plans.one_stage) == "9486834:1"
-  expect written(plans.two_stage) == "6837722:0/2+3162278:1"
-}
-
-// The plan has to accept 28 defective parts, and 500 parts of a bad lot all but never have more.
-test "a limit that's all but 100% gets an answer in good time" {
-  expect quick_plans(terms_of(5000, 28, 56, "0", "99.999999%", 500)).recommended() is none
-}
-
-// A lot, and its good and bad counts. The good ones are low, so the accept numbers are too.
-const low_counts: List<(Size, Size, Size)> = [
-  (2000, 20, 60),
-  (50_000, 0, 5000),
-  (30_000, 3, 12_000),
-  (100_000, 5, 500),
-]
-
-const kinds_of_limit: List<Text> = ["0", "0.0001%", "5%", "90%", "99.999999%", "0.{"9".repeat(30)}"]
-
-test "a search for low accept numbers is quick, whatever the limits" {
-  (lot_size, good, bad) = low_counts[each(0..low_counts.size)]
-  terms = terms_of(lot_size, good, bad, each(kinds_of_limit), each(kinds_of_limit), lot_size)
-  single = quick_plans(terms).one_stage else panic("testing the whole lot meets any limits")
-
-  // With no one-stage plan to beat, only the risks can rule families out.
-  expect quick_plans(Terms { ..terms, max_sample: single.first.size * 9 / 10 }).one_stage is none
-}
-
-// Swapping sound with defective, and the supplier with the buyer, changes nothing but the words.
-test "a search for few sound parts is as quick, and as good, as one for few defects" (seed: u64) {
-  var rng = random.new(seed)
-  lot_size = 1000 + rng.below(1000 << rng.below(8))
-  few = rng.below(6)
-  more = 3 * few + 1 + rng.below(30)
-  one = kinds_of_limit[rng.below(4)]
-  other = kinds_of_limit[rng.below(4)]
-  max_sample = lot_size - rng.below(lot_size / 2)
-  usual = terms_of(lot_size, few, more, one, other, max_sample)
-  swapped = terms_of(lot_size, lot_size - more, lot_size - few, other, one, max_sample)
-  expected = quick_plans(usual)
-  found = quick_plans(swapped)
-  expect found.one_stage?.first.size == expected.one_stage?.first.size
-  expect (found.two_stage is none) == (expected.two_stage is none)
-  if (found.two_stage, expected.two_stage) is (some(plan), some(image)) {
-    expect plan.total_size() == image.total_size()
-    expect work_of(swapped, plan).compare(work_of(usual, image)) == 0
-  }
-}
-
-// Any share of a lot may be defective, and the bad lot has at least a tenth of the lot more.
-fn terms_with_a_zero(edit rng: random.Rng, twentieth: Size) -> Terms {
-  good = rng.below(19)
-  bad = good + 2 + rng.below(19 - good)
-  other = ["1%", "5%", "10%", "50%"][rng.below(4)]
-  (supplier, buyer) = [("0", other), (other, "0"), ("0", "0")][rng.below(3)]
-  terms_of(20 * twentieth, good * twentieth, bad * twentieth, supplier, buyer, 20 * twentieth)
-}
-
-test "with a limit of 0, the search agrees with sweeping every plan" (seed: u64) {
-  set_time_limit(120s)
-  var rng = random.new(seed)
-  twentieth = 1 + rng.below(2)
-  terms = terms_with_a_zero(edit rng, twentieth)
-  expect_sweep_agrees(terms)
-  expect_sweep_agrees(Terms { ..terms, max_sample: rng.below(terms.lot_size) })
-}
-
-test "with a limit of 0, the search is quick even if its accept numbers are high" (seed: u64) {
-  set_time_limit(120s)
-  var rng = random.new(seed)
-  twentieth = 1000 + rng.below(2000)
-  terms = terms_with_a_zero(edit rng, twentieth)
-  expect quick_plans(terms).recommended() is some(plan) and terms.objection(plan) is none
-}
-
-test "with a limit of 0, a sample limit that's far too low is quick to rule out in a huge lot" {
-  million = 1_000_000
-  terms = terms_of(100 * million, 60 * million, 65 * million, "5%", "0", 41 * million)
-  plans = tasks.isolated(limits: tasks.Limits { cpu: :total(3s) }, () => best_plans(terms))
-  expect plans.recommended() is none
 }
