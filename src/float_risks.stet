@@ -81,7 +81,11 @@ pub fn Outlook.surely_too_strict(self, ending: Ending) -> Bool {
   match @room_to_reject {
     :zero => zero_limit.ever_rejects(@lot, @opening, ending)
     :used_up => zero_limit.ever_rejects_later(@lot, @opening, ending)
-    :some_left => @estimate(ending).is_too_strict(@limit)
+    :some_left => {
+      // If this is one expression, the proof of `least_ending` can't see that the call returned.
+      estimate = @estimate(ending)
+      estimate.is_too_strict(@limit)
+    }
   }
 }
 

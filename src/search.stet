@@ -138,7 +138,10 @@ fn max_work(terms: Terms, best: Contender?) -> F64 {
   claim prunes_safely(terms, best?.plan, result)
 
   holder = best else return F64.infinity()
-  with_margin(Fraction(holder.work.high, work.one_part(terms)))
+  average = Fraction(holder.work.high, work.one_part(terms))
+  most = with_margin(average)
+  proof pruning_is_safe(terms, holder.plan, average, most)
+  most
 }
 
 fn with_margin(average: Fraction) -> F64 { average.to_float() * (1.0 + margin) }

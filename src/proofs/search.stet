@@ -110,6 +110,15 @@ spec fn prunes_safely(terms: Terms, best: Plan?, most: F64) -> Bool {
   }
 }
 
+proof fn pruning_is_safe(terms: Terms, best: Plan, average: Fraction, most: F64) {
+  spec all = orders(terms.lot_size, terms.lot_size)
+
+  require work(terms, best) * average.bottom.value() <= average.top.value() * all
+  require with_margin(average) returns _ and identical(with_margin(average), most)
+
+  claim prunes_safely(terms, best, most)
+}
+
 // The plan, but rejecting at once where its first sample shows that the lot isn't good.
 spec fn trimmed(terms: Terms, plan: Plan) -> Plan {
   first = plan.first
