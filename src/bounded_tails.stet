@@ -147,6 +147,5 @@ fn tail(lot: Lot, size: Size, from: Size, unit: Integer) -> Tail {
     term.high.value(),
     at_start,
   )
-  proof draws.below_grows(defective, sound, size, 0, found)
   Tail { low: sum.low, high: sum.high.add(term.high.mul_int(found - fewest)) }
 }

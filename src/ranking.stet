@@ -41,6 +41,7 @@ pub fn Contender.beats(self, other: Contender, terms: Terms, ties: TieOrder) -> 
   proved require is_right(terms, self), is_right(terms, other)
   claim result == ranks_before(terms, @plan, other.plan, ties)
 
+  // If either plan's bounds are wholly below the other's, so is its work.
   proof work.bounds_compare(terms, @work, @plan, other.work, other.plan)
   proof work.bounds_compare(terms, other.work, other.plan, @work, @plan)
   if @work.is_below(other.work) { return true }

@@ -21,6 +21,8 @@ proof fn stages_bound_plan(plan: Plan, lot: Lot, last: Stage, one: Int) {
   rule.one_stage_accepts(plan.total_size(), last.accept, lot)
   draws.orders_split(lot.size, plan.total_size(), unsampled)
   draws.orders_split(lot.size - plan.first.size, last.size, unsampled)
+
+  // Each of the four comparisons in the claims carries over.
   same_order(at_once, accepted, rest, one)
   same_order(accepted, not_rejected, rest, one)
   same_order(not_rejected + few_in_all - all, accepted, rest, one)
