@@ -2,9 +2,10 @@
 
 ## Rules that must always hold
 1. A plan meets my limits just if it can't ask for more parts than my sample limit or the lot, and
-   neither of its risks is over its limit, not even by a rounding error. A risk that's exactly at its
-   limit is allowed. `design` offers only such plans, and `check` passes exactly those and recommends
-   no other. So a plan that `design` offers passes `check` on the same options, with the same risks.
+   neither of its risks is over its limit, not even by a rounding error. A risk that's exactly at
+   its limit is allowed. `design` offers only such plans, and `check` passes exactly those and
+   recommends no other. So a plan that `design` offers passes `check` on the same options, with the
+   same risks.
 2. If any plan meets my limits, one is recommended, and none that meets them needs less work. For
    `design` that covers every one-stage and two-stage plan. For `check` it covers the plans that I
    gave, and their order never changes which is recommended.
@@ -15,8 +16,9 @@
 5. Whatever I find, I get exactly one of accept, reject or sample again, and never a third sample.
 6. Finding more defective parts never gets a lot a better verdict.
 7. A percentage of the lot means just what it says. A lot is good just if it's at or below my
-   `--good`, and bad just if it's at or above my `--bad`, and a plan is within my `--max-sample` just
-   if it can't test more than that. One that equals a count gives that count's report and exit code.
+   `--good`, and bad just if it's at or above my `--bad`, and a plan is within my `--max-sample`
+   just if it can't test more than that. One that equals a count gives that count's report and exit
+   code.
 
 ## Other rules
 
@@ -40,10 +42,11 @@
 
 ### Input
 - A count may be at most 2^56, and a risk or a percentage may have at most 5,000 digits.
-- A sample limit above the lot's size means the whole lot. With one of less than one part, there's no
-  plan.
+- A sample limit above the lot's size means the whole lot. With one of less than one part, there's
+  no plan.
 - An option other than `--at` can't be given twice.
 - `verdict` refuses a second count if the first sample has already settled the lot.
 - `verdict` and `check` refuse a plan that could never reject, or whose first stage decides
   everything, or goes on with more defects than its second stage accepts.
-- With no plan, or any refused plan, `check` prints only the error, which is for the first such plan.
+- With no plan, or any refused plan, `check` prints only the error, which is for the first such
+  plan.
